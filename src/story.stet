@@ -1,0 +1,121 @@
+// Separates a story's marks, which are in curly braces, from its prose.
+import unicode
+
+pub data Place { file: Text, line: Int }
+
+Place is Shown {
+  fn text(self) -> Text { "{@file}:{@line}" }
+}
+
+// Something that the writer has to mend before the stories can be read.
+pub data Mistake { place: Place, message: Text }
+
+// `text` is what's between the braces, on one line. `paragraph` counts from the story's start.
+pub data Mark { place: Place, text: Text, paragraph: Size }
+
+pub data Story { clean: Text = "", marks: List<Mark> = [], mistakes: List<Mistake> = [] }
+
+// `gap` is the blank lines that follow `text`.
+data Paragraph { index: Size, first_line: Int, text: Text = "", gap: Text = "" }
+
+pub fn read(file: Str, text: Str) -> Story {
+  var story = Story {}, gap = ""
+  for paragraph in paragraphs(text.trim_prefix("\u{feff}")) {
+    prose = story.add_marks(file, paragraph)
+    if prose.is_empty() and not paragraph.text.is_empty() {
+      // A paragraph of nothing but marks goes, along with the blank lines on one side of it.
+      if paragraph.gap.is_empty() { gap = "" }
+      continue
+    }
+
+    story.clean += gap + prose
+    gap = paragraph.gap
+  }
+
+  story.clean += gap
+  story
+}
+
+// Splits a mark such as "Mary Walsh = mary" into the name and the tag. It's none for other marks.
+pub fn name_and_tag(mark: Str) -> (Str, Str)? {
+  (name, tag) = mark.cut('=')
+  (unicode.trim(name), unicode.trim(try tag))
+}
+
+fn paragraphs(text: Str) -> List<Paragraph> {
+  var found = List<Paragraph>(), current = Paragraph { index: 0, first_line: 1 }
+  for index, line in text.split_inclusive('\n') {
+    if unicode.trim(line).is_empty() {
+      current.gap += line
+      continue
+    }
+
+    if not current.gap.is_empty() {
+      found.push(current)
+      current = Paragraph { index: found.size, first_line: index + 1 }
+    }
+
+    current.text += line
+  }
+
+  found + [current]
+}
+
+const braces = ascii_set("\{}")
+const spaces = ascii_set(" \t")
+
+// Adds the paragraph's marks and mistakes to the story, and returns its prose.
+fn Story.add_marks(edit self, file: Str, paragraph: Paragraph) -> Text {
+  var prose = "", rest = paragraph.text[..], line = paragraph.first_line
+  while rest.find_in(braces) is some(at) {
+    prose += rest[..at]
+    line += rest[..at].count("\n")
+    rest = rest[at..]
+    place = Place { file, line }
+    if rest.starts_with("\{\{") or rest.starts_with("}}") {
+      prose += rest[..1]
+      rest = rest[2..]
+    } else if rest.starts_with("}") {
+      @mistakes.push(Mistake { place, message: "this } has no \{ before it" })
+      rest = rest[1..]
+    } else if rest[1..].find_in(braces) is some(size) and rest[1 + size] == '}' {
+      text = unicode.words(rest[1..1 + size]).join(" ")
+      var after = rest[size + 2..]
+      match name_and_tag(text) {
+        some((name, _)) => prose += name
+        none => after = close_up(edit prose, after)
+      }
+
+      line += rest[..rest.size - after.size].count("\n")
+      rest = after
+      @marks.push(Mark { place, text, paragraph: paragraph.index })
+    } else {
+      @mistakes.push(Mistake { place, message: "this \{ has no } after it" })
+      rest = rest[1..]
+    }
+  }
+
+  prose + rest
+}
+
+// Closes the hole that a mark leaves between `prose` and `after`. Returns what's left of `after`.
+fn close_up(edit prose: Text, after: Str) -> Str {
+  trimmed_size = prose.trim_end_chars(spaces).size
+  if trimmed_size > 0 and prose[trimmed_size - 1] != '\n' {
+    if not starts_a_word(after) { prose.truncate(trimmed_size) }
+    return after
+  }
+
+  // The mark began its line. If it ended it too, the whole line goes.
+  rest = after.trim_start_chars(spaces)
+  next_line = rest.strip_prefix("\n") else rest.strip_prefix("\r\n")
+  if next_line is none and not rest.is_empty() { return rest }
+  prose.truncate(trimmed_size)
+  next_line else rest
+}
+
+fn starts_a_word(text: Str) -> Bool {
+  var rest = text.trim_start_chars(ascii_set("\"'*_"))
+  first = rest.next_char() else return false
+  unicode.is_letter(first) or first.is_digit() or first is '{' | '(' | '[' | '“' | '‘'
+}

@@ -1,0 +1,56 @@
+fn clean(text: Str) -> Text { read("a", text).clean }
+
+test "a clean copy keeps a person's name, and drops the other marks" {
+  expect clean(`{Mary Walsh = mary} was born in 1890 {mary born 1890}.`)
+    == "Mary Walsh was born in 1890."
+  expect clean(`She left. {m} {n} He stayed{o}, and {p}wept {q}{r}.`)
+    == "She left. He stayed, and wept."
+  expect clean(`"Go {m}" and {n}"stay"`) == `"Go" and "stay"`
+  expect clean(`  {m} Indented`) == "  Indented"
+}
+
+test "a line or a paragraph of nothing but marks leaves no hole" {
+  expect clean("One\n \{m} \{n}\nTwo\n") == "One\nTwo\n"
+  expect clean("One\r\n\r\n\{m}\r\n\{n}\r\n\r\nTwo\r\n") == "One\r\n\r\nTwo\r\n"
+  expect clean("\{m}\n\nOne\n\n\{n}") == "One\n"
+}
+
+test "doubled braces are ordinary ones, and a byte-order mark is dropped" {
+  expect clean("\u{feff}" + `a {{b}} [sic]`) == `a {b} [sic]`
+}
+
+test "a mark knows its line and its paragraph, and may run over lines" {
+  marks = read("a", "\{x}\nOne \{mary\n  born} \{y}\n\n\nTwo \{z}").marks
+  expect marks.map(mark => "{mark.place} {mark.paragraph} {mark.text}")
+    == ["a:1 0 x", "a:2 0 mary born", "a:3 0 y", "a:6 1 z"]
+}
+
+test "every stray brace is reported, and an open one doesn't swallow what follows" {
+  story = read("a", "One \{x\n\nTwo} \{y \{z}")
+  expect story.mistakes.map(mistake => "{mistake.place} {mistake.message}") == [
+    `a:1 this { has no } after it`,
+    `a:3 this } has no { before it`,
+    `a:3 this { has no } after it`,
+  ]
+  expect story.marks.map(mark => mark.text) == ["z"]
+}
+
+table Piece       | written: Str      | kept: Str {
+  word            | "Zoë"             | "Zoë"
+  stop            | "."               | "."
+  quote           | "”"               | "”"
+  space           | " "               | " "
+  newline         | "\n"              | "\n"
+  windows_newline | "\r\n"            | "\r\n"
+  brace           | `{{`              | `{`
+  person          | `{Tom = tom}`     | "Tom"
+  remark          | `{tom born 1890}` | ""
+}
+
+test "a clean copy loses nothing but the marks and the space around them" (pieces: List<Piece>) {
+  story = read("a", pieces.map(piece => piece.written).join(""))
+  expected = pieces.map(piece => piece.kept).join("")
+  expect story.clean.words().list().join("") == expected.words().list().join("")
+  expect story.marks.size == pieces.count(piece => piece is :person | :remark)
+  if not pieces.has(:remark) { expect story.clean == expected }
+}
