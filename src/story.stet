@@ -1,5 +1,6 @@
 // Separates a story's marks, which are in curly braces, from its prose.
 import unicode
+import ./sentences
 
 pub data Place { file: Text, line: Int }
 
@@ -10,8 +11,12 @@ Place is Shown {
 // Something that the writer has to mend before the stories can be read.
 pub data Mistake { place: Place, message: Text }
 
-// `text` is what's between the braces, on one line. `paragraph` counts from the story's start.
-pub data Mark { place: Place, text: Text, paragraph: Size }
+pub data Mark {
+  place: Place,
+  text: Text,  // This is what's between the braces, on one line.
+  paragraph: Size,
+  sentence: Frozen<Text>,  // This is empty in a paragraph of nothing but marks.
+}
 
 pub data Story { clean: Text = "", marks: List<Mark> = [], mistakes: List<Mistake> = [] }
 
@@ -67,6 +72,7 @@ const spaces = ascii_set(" \t")
 // Adds the paragraph's marks and mistakes to the story, and returns its prose.
 fn Story.add_marks(edit self, file: Str, paragraph: Paragraph) -> Text {
   var prose = "", rest = paragraph.text[..], line = paragraph.first_line
+  var found = List<(Place, Text, Size)>()
   while rest.find_in(braces) is some(at) {
     prose += rest[..at]
     line += rest[..at].count("\n")
@@ -88,14 +94,23 @@ fn Story.add_marks(edit self, file: Str, paragraph: Paragraph) -> Text {
 
       line += rest[..rest.size - after.size].count("\n")
       rest = after
-      @marks.push(Mark { place, text, paragraph: paragraph.index })
+      found.push((place, text, prose.trim_end().size))
     } else {
       @mistakes.push(Mistake { place, message: "this \{ has no } after it" })
       rest = rest[1..]
     }
   }
 
-  prose + rest
+  prose += rest
+
+  // A mark belongs to the sentence of the word before it, even if that sentence has ended.
+  all = sentences.split(prose)
+  for (place, text, word_end) in found {
+    sentence = all[all.partition_point(each => each.end < word_end)].text
+    @marks.push(Mark { place, text, paragraph: paragraph.index, sentence })
+  }
+
+  prose
 }
 
 // Closes the hole that a mark leaves between `prose` and `after`. Returns what's left of `after`.

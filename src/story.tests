@@ -25,6 +25,12 @@ test "a mark knows its line and its paragraph, and may run over lines" {
     == ["a:1 0 x", "a:2 0 mary born", "a:3 0 y", "a:6 1 z"]
 }
 
+test "a mark is quoted with the sentence that it's in, or that it follows" {
+  marks = read("a", "\{a} One \{b} here. \{c}\n\{d} \{Tom = tom} came\nlate\{e}.\n\n\{f}").marks
+  expect marks.map(mark => mark.sentence.value)
+    == ["One here.", "One here.", "One here.", "One here.", "Tom came late.", "Tom came late.", ""]
+}
+
 test "every stray brace is reported, and an open one doesn't swallow what follows" {
   story = read("a", "One \{x\n\nTwo} \{y \{z}")
   expect story.mistakes.map(mistake => "{mistake.place} {mistake.message}") == [
