@@ -2,6 +2,7 @@
 import cli
 import io
 import system
+import ./phrases
 import ./story { Mistake, Story }
 
 // Turns marked family stories into a family tree.
@@ -25,7 +26,15 @@ fn read_story(path: Path) -> Story {
 }
 
 fn clean_copies(stories: [Story]) -> Text {
-  mistakes = stories.flat_map(each => each.mistakes)
+  // A mark that isn't understood may be prose, which mustn't vanish.
+  var mistakes = List<Mistake>()
+  for told in stories {
+    mistakes.extend(told.mistakes)
+    for mark in told.marks {
+      _ = phrases.read(mark.text) catch unclear { mistakes.push(mark.mistake(unclear.reason)) }
+    }
+  }
+
   if not mistakes.is_empty() { fail Failure.mistakes(mistakes) }
   stories
     .map(each => if each.clean.ends_with("\n") { each.clean } else { each.clean + "\n" })

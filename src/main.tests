@@ -9,7 +9,7 @@ fn refusal(message: Str) -> CommandResult {
 
 test "clean prints each story, with a blank line between them" with scenarios {
   with_tool(() => {
-    write_file("a.txt", `{Mary = mary} was born {mary born 1890}.`)
+    write_file("a.txt", `{Mary = mary} was born {mary child of tom}.`)
     write_file("b.txt", "She grew up.\n")
     expect run_command("clean b.txt a.txt")
       == CommandResult { stdout: "She grew up.\n\nMary was born.\n" }
@@ -28,5 +28,14 @@ test "a story that can't be read, or has a broken mark, stops the command" with 
     expect run_command("clean x.txt") == refusal("x.txt: no such file or folder")
     expect run_command("clean b.doc")
       == refusal("b.doc isn't plain text in UTF-8. Save it again in that form")
+  })
+}
+
+test "clean doesn't drop words in braces that it can't understand" with scenarios {
+  with_tool(() => {
+    write_file("a.txt", `It was {1 of 3}.`)
+    result = run_command("clean a.txt")
+    expect result.exit_code == 2 and result.stdout == ""
+    expect result.stderr.starts_with(`a.txt:1: {1 of 3}: expected a person's tag, but found "1"`)
   })
 }

@@ -1,4 +1,5 @@
 // Separates a story's marks, which are in curly braces, from its prose.
+import printf
 import unicode
 import ./sentences
 
@@ -16,6 +17,12 @@ pub data Mark {
   text: Text,  // This is what's between the braces, on one line.
   paragraph: Size,
   sentence: Frozen<Text>,  // This is empty in a paragraph of nothing but marks.
+}
+
+pub fn Mark.written(self) -> Text { "\{{printf.replace_control_chars(@text)}}" }
+
+pub fn Mark.mistake(self, reason: Str) -> Mistake {
+  Mistake { place: @place, message: "{@written()}: {reason}" }
 }
 
 pub data Story { clean: Text = "", marks: List<Mark> = [], mistakes: List<Mistake> = [] }

@@ -18,7 +18,7 @@ expect_text() {
   grep -qF -- "$2" "$1" || { echo "expected '$2' in $1, but got: $(cat "$1")"; exit 1; }
 }
 
-printf '{Mary = mary} was born {mary born 1890}.\n' > story.txt
+printf '{Mary = mary} was born {mary child of tom}.\n' > story.txt
 expect_exit 0 "$PROGRAM" clean story.txt
 expect_text out 'Mary was born.'
 

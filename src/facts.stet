@@ -1,0 +1,34 @@
+// What a mark can say about a family.
+
+// The word that the writer chose for one person, in lower case. Names play no part in who is who.
+pub type Tag = Text
+
+// The tags are in alphabetical order, so that a couple is the same whoever is named first.
+pub data Couple { first: Tag, second: Tag }
+
+pub fn Couple.of(one: Str, other: Str) -> Couple {
+  Couple { first: min(one, other), second: max(one, other) }
+}
+
+pub fn Couple.has(self, person: Str) -> Bool { @first == person or @second == person }
+
+pub table Kinship | is_parent: Bool | is_ancestor: Bool {
+  parent          | true            | true
+  mother          | true            | true
+  father          | true            | true
+  grandparent     | false           | true
+  sibling         | false           | false
+  twin            | false           | false
+}
+
+// `relative` is the mother, the twin or the like of `person`.
+pub data Tie { relative: Tag, kinship: Kinship, person: Tag }
+
+pub type Fact = kin(Tie) | married(Couple)
+
+pub fn Fact.people(self) -> List<Tag> {
+  match self {
+    :kin(tie) => [tie.relative, tie.person]
+    :married(couple) => [couple.first, couple.second]
+  }
+}
