@@ -32,3 +32,14 @@ pub fn Fact.people(self) -> List<Tag> {
     :married(couple) => [couple.first, couple.second]
   }
 }
+
+// A range of years, with both ends included. An end that's none is open.
+pub data Span { least: Int? = none, most: Int? = none }
+
+pub fn Span.exactly(years: Int) -> Span { Span { least: years, most: years } }
+
+pub fn Span.widened(self, margin: Int) -> Span {
+  Span { least: @least.map(least => least - margin), most: @most.map(most => most + margin) }
+}
+
+pub fn Span.never_negative(self) -> Span { Span { ..self, least: max(@least else 0, 0) } }
