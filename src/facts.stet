@@ -24,12 +24,38 @@ pub table Kinship | is_parent: Bool | is_ancestor: Bool {
 // `relative` is the mother, the twin or the like of `person`.
 pub data Tie { relative: Tag, kinship: Kinship, person: Tag }
 
-pub type Fact = kin(Tie) | married(Couple)
+// A year such as 1890 is a time that's 1890 years after year zero.
+pub type Event = year_zero | birth(Tag) | death(Tag) | wedding(Couple)
+
+pub fn Event.people(self) -> List<Tag> {
+  match self {
+    :year_zero => []
+    :birth(person) | :death(person) => [person]
+    :wedding(couple) => [couple.first, couple.second]
+  }
+}
+
+// What was so at some time. Someone who is only said to be alive has an age of 0 or more.
+pub type Occurrence = happened(Event) | aged(person: Tag, age: Span)
+
+// `what` was so `offset` calendar years after `anchor`.
+pub data Dating { what: Occurrence, offset: Span, anchor: Event }
+
+pub type Fact = kin(Tie) | married(Couple) | dated(Dating)
 
 pub fn Fact.people(self) -> List<Tag> {
   match self {
     :kin(tie) => [tie.relative, tie.person]
     :married(couple) => [couple.first, couple.second]
+    :dated(dating) => dating.what.event().people() + dating.anchor.people()
+  }
+}
+
+// The event that this helps to date.
+pub fn Occurrence.event(self) -> Event {
+  match self {
+    :happened(event) => event
+    :aged(person, _) => :birth(person)
   }
 }
 
@@ -43,3 +69,7 @@ pub fn Span.widened(self, margin: Int) -> Span {
 }
 
 pub fn Span.never_negative(self) -> Span { Span { ..self, least: max(@least else 0, 0) } }
+
+pub fn Span.negated(self) -> Span {
+  Span { least: @most.map(most => -most), most: @least.map(least => -least) }
+}

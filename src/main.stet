@@ -2,18 +2,22 @@
 import cli
 import io
 import system
+import ./numbers { Margin }
 import ./phrases
 import ./story { Mistake, Story }
 
 // Turns marked family stories into a family tree.
-data Options { command: Command }
+data Options {
+  about: Margin = 3,  // how many years either way "about" allows
+  command: Command,
+}
 
 type Command =
   | clean(stories: Files)  // print the stories without their marks
 
 type Files = List<cli.File> where it.size > 0
 
-Options is cli.Cli { command as "COMMAND" }
+Options is cli.Cli { about as "--about YEARS", command as "COMMAND" }
 
 type Failure = mistakes(List<Mistake>) | refused(Text)
 
@@ -25,13 +29,15 @@ fn read_story(path: Path) -> Story {
   story.read(path.display(), text)
 }
 
-fn clean_copies(stories: [Story]) -> Text {
+fn clean_copies(stories: [Story], about: Margin) -> Text {
   // A mark that isn't understood may be prose, which mustn't vanish.
   var mistakes = List<Mistake>()
   for told in stories {
     mistakes.extend(told.mistakes)
     for mark in told.marks {
-      _ = phrases.read(mark.text) catch unclear { mistakes.push(mark.mistake(unclear.reason)) }
+      _ = phrases.read(mark.text, about) catch unclear {
+        mistakes.push(mark.mistake(unclear.reason))
+      }
     }
   }
 
@@ -43,7 +49,7 @@ fn clean_copies(stories: [Story]) -> Text {
 
 fn run(options: Options) -> u8 {
   match options.command {
-    :clean(files) => print(clean_copies(files.map(file => read_story(file.path()))))
+    :clean(files) => print(clean_copies(files.map(file => read_story(file.path())), options.about))
   }
 
   0

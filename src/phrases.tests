@@ -1,28 +1,30 @@
+fn said(mark: Str) -> List<Phrase> { read(mark, 3) }
+
 fn kin(relative: Str, kinship: Kinship, person: Str) -> Phrase {
-  :fact(:kin(Tie { relative, kinship, person }))
+  :kin(Tie { relative, kinship, person })
 }
 
 fn complaint(mark: Str) -> Text {
-  _ = read(mark) catch unclear { return unclear.reason }
+  _ = said(mark) catch unclear { return unclear.reason }
   ""
 }
 
 test "an introduction keeps the name as written, and ignores the tag's case" {
-  expect read("Zoë O’Neil = ZOË-2") == [Phrase.introduction("zoë-2", "Zoë O’Neil")]
-  expect read("सीता = सीता") == [Phrase.introduction("सीता", "सीता")]
+  expect said("Zoë O’Neil = ZOË-2") == [Phrase.introduction("zoë-2", "Zoë O’Neil")]
+  expect said("सीता = सीता") == [Phrase.introduction("सीता", "सीता")]
   expect complaint("= mary") == "expected a name before the ="
   expect complaint(each("Mary =", "Mary = mary walsh", "Mary = 2", "Mary = and", "Mary = a = b"))
     .starts_with("expected a tag after the =")
 }
 
 test "kinship can be told from either side" {
-  expect read("Mary was the daughter of Tom and Ann")
+  expect said("Mary was the daughter of Tom and Ann")
     == [kin("tom", :parent, "mary"), kin("ann", :parent, "mary")]
-  expect read("ann mother of pat, joe and mary")
+  expect said("ann mother of pat, joe and mary")
     == [kin("ann", :mother, "pat"), kin("ann", :mother, "joe"), kin("ann", :mother, "mary")]
-  expect read("pat a grandson of ann") == read("ann grandmother of pat")
-  expect read("pat brother of mary") == read("mary sister of pat")
-  expect read("tom married mary") == read("mary was married to tom")
+  expect said("pat a grandson of ann") == said("ann grandmother of pat")
+  expect said("pat brother of mary") == said("mary sister of pat")
+  expect said("tom married mary") == said("mary was married to tom")
 }
 
 test "a mark that isn't understood says what was expected" {
@@ -31,4 +33,65 @@ test "a mark that isn't understood says what was expected" {
   expect complaint("mary child of tom and") == "expected a person's tag, but the mark ends"
   expect complaint(each("tom married tom", "tom twin of tom"))
     == "expected two people, but found tom twice"
+}
+
+fn born(offset: Span, anchor: Anchor) -> List<Phrase> {
+  [:dated(:happened(:birth("mary")), When { offset, anchor })]
+}
+
+test "an event can be dated by the calendar" {
+  calendar = Anchor.event(:year_zero)
+  expect said(each("mary born 1890", "mary was born in 1890")) == born(Span.exactly(1890), calendar)
+  expect said("mary born about 1890") == born(Span { least: 1887, most: 1893 }, calendar)
+  expect read("mary born about 1890", 5) == born(Span { least: 1885, most: 1895 }, calendar)
+  expect said(each("mary born before 1890", "mary born by 1889"))
+    == born(Span { most: 1889 }, calendar)
+  expect said("mary born after 1890") == born(Span { least: 1891 }, calendar)
+}
+
+test "an event can be dated by another" {
+  tom = Anchor.event(:birth("tom"))
+  expect said(each("mary born before tom’s birth", "mary older than tom"))
+    == born(Span { most: 0 }, tom)
+  expect said(each("mary born two years after the birth of tom", "mary 2 years younger than tom"))
+    == born(Span { least: 1, most: 3 }, tom)
+  expect said("mary a year older than tom") == born(Span { least: -2, most: 0 }, tom)
+  expect said("mary about ten years older than tom") == born(Span { least: -13, most: -7 }, tom)
+  expect said("mary born in the same year as tom's death")
+    == born(Span.exactly(0), :event(:death("tom")))
+  expect said("mary born after the wedding of tom and ann")
+    == born(Span { least: 0 }, :event(:wedding(Couple.of("ann", "tom"))))
+  expect said(each("mary born after ann's wedding", "mary born after the wedding of ann"))
+    == born(Span { least: 0 }, :wedding_of("ann"))
+}
+
+test "aged about thirty at the wedding" {
+  at_the_wedding = When { offset: Span.exactly(0), anchor: :the_wedding }
+  expect said("mary aged about thirty at the wedding")
+    == [Phrase.dated(:aged("mary", Span { least: 27, most: 33 }), at_the_wedding)]
+}
+
+test "one mark can give a marriage, its year and an age" {
+  expect said("mary married tom in 1920, aged 30")
+    == said("tom married mary 1920") + said("mary aged 30 at the wedding of mary and tom")
+  expect said("mary died aged over 80") == said("mary aged over eighty at mary's death")
+}
+
+test "a date that isn't understood says what was expected" {
+  expect complaint("mary born") == "expected a year of four digits, but the mark ends"
+  expect complaint("mary born 3 May 1890") == `expected a year of four digits, but found "3"`
+  expect complaint("mary aged 5 in 1890 or so") == `expected the end of the mark, but found "or"`
+  expect complaint("mary aged 5 at her death").starts_with("expected an event")
+  expect complaint("mary bron 1890").starts_with("expected born, died, married")
+}
+
+const vocabulary: List<Text> = [
+  "mary", "tom's", "born", "died", "married", "aged", "alive", "son", "of", "and", "about",
+  "between", "to", "in", "at", "before", "after", "under", "years", "older", "than", "wedding",
+  "death", "0", "999", "9999", "1890s", "a", "same", "=",
+]
+
+test "no run of words makes the reader panic or hang" (picks: List<u8>, about: Margin) {
+  text = picks.map(pick => vocabulary[Int(pick) % vocabulary.size]).join(" ")
+  _ = read("mary {each("", "born", "aged 5", "married tom")} {text}", about) catch _ {}
 }

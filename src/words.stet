@@ -34,7 +34,10 @@ fn is_tag_char(c: Char) -> Bool {
 pub fn Words.is_done(self) -> Bool { @at >= @items.size }
 
 // This is empty once the words have run out.
-pub fn Words.peek(self) -> Str { @items.get(@at) else "" }
+pub fn Words.peek(self, ahead: Size = 0) -> Str { @items.get(@at + ahead) else "" }
+
+// Whether this word is still to come.
+pub fn Words.has(self, word: Str) -> Bool { @items[@at..].any(item => item == word) }
 
 pub fn Words.advance(edit self) { @at += 1 }
 
