@@ -2,9 +2,9 @@
 import cli
 import io
 import system
+import ./family { Mistakes }
 import ./numbers { Margin }
-import ./phrases
-import ./story { Mistake, Story }
+import ./story { Story }
 
 // Turns marked family stories into a family tree.
 data Options {
@@ -19,29 +19,18 @@ type Files = List<cli.File> where it.size > 0
 
 Options is cli.Cli { about as "--about YEARS", command as "COMMAND" }
 
-type Failure = mistakes(List<Mistake>) | refused(Text)
+data Refusal { message: Text }
 
 fn read_story(path: Path) -> Story {
   text = io.read_text(path) catch io.Error { reason: :not_utf8, .. } {
-    fail Failure.refused("{path} isn't plain text in UTF-8. Save it again in that form")
+    fail Refusal { message: "{path} isn't plain text in UTF-8. Save it again in that form" }
   }
 
   story.read(path.display(), text)
 }
 
 fn clean_copies(stories: [Story], about: Margin) -> Text {
-  // A mark that isn't understood may be prose, which mustn't vanish.
-  var mistakes = List<Mistake>()
-  for told in stories {
-    mistakes.extend(told.mistakes)
-    for mark in told.marks {
-      _ = phrases.read(mark.text, about) catch unclear {
-        mistakes.push(mark.mistake(unclear.reason))
-      }
-    }
-  }
-
-  if not mistakes.is_empty() { fail Failure.mistakes(mistakes) }
+  family.check_marks(stories, about)  // A mark that isn't understood may be prose.
   stories
     .map(each => if each.clean.ends_with("\n") { each.clean } else { each.clean + "\n" })
     .join("\n")
@@ -64,10 +53,10 @@ fn main() -> u8 {
   run(options) catch failure {
     match failure {
       io.Error(error) => complain(error.unquoted())
-      Failure(:refused(message)) => complain(message)
-      Failure(:mistakes(mistakes)) => {
-        for mistake in mistakes { io.print_error("{mistake.place}: {mistake.message}") }
-        complain("{mistakes.size.with_noun("mark needs", "marks need")} mending")
+      Refusal(refusal) => complain(refusal.message)
+      Mistakes(mistakes) => {
+        for mistake in mistakes.all { io.print_error("{mistake.place}: {mistake.message}") }
+        complain("{mistakes.all.size.with_noun("mark needs", "marks need")} mending")
       }
     }
   }
