@@ -73,3 +73,10 @@ pub fn Span.never_negative(self) -> Span { Span { ..self, least: max(@least else
 pub fn Span.negated(self) -> Span {
   Span { least: @most.map(most => -most), most: @least.map(least => -least) }
 }
+
+// Every total of a number from each span.
+pub fn Span.plus(self, other: Span) -> Span {
+  Span { least: total(@least, other.least), most: total(@most, other.most) }
+}
+
+fn total(first: Int?, second: Int?) -> Int? { (try first) + (try second) }

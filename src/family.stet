@@ -14,6 +14,10 @@ pub type StatementId = index of Family.statements
 // Every tag in a statement is someone's, and every wedding in one has a statement of its marriage.
 pub data Family { people: People, statements: List<Statement> }
 
+pub fn Family.ids(self) -> List<StatementId> {
+  List.filled_by(@statements.size, at => StatementId.at(@statements, at))
+}
+
 pub data Mistakes { all: List<Mistake> }
 
 // `paragraph` is a story's position and a paragraph's.

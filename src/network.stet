@@ -1,0 +1,80 @@
+// Numbers a family's events, and turns its statements into limits on their years.
+import ./chains
+import ./facts { Event, Span }
+import ./family { Family, StatementId }
+import ./rules { Assumption, Gap }
+import ./timeline { Timeline, Verdict }
+
+// A limit comes from a statement, from an assumption, or from the two together.
+pub data Reason { statement: StatementId?, assumption: Assumption? }
+
+pub type Limit = chains.Limit<Reason>
+
+pub type Network {
+  pub readonly events: List<Event>,
+  numbers: Map<Event, Size>,
+  standing: List<Limit>,
+  by_statement: List<List<Limit>>,
+}
+
+pub fn Network.of(family: Family) -> Network {
+  var network = Network { events: [], numbers: Map(), standing: [], by_statement: [] }
+
+  // This has to be first, to get the number `timeline.year_zero`.
+  _ = network.add_event(:year_zero)
+  for person, _ in family.people.by_tag {
+    limits = network.add_gaps(rules.gaps_in_life(person), none)
+    network.standing.append(limits)
+  }
+
+  for id: StatementId, statement in family.statements {
+    limits = network.add_gaps(rules.gaps_in(statement.fact), id)
+    network.by_statement.push(limits)
+  }
+
+  network
+}
+
+fn Network.add_event(edit self, event: Event) -> Size {
+  if @numbers.get(event) is some(number) { return number }
+  @numbers[event] = @events.size
+  @events.push(event)
+  @events.size - 1
+}
+
+fn Network.add_gaps(edit self, gaps: [Gap], statement: StatementId?) -> List<Limit> {
+  var limits = List<Limit>()
+  for gap in gaps {
+    from = @add_event(gap.from)
+    to = @add_event(gap.to)
+    reason = Reason { statement, assumption: gap.assumption }
+    if gap.years.most is some(most) { limits.push(Limit { from, to, most, reason }) }
+    if gap.years.least is some(least) {
+      limits.push(Limit { from: to, to: from, most: -least, reason })
+    }
+  }
+
+  limits
+}
+
+pub fn Network.number(self, event: Event) -> Size {
+  @numbers.get(event) else panic("every birth, death and marked wedding has a number")
+}
+
+pub fn Network.limits_of(self, statement: StatementId) -> [Limit] { @by_statement[Int(statement)] }
+
+fn Network.limits_if(self, believed: [StatementId]) -> List<Limit> {
+  var limits = @standing
+  for statement in believed { limits.extend(@limits_of(statement)) }
+  limits
+}
+
+// Whether these statements can all be true.
+pub fn Network.judge(self, believed: [StatementId]) -> Verdict<Reason> {
+  timeline.judge(@events.size, @limits_if(believed))
+}
+
+// The statements have to be ones that can all be true.
+pub fn Network.timeline(self, believed: [StatementId]) -> Timeline<Reason> {
+  Timeline.of(@events.size, @limits_if(believed))
+}
