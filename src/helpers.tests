@@ -5,3 +5,41 @@ import ./story
 pub fn family_in(texts: [Str]) -> Family {
   family.gather(List.filled_by(texts.size, at => story.read("{at + 1}.txt", texts[at])), 3)
 }
+
+// Generated marks are about only four people and a few years, so that they often meet.
+pub type Who = a | b | c | d
+pub type Decade = Int where 185 <= it <= 195
+pub type Age = Int where 0 <= it <= 130
+
+pub type Remark =
+  | born(Who, Decade)
+  | born_about(Who, Decade)
+  | died(Who, Decade)
+  | married(Who, Who, Decade)
+  | aged_at_death(Who, Age, Who)
+  | older(Who, Who)
+  | child(Who, Who)
+  | mother(Who, Who)
+  | grandchild(Who, Who)
+
+fn Remark.mark(self) -> Text {
+  match self {
+    :born(who, decade) => "{who} born {decade}0"
+    :born_about(who, decade) => "{who} born about {decade}2"
+    :died(who, decade) => "{who} died {decade}0"
+    :married(who, spouse, _) if who == spouse => "{who} died"
+    :married(who, spouse, decade) => "{who} married {spouse} in {decade}5"
+    :aged_at_death(who, age, other) => "{who} aged {age} at {other}'s death"
+    :older(who, other) => "{who} older than {other}"
+    :child(who, parent) => "{who} child of {parent}"
+    :mother(who, child) => "{who} mother of {child}"
+    :grandchild(who, elder) => "{who} grandchild of {elder}"
+  }
+}
+
+// Everyone has the same name, and each remark has a sentence and a line of its own.
+pub fn story_of(remarks: [Remark]) -> Text {
+  var text = Who.all.map(who => "\{Pat = {who}}").join(", ") + ".\n"
+  for at, remark in remarks { text += "Remark number {at} \{{remark.mark()}}.\n" }
+  text
+}

@@ -1,0 +1,104 @@
+// Finds the statements that can't all be true. None of them is dropped, and none is preferred: they
+// are all disputed, and the years are worked out from the rest.
+import ./family { Family, StatementId }
+import ./network { Limit, Network }
+import ./rules { Assumption }
+
+pub type Trouble = years(out_by: Int, assumed: List<Assumption>)
+
+pub data Conflict { trouble: Trouble, statements: List<StatementId> }
+
+// `disputed` is in the order in which the statements came into dispute.
+pub type Disputes {
+  pub readonly conflicts: List<Conflict>,
+  pub readonly disputed: Set<StatementId>,
+}
+  // Every side of a conflict is disputed, and nothing is disputed without a conflict to show for
+  // it.
+  claim every conflict in @conflicts {
+    every id in conflict.statements { @disputed.has(id) }
+  }
+  claim every id in @disputed {
+    any conflict in @conflicts { conflict.statements.has(id) }
+  }
+
+fn Disputes.add(edit self, take conflict: Conflict) {
+  if @conflicts.any(known => known.statements == conflict.statements) { return }
+  @disputed.extend(conflict.statements)
+  @conflicts.push(conflict)
+}
+
+pub fn Disputes.trusted(self, family: Family) -> List<StatementId> {
+  family.ids().filter(id => not @disputed.has(id))
+}
+
+// Afterward the trusted statements can all be true, even together with any one that's disputed,
+// unless that one is impossible by itself.
+pub fn find(family: Family, network: Network) -> Disputes {
+  var disputes = Disputes { conflicts: [], disputed: Set() }
+  for pair in head_on(family, network) {
+    disputes.add(conflict_among(pair, network) else panic("opposite limits contradict each other"))
+  }
+
+  while conflict_among(disputes.trusted(family), network) is some(conflict) {
+    disputes.add(conflict)
+  }
+
+  // If three accounts differ, the third mustn't win just because the first two are in dispute.
+  var checked = 0
+  while disputes.disputed.keys().get(checked) is some(id) {
+    while conflict_among(disputes.trusted(family) + [id], network) is some(conflict) {
+      is_impossible_alone = conflict.statements == [id]
+      disputes.add(conflict)
+      if is_impossible_alone { break }
+    }
+
+    checked += 1
+  }
+
+  disputes
+}
+
+// Pairs that disagree about the same two events, such as two years for one birth. They're the
+// easiest to understand, so they're found before either side can be drawn into a longer conflict.
+fn head_on(family: Family, network: Network) -> List<List<StatementId>> {
+  var tightest = Map<(Size, Size), (Int, StatementId)>()
+  for id in family.ids() {
+    for limit in network.limits_of(id) {
+      edit known = tightest.get_or_insert((limit.from, limit.to), (limit.most, id))
+      if limit.most < known.0 { known = (limit.most, id) }
+    }
+  }
+
+  var pairs = List<List<StatementId>>()
+  for id in family.ids() {
+    for limit in network.limits_of(id) {
+      (most, rival) = tightest.get((limit.to, limit.from)) else continue
+      if limit.most + most < 0 { pairs.push([id, rival]) }
+    }
+  }
+
+  pairs
+}
+
+// Returns a conflict in which every statement plays a part: without any one, the others could be
+// true.
+fn conflict_among(believed: [StatementId], network: Network) -> Conflict? {
+  :impossible(blamed) = network.judge(believed) else return none
+  var conflict = conflict_in(blamed)
+  for suspect in copy conflict.statements {
+    if not conflict.statements.has(suspect) { continue }
+    others = conflict.statements.filter(id => id != suspect)
+    if network.judge(others) is :impossible(fewer) { conflict = conflict_in(fewer) }
+  }
+
+  conflict
+}
+
+fn conflict_in(blamed: [Limit]) -> Conflict {
+  assumed = Assumption.all.filter(known => blamed.any(limit => limit.reason.assumption == known))
+  Conflict {
+    trouble: :years(-blamed.sum(limit => limit.most), assumed),
+    statements: Set.of(blamed.filter_map(limit => limit.reason.statement)).keys().sorted(),
+  }
+}

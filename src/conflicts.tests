@@ -1,0 +1,58 @@
+import ./helpers { Remark, family_in, story_of }
+
+// Each conflict, as its marks with "; " between them.
+fn conflicts_in(marks: Str) -> List<Text> {
+  family = family_in([`{A = a} {B = b} {C = c} {D = d}`, marks])
+  find(family, Network.of(family)).conflicts.map(conflict => {
+    conflict.statements.map(id => family.statements[id].marks[0].text).join("; ")
+  })
+}
+
+test "accounts that overlap don't conflict" {
+  expect conflicts_in(`{a born about 1890} {a born 1893} {a aged 7 in 1901}`) == []
+}
+
+test "a conflict names only the statements that play a part" {
+  expect conflicts_in(`{a born 1890} {a died 1950} {b child of a} {c born 1800} {b born 1895}`)
+    == ["a born 1890; b child of a; b born 1895"]
+}
+
+test "a third account doesn't win because the first two disagree" {
+  expect conflicts_in(`{a born 1890} {a born 1895} {a died 1900} {a died aged 70}`)
+    == ["a born 1890; a born 1895", "a born 1890; a died 1900; a died aged 70"]
+}
+
+test "a majority doesn't win" {
+  expect conflicts_in(`{a born 1890} {a born about 1891} {a born 1899}`)
+    == ["a born 1890; a born 1899", "a born about 1891; a born 1899"]
+}
+
+test "a statement that's impossible by itself takes no other with it" {
+  expect conflicts_in(`{a born 1800} {a died aged 150}`) == ["a died aged 150"]
+}
+
+test "a conflict says how far out it is, and what it assumes" {
+  family = family_in([`{A = a} {B = b} {a died 1900} {a married b in 1904}`])
+  expect find(family, Network.of(family)).conflicts.map(conflict => conflict.trouble)
+    == [Trouble.years(4, [:spouse_alive])]
+}
+
+test "conflicts are real and minimal, and no disputed statement is overruled" (
+  remarks: List<Remark>,
+) {
+  family = family_in([story_of(remarks)])
+  network = Network.of(family)
+  disputes = find(family, network)
+  for conflict in disputes.conflicts {
+    expect network.judge(conflict.statements) is :impossible(_)
+    for id in conflict.statements {
+      expect network.judge(conflict.statements.filter(other => other != id)) is :possible(_)
+    }
+  }
+
+  trusted = disputes.trusted(family)
+  expect network.judge(trusted) is :possible(_)
+  for id in disputes.disputed {
+    expect network.judge(trusted + [id]) is :possible(_) or network.judge([id]) is :impossible(_)
+  }
+}
