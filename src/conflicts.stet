@@ -1,10 +1,16 @@
 // Finds the statements that can't all be true. None of them is dropped, and none is preferred: they
 // are all disputed, and the years are worked out from the rest.
+import ./facts { Kinship, Tag }
 import ./family { Family, StatementId }
+import ./kinship
 import ./network { Limit, Network }
 import ./rules { Assumption }
 
-pub type Trouble = years(out_by: Int, assumed: List<Assumption>)
+pub type Trouble =
+  | years(out_by: Int, assumed: List<Assumption>)
+  | own_ancestor
+  | more_than_one(role: Kinship, child: Tag)
+  | too_many_parents(child: Tag)
 
 pub data Conflict { trouble: Trouble, statements: List<StatementId> }
 
@@ -32,10 +38,11 @@ pub fn Disputes.trusted(self, family: Family) -> List<StatementId> {
   family.ids().filter(id => not @disputed.has(id))
 }
 
-// Afterward the trusted statements can all be true, even together with any one that's disputed,
-// unless that one is impossible by itself.
+// Afterward the years of the trusted statements can all be true, even together with any one that's
+// disputed, unless that one is impossible by itself.
 pub fn find(family: Family, network: Network) -> Disputes {
   var disputes = Disputes { conflicts: [], disputed: Set() }
+  for conflict in kinship.loops(family) + kinship.rival_parents(family) { disputes.add(conflict) }
   for pair in head_on(family, network) {
     disputes.add(conflict_among(pair, network) else panic("opposite limits contradict each other"))
   }

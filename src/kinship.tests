@@ -1,0 +1,43 @@
+import ./helpers { Remark, family_in, story_of }
+
+// Each conflict, as its trouble and the positions of its statements.
+fn conflicts_in(marks: Str) -> List<Text> {
+  family = family_in([`{A = a} {B = b} {C = c} {D = d}`, marks])
+  (loops(family) + rival_parents(family)).map(
+    conflict => "{conflict.trouble} {conflict.statements.map(id => Int(id))}"
+  )
+}
+
+test "a loop is found at any length, without the ties that only lead to it" {
+  expect conflicts_in(`{a child of a}`) == ["own_ancestor [0]"]
+  expect conflicts_in(`{d child of a} {a child of b} {b grandson of c} {a mother of c}`)
+    == ["own_ancestor [1, 2, 3]"]
+}
+
+test "two lines down from one ancestor aren't a loop" {
+  expect conflicts_in(`{a father of b and c} {d child of b and c} {d grandson of a}`) == []
+}
+
+test "nobody has two mothers, two fathers or three parents" {
+  expect conflicts_in(`{a child of b and c} {b mother of a} {c father of a}`) == []
+  expect conflicts_in(`{a child of b, c and d}`) == [`too_many_parents("a") [0, 1, 2]`]
+  expect conflicts_in(`{b mother of a} {c father of a} {d mother of a}`)
+    == [`more_than_one(mother, "a") [0, 2]`]
+  expect conflicts_in(`{b father of a} {c father of a}`) == [`more_than_one(father, "a") [0, 1]`]
+}
+
+test "a tie is in a loop just when it can be followed back to its start" (remarks: List<Remark>) {
+  family = family_in([story_of(remarks)])
+  descents = ties(family)  // No remark is about a brother or a sister.
+  looped = loops(family).flat_map(conflict => conflict.statements)
+  for stated in descents {
+    var reached = Set.of([stated.tie.person])
+    for _ in 0..family.people.by_tag.size {
+      for step in descents {
+        if reached.has(step.tie.relative) { _ = reached.add(step.tie.person) }
+      }
+    }
+
+    expect looped.has(stated.id) == reached.has(stated.tie.relative)
+  }
+}
