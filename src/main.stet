@@ -1,8 +1,12 @@
 // Reads the command line and the story files, and prints a report. Only this module uses ports.
 import cli
 import io
+import printf
 import system
-import ./family { Mistakes }
+import ./conflict_report
+import ./conflicts
+import ./family { Family, Mistakes }
+import ./network { Network }
 import ./numbers { Margin }
 import ./story { Story }
 
@@ -13,7 +17,8 @@ data Options {
 }
 
 type Command =
-  | clean(stories: Files)  // print the stories without their marks
+  | conflicts(stories: Files)  // quote the sentences that can't all be true
+  | clean(stories: Files)      // print the stories without their marks
 
 type Files = List<cli.File> where it.size > 0
 
@@ -26,7 +31,15 @@ fn read_story(path: Path) -> Story {
     fail Refusal { message: "{path} isn't plain text in UTF-8. Save it again in that form" }
   }
 
-  story.read(path.display(), text)
+  story.read(printf.replace_control_chars(path.display()), text)
+}
+
+fn read_stories(paths: [Path]) -> List<Story> { paths.map(path => read_story(path)) }
+
+// The order of the command line makes no difference to a family.
+fn read_family(files: Files, about: Margin) -> Family {
+  paths = files.map(file => file.path()).sorted_by(path => path.display())
+  family.gather(read_stories(paths), about)
 }
 
 fn clean_copies(stories: [Story], about: Margin) -> Text {
@@ -38,7 +51,14 @@ fn clean_copies(stories: [Story], about: Margin) -> Text {
 
 fn run(options: Options) -> u8 {
   match options.command {
-    :clean(files) => print(clean_copies(files.map(file => read_story(file.path())), options.about))
+    :conflicts(files) => {
+      found = read_family(files, options.about)
+      disputes = conflicts.find(found, Network.of(found))
+      print(conflict_report.report(found, disputes))
+      if not disputes.conflicts.is_empty() { return 1 }
+    }
+    :clean(files) =>
+      print(clean_copies(read_stories(files.map(file => file.path())), options.about))
   }
 
   0

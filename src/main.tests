@@ -39,3 +39,25 @@ test "clean doesn't drop words in braces that it can't understand" with scenario
     expect result.stderr.starts_with(`a.txt:1: {1 of 3}: expected a person's tag, but found "1"`)
   })
 }
+
+test "conflicts exits with 1 if there are any, whatever the order of the files" with scenarios {
+  with_tool(() => {
+    write_file("a.txt", `{Mary = mary} was born in 1890 {mary born 1890}.`)
+    write_file("b.txt", `No, about 1895 {mary born about 1895}.`)
+    expect run_command("conflicts a.txt") == CommandResult { stdout: "No conflicts were found.\n" }
+    expect run_command("conflicts --about 5 a.txt b.txt").exit_code == 0
+    for files in ["a.txt b.txt", "b.txt a.txt"] {
+      expect run_command("conflicts {files}") == CommandResult {
+        exit_code: 1,
+        stdout: """
+          Conflict 1: the dates are out by at least 2 years.
+            a.txt:1: "Mary was born in 1890."
+              \{mary born 1890}
+            b.txt:1: "No, about 1895."
+              \{mary born about 1895}
+
+          """,
+      }
+    }
+  })
+}

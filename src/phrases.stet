@@ -1,4 +1,5 @@
 // Reads what a mark says. README.md lists the forms.
+import printf
 import unicode
 import ./facts { Couple, Event, Kinship, Occurrence, Span, Tag, Tie }
 import ./numbers { Margin }
@@ -36,7 +37,7 @@ fn introduction(name: Str, written_tag: Str) -> Phrase {
     }
   }
 
-  :introduction(tag, name)
+  :introduction(tag, printf.replace_control_chars(name))
 }
 
 fn said_of(subject: Tag, edit rest: Words, about: Margin) -> List<Phrase> {

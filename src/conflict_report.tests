@@ -1,0 +1,48 @@
+import ./conflicts
+import ./helpers { Remark, family_in, story_of }
+import ./network { Network }
+
+fn report_on(texts: [Str]) -> Text {
+  family = family_in(texts)
+  report(family, conflicts.find(family, Network.of(family)))
+}
+
+test "a conflict quotes each of its sentences once, and what it assumes" {
+  expect report_on([
+    `{Tom = tom} was born in 1890 {tom born 1890}. He farmed.`,
+    `It rained. His son {Joe = joe} was born in 1895 {joe son of tom} {joe born 1895}.`,
+    `{tom born in 1890}`,
+  ]) == """
+    Conflict 1: the dates are out by at least 7 years.
+      1.txt:1: "Tom was born in 1890."
+        \{tom born 1890}
+      2.txt:1: "His son Joe was born in 1895."
+        \{joe son of tom}
+        \{joe born 1895}
+      3.txt:1: \{tom born in 1890}
+      Assuming that a parent is at least 12 years older than their child.
+
+    """
+}
+
+test "impossible kinship is named" {
+  text =
+    report_on([`{A = a} {B = b} {C = c} {a son of a, b and c} {a mother of c} {b mother of c}`])
+  expect text.lines().filter(line => line.starts_with("Conflict")).first_items(3) == [
+    "Conflict 1: this would make someone their own ancestor.",
+    "Conflict 2: A (a) is given more than two parents.",
+    "Conflict 3: C (c) is given more than one mother.",
+  ]
+}
+
+test "a sentence is quoted just when something in it is disputed" (remarks: List<Remark>) {
+  family = family_in([story_of(remarks)])
+  disputes = conflicts.find(family, Network.of(family))
+  lines = disputes.disputed.keys()
+    .flat_map(id => family.statements[id].marks)
+    .map(mark => mark.place.line)
+  text = report(family, disputes)
+  for at in 0..remarks.size {
+    expect text.contains("1.txt:{at + 2}: \"Remark number {at}.\"") == lines.has(at + 2)
+  }
+}
