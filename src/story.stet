@@ -129,11 +129,22 @@ fn close_up(edit prose: Text, after: Str) -> Str {
   }
 
   // The mark began its line. If it ended it too, the whole line goes.
-  rest = after.trim_start_chars(spaces)
+  rest = pull_up_punctuation(edit prose, after).trim_start_chars(spaces)
   next_line = rest.strip_prefix("\n") else rest.strip_prefix("\r\n")
   if next_line is none and not rest.is_empty() { return rest }
-  prose.truncate(trimmed_size)
+  prose.truncate(prose.trim_end_chars(spaces).size)
   next_line else rest
+}
+
+// Where a line was wrapped before a mark, the stop that follows the mark belongs on the line above.
+fn pull_up_punctuation(edit prose: Text, after: Str) -> Str {
+  (stops, rest) = unicode.split_prefix_where(
+    after,
+    c => c is '.' | ',' | ';' | ':' | '!' | '?' | '…' | ')' | '"' | '\'' | '”' | '’',
+  )
+  if prose.is_blank() or starts_a_word(rest) { return after }
+  prose.insert(prose.trim_end().size, stops)
+  rest
 }
 
 fn starts_a_word(text: Str) -> Bool {

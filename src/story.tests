@@ -15,6 +15,12 @@ test "a line or a paragraph of nothing but marks leaves no hole" {
   expect clean("\{m}\n\nOne\n\n\{n}") == "One\n"
 }
 
+test "a stop after a mark that begins a line isn't left stranded" {
+  expect clean("He was 25\n\{m}. She was\r\n  \{n} \{o}?”\r\nYes\n\{p}\"No\"")
+    == "He was 25.\nShe was?”\r\nYes\n\"No\""
+  expect read("a", "He was 25\n\{m}. She was").marks[0].sentence.value == "He was 25."
+}
+
 test "doubled braces are ordinary ones, and a byte-order mark is dropped" {
   expect clean("\u{feff}" + `a {{b}} [sic]`) == `a {b} [sic]`
 }
