@@ -38,6 +38,18 @@ pub fn Disputes.trusted(self, family: Family) -> List<StatementId> {
   family.ids().filter(id => not @disputed.has(id))
 }
 
+// The positions of the conflicts that any of these statements is in.
+pub fn Disputes.positions_with(self, statements: [StatementId]) -> List<Size> {
+  wanted = statements.filter(id => @disputed.has(id))
+  if wanted.is_empty() { return [] }
+  var positions = List<Size>()
+  for at, conflict in @conflicts {
+    if wanted.any(id => conflict.statements.has(id)) { positions.push(at) }
+  }
+
+  positions
+}
+
 // Afterward the years of the trusted statements can all be true, even together with any one that's
 // disputed, unless that one is impossible by itself.
 pub fn find(family: Family, network: Network) -> Disputes {

@@ -6,9 +6,11 @@ import system
 import ./conflict_report
 import ./conflicts
 import ./family { Family, Mistakes }
+import ./history { History }
 import ./network { Network }
 import ./numbers { Margin }
 import ./story { Story }
+import ./years_report
 
 // Turns marked family stories into a family tree.
 data Options {
@@ -17,6 +19,7 @@ data Options {
 }
 
 type Command =
+  | years(stories: Files)      // list the possible years of each birth, marriage and death
   | conflicts(stories: Files)  // quote the sentences that can't all be true
   | clean(stories: Files)      // print the stories without their marks
 
@@ -51,6 +54,7 @@ fn clean_copies(stories: [Story], about: Margin) -> Text {
 
 fn run(options: Options) -> u8 {
   match options.command {
+    :years(files) => print(years_report.report(History.of(read_family(files, options.about))))
     :conflicts(files) => {
       found = read_family(files, options.about)
       disputes = conflicts.find(found, Network.of(found))

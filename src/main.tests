@@ -61,3 +61,37 @@ test "conflicts exits with 1 if there are any, whatever the order of the files" 
     }
   })
 }
+
+test "years gives each range, and each side of a dispute" with scenarios {
+  with_tool(() => {
+    write_file(
+      "a",
+      `{Mary = mary} wed {Tom = tom} {mary married tom 1920} {mary aged about thirty at the wedding}.`,
+    )
+    write_file("b", "He died young \{tom died 1925}.\nOr not \{tom died 1960}. \{Mary = other}")
+    expect run_command("years a b").stdout == """
+      Mary (mary)
+        born     1886 to 1893
+        married  1920, to Tom (tom)
+        died     1920 to 2013 (no death is marked)
+
+      Tom (tom)
+        born     1800 to 1908
+        married  1920, to Mary (mary)
+        died     1920 to 2028
+                 1925 if b:1 is right [conflict 1]
+                 1960 if b:2 is right [conflict 1]
+
+      Mary (other)
+        born     year unknown
+        died     year unknown (no death is marked)
+
+      Conflict 1: the dates are out by at least 35 years.
+        b:1: "He died young."
+          \{tom died 1925}
+        b:2: "Or not."
+          \{tom died 1960}
+
+      """
+  })
+}

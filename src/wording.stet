@@ -1,5 +1,7 @@
 // The words that the reports share.
-import ./facts { Event }
+import ./conflicts { Disputes }
+import ./facts { Event, Span }
+import ./family { StatementId }
 import ./people { People }
 import ./rules { Assumption }
 import ./story { Mark }
@@ -15,6 +17,23 @@ pub fn event(people: People, which: Event) -> Text {
     :wedding(couple) =>
       "the wedding of {person(people, couple.first)} and {person(people, couple.second)}"
   }
+}
+
+pub fn years(span: Span) -> Text {
+  match (span.least, span.most) {
+    (some(least), some(most)) => if least == most { "{least}" } else { "{least} to {most}" }
+    (some(least), none) => "{least} or later"
+    (none, some(most)) => "{most} or earlier"
+    (none, none) => "year unknown"
+  }
+}
+
+// Points to the conflicts that these statements are in, as in " [conflicts 1, 3]". It's empty if
+// there are none.
+pub fn dispute(disputes: Disputes, statements: [StatementId]) -> Text {
+  numbers = disputes.positions_with(statements).map(at => "{at + 1}")
+  if numbers.is_empty() { return "" }
+  " [{if numbers.size == 1 { "conflict" } else { "conflicts" }} {numbers.join(", ")}]"
 }
 
 // Quotes each sentence once, with those of these marks that are in it.

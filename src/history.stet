@@ -1,0 +1,98 @@
+// Everything that has been worked out about a family, for the reports to read.
+import ./conflicts { Disputes }
+import ./facts { Couple, Event, Span, Tag }
+import ./family { Family, StatementId }
+import ./network { Network, Reason }
+import ./timeline { Bound, Timeline }
+
+// An event's years, with the reasons for each end.
+pub data Range { earliest: Bound<Reason>?, latest: Bound<Reason>? }
+
+pub fn Range.years(self) -> Span { Span { least: @earliest?.year, most: @latest?.year } }
+
+// What an event's years would be if one disputed statement were right.
+pub data Account { statement: StatementId, range: Range }
+
+pub data Marriage { statement: StatementId, couple: Couple, spouse: Tag }
+
+pub type History {
+  pub readonly family: Family,
+  pub readonly disputes: Disputes,
+  network: Network,
+  trusted: Timeline<Reason>,
+  accounts_by_event: Map<Event, List<Account>> = Map(),
+  marriages_by_person: Map<Tag, List<Marriage>> = Map(),
+  marked_events: Set<Event> = Set(),
+}
+
+pub fn History.of(take family: Family) -> History {
+  network = Network.of(family)
+  disputes = conflicts.find(family, network)
+  believed = disputes.trusted(family)
+  ids = family.ids()
+  var history = History { trusted: network.timeline(believed), family, disputes, network }
+  for id in ids { history.add_statement(id, believed) }
+  history
+}
+
+fn History.add_statement(edit self, id: StatementId, believed: [StatementId]) {
+  match copy @family.statements[id].fact {
+    :kin(_) => {}
+    :married(couple) => for (person, spouse) in [
+      (couple.first, couple.second),
+      (couple.second, couple.first),
+    ] {
+      @marriages_by_person.get_or_insert(person, [])
+        .push(Marriage { statement: id, couple, spouse })
+    }
+    :dated(dating) => {
+      events =
+        Set.of([dating.what.event(), dating.anchor]).keys().filter(event => event != :year_zero)
+      @marked_events.extend(events)
+      if @disputes.disputed.has(id) { @add_accounts(id, events, believed) }
+    }
+  }
+}
+
+fn History.add_accounts(edit self, id: StatementId, events: [Event], believed: [StatementId]) {
+  if @network.judge([id]) is :impossible(_) { return }
+  supposed = @network.timeline(believed + [id])
+  for event in events {
+    range = range_in(supposed, @network.number(event))
+    if range.years() == @range(event).years() { continue }
+    @accounts_by_event.get_or_insert(event, []).push(Account { statement: id, range })
+  }
+}
+
+fn range_in(years: Timeline<Reason>, event: Size) -> Range {
+  Range { earliest: years.earliest(event), latest: years.latest(event) }
+}
+
+// This rests on no disputed statement.
+pub fn History.range(self, event: Event) -> Range { range_in(@trusted, @network.number(event)) }
+
+pub fn History.accounts(self, event: Event) -> [Account] { @accounts_by_event.get(event) else [] }
+
+// Someone whose death no mark mentions may well be alive.
+pub fn History.has_died(self, person: Str) -> Bool { @marked_events.has(:death(person)) }
+
+// They're in order of time, as far as that's known.
+pub fn History.marriages(self, person: Str) -> List<Marriage> {
+  (@marriages_by_person.get(person) else []).sorted_by(each => @order(:wedding(each.couple)))
+}
+
+// A key that sorts events by the middle of their ranges, with the undated ones last. A disputed
+// event goes by its first account, since its trusted range may span a lifetime.
+pub fn History.order(self, event: Event) -> (Bool, Int) {
+  years = if @accounts(event).first() is some(first) {
+    first.range.years()
+  } else {
+    @range(event).years()
+  }
+
+  match (years.least, years.most) {
+    (some(least), some(most)) => (false, least + most)
+    (some(year), none) | (none, some(year)) => (false, 2 * year)
+    (none, none) => (true, 0)
+  }
+}

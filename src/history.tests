@@ -1,0 +1,54 @@
+import ./helpers { Remark, Who, family_in, story_of }
+
+fn history_of(marks: Str) -> History { History.of(family_in([`{A = a} {B = b} {C = c}`, marks])) }
+
+test "both sides of a conflict are kept, and the range rests on neither" {
+  history = history_of(`{a born 1890} {a born 1895} {a died 1950}`)
+  expect history.range(:birth("a")).years() == Span { least: 1830, most: 1950 }
+  expect history.accounts(:birth("a")).map(account => account.range.years())
+    == [Span.exactly(1890), Span.exactly(1895)]
+}
+
+test "a conflict leaves the years of other people alone" {
+  history = history_of(`{a born 1890} {a born 1895} {b born 1920} {b child of a} {c twin of b}`)
+  expect history.range(:birth("c")).years() == Span.exactly(1920)
+}
+
+test "marriages are in order of time" {
+  history = history_of(`{a married b in 1930} {c married a in 1920}`)
+  expect history.marriages("a").map(marriage => marriage.spouse) == ["c", "b"]
+}
+
+// The statements that the ends of a range cite.
+fn cited(range: Range) -> List<StatementId> {
+  [range.earliest, range.latest]
+    .filter_map(end => end)
+    .flat_map(bound => bound.because.filter_map(link => link.reason.statement))
+}
+
+test "the statements that a range cites are trusted, and give that range alone" (
+  remarks: List<Remark>,
+) {
+  history = History.of(family_in([story_of(remarks)]))
+  for event in history.network.events[1..] {
+    number = history.network.number(event)
+    range = history.range(event)
+    expect cited(range).all(id => not history.disputes.disputed.has(id))
+    expect range_in(history.network.timeline(cited(range)), number).years() == range.years()
+    for account in history.accounts(event) {
+      behind = cited(account.range)
+      expect behind.all(id => id == account.statement or not history.disputes.disputed.has(id))
+      expect range_in(history.network.timeline(behind), number).years() == account.range.years()
+    }
+  }
+}
+
+test "no stated year of birth is lost" (remarks: List<Remark>) {
+  history = History.of(family_in([story_of(remarks)]))
+  for remark in remarks {
+    :born(who, decade) = remark else continue
+    birth = Event.birth(who.name)
+    shown = [history.range(birth)] + history.accounts(birth).map(account => account.range)
+    expect shown.any(range => range.years() == Span.exactly(decade * 10))
+  }
+}

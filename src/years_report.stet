@@ -1,0 +1,38 @@
+// Lists the earliest and latest year of each birth, marriage and death.
+import ./conflict_report
+import ./facts { Event }
+import ./history { Account, History }
+import ./wording { indented }
+
+pub fn report(history: History) -> Text {
+  people = history.family.people.by_tag.keys().map(person => life(history, person))
+  wording.page(people + conflict_report.blocks(history.family, history.disputes))
+}
+
+fn life(history: History, person: Str) -> List<Text> {
+  var lines = event_lines(history, "born", :birth(person), "")
+  for marriage in history.marriages(person) {
+    spouse = wording.person(history.family.people, marriage.spouse)
+    dispute = wording.dispute(history.disputes, [marriage.statement])
+    lines.extend(
+      event_lines(history, "married", :wedding(marriage.couple), ", to {spouse}{dispute}")
+    )
+  }
+
+  doubt = if history.has_died(person) { "" } else { " (no death is marked)" }
+  lines.extend(event_lines(history, "died", :death(person), doubt))
+  [wording.person(history.family.people, person)] + indented(lines)
+}
+
+const label_width = 9
+
+fn event_lines(history: History, label: Str, event: Event, suffix: Str) -> List<Text> {
+  first = "{label.pad_end(label_width)}{wording.years(history.range(event).years())}{suffix}"
+  [first] + history.accounts(event).map(each => " ".repeat(label_width) + account(history, each))
+}
+
+fn account(history: History, told: Account) -> Text {
+  place = history.family.statements[told.statement].marks[0].place
+  dispute = wording.dispute(history.disputes, [told.statement])
+  "{wording.years(told.range.years())} if {place} is right{dispute}"
+}
