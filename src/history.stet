@@ -73,6 +73,9 @@ pub fn History.range(self, event: Event) -> Range { range_in(@trusted, @network.
 
 pub fn History.accounts(self, event: Event) -> [Account] { @accounts_by_event.get(event) else [] }
 
+// The event that a limit in a Range means by this number.
+pub fn History.event(self, number: Size) -> read Event { @network.events[number] }
+
 // Someone whose death no mark mentions may well be alive.
 pub fn History.has_died(self, person: Str) -> Bool { @marked_events.has(:death(person)) }
 

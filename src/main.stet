@@ -3,13 +3,16 @@ import cli
 import io
 import printf
 import system
+import unicode
 import ./conflict_report
 import ./conflicts
+import ./facts { Tag }
 import ./family { Family, Mistakes }
 import ./history { History }
 import ./network { Network }
 import ./numbers { Margin }
 import ./story { Story }
+import ./why_report
 import ./years_report
 
 // Turns marked family stories into a family tree.
@@ -19,9 +22,10 @@ data Options {
 }
 
 type Command =
-  | years(stories: Files)      // list the possible years of each birth, marriage and death
-  | conflicts(stories: Files)  // quote the sentences that can't all be true
-  | clean(stories: Files)      // print the stories without their marks
+  | years(stories: Files)           // list the possible years of each birth, marriage and death
+  | why(tag: Text, stories: Files)  // trace one person's years to the sentences behind them
+  | conflicts(stories: Files)       // quote the sentences that can't all be true
+  | clean(stories: Files)           // print the stories without their marks
 
 type Files = List<cli.File> where it.size > 0
 
@@ -45,6 +49,15 @@ fn read_family(files: Files, about: Margin) -> Family {
   family.gather(read_stories(paths), about)
 }
 
+fn find_person(found: Family, typed: Str) -> Tag {
+  tag = unicode.name_key(typed)
+  if not found.people.by_tag.has(tag) {
+    fail Refusal { message: "nobody has the tag {typed}. The years command shows everyone's tag" }
+  }
+
+  tag
+}
+
 fn clean_copies(stories: [Story], about: Margin) -> Text {
   family.check_marks(stories, about)  // A mark that isn't understood may be prose.
   stories
@@ -55,6 +68,11 @@ fn clean_copies(stories: [Story], about: Margin) -> Text {
 fn run(options: Options) -> u8 {
   match options.command {
     :years(files) => print(years_report.report(History.of(read_family(files, options.about))))
+    :why(typed, files) => {
+      found = read_family(files, options.about)
+      person = find_person(found, typed)
+      print(why_report.report(History.of(found), person))
+    }
     :conflicts(files) => {
       found = read_family(files, options.about)
       disputes = conflicts.find(found, Network.of(found))

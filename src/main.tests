@@ -95,3 +95,12 @@ test "years gives each range, and each side of a dispute" with scenarios {
       """
   })
 }
+
+test "why takes a tag in any case, and not a name" with scenarios {
+  with_tool(() => {
+    write_file("a", `{Mary = gran} {gran born 1890}`)
+    expect run_command("why Gran a").stdout.starts_with("The birth of Mary (gran): 1890\n")
+    expect run_command("why Mary a")
+      == refusal("nobody has the tag Mary. The years command shows everyone's tag")
+  })
+}

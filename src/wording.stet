@@ -2,6 +2,7 @@
 import ./conflicts { Disputes }
 import ./facts { Event, Span }
 import ./family { StatementId }
+import ./history { Account, History }
 import ./people { People }
 import ./rules { Assumption }
 import ./story { Mark }
@@ -34,6 +35,15 @@ pub fn dispute(disputes: Disputes, statements: [StatementId]) -> Text {
   numbers = disputes.positions_with(statements).map(at => "{at + 1}")
   if numbers.is_empty() { return "" }
   " [{if numbers.size == 1 { "conflict" } else { "conflicts" }} {numbers.join(", ")}]"
+}
+
+pub fn account(history: History, told: Account) -> Text {
+  place = history.family.statements[told.statement].marks[0].place
+  "{years(told.range.years())} if {place} is right{dispute(history.disputes, [told.statement])}"
+}
+
+pub fn doubt_of_death(history: History, tag: Str) -> Str {
+  if history.has_died(tag) { "" } else { " (no death is marked)" }
 }
 
 // Quotes each sentence once, with those of these marks that are in it.

@@ -1,7 +1,7 @@
 // Lists the earliest and latest year of each birth, marriage and death.
 import ./conflict_report
 import ./facts { Event }
-import ./history { Account, History }
+import ./history { History }
 import ./wording { indented }
 
 pub fn report(history: History) -> Text {
@@ -19,8 +19,9 @@ fn life(history: History, person: Str) -> List<Text> {
     )
   }
 
-  doubt = if history.has_died(person) { "" } else { " (no death is marked)" }
-  lines.extend(event_lines(history, "died", :death(person), doubt))
+  lines.extend(
+    event_lines(history, "died", :death(person), wording.doubt_of_death(history, person))
+  )
   [wording.person(history.family.people, person)] + indented(lines)
 }
 
@@ -28,11 +29,6 @@ const label_width = 9
 
 fn event_lines(history: History, label: Str, event: Event, suffix: Str) -> List<Text> {
   first = "{label.pad_end(label_width)}{wording.years(history.range(event).years())}{suffix}"
-  [first] + history.accounts(event).map(each => " ".repeat(label_width) + account(history, each))
-}
-
-fn account(history: History, told: Account) -> Text {
-  place = history.family.statements[told.statement].marks[0].place
-  dispute = wording.dispute(history.disputes, [told.statement])
-  "{wording.years(told.range.years())} if {place} is right{dispute}"
+  [first]
+    + history.accounts(event).map(each => " ".repeat(label_width) + wording.account(history, each))
 }
