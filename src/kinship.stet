@@ -13,18 +13,27 @@ pub fn ties(family: Family) -> List<StatedTie> {
   })
 }
 
-// Every tie that helps to make someone their own ancestor. Loops that touch are one conflict.
-pub fn loops(family: Family) -> List<Conflict> {
-  descents = ties(family).filter(stated => stated.tie.kinship.is_ancestor)
-  edges = descents.map(stated => (stated.tie.relative, stated.tie.person))
-  var group_of = Map<Tag, Size>()
-  for group, members in graph.strongly_connected_components(family.people.by_tag.keys(), edges) {
-    for person in members { group_of[person] = group }
+fn descents(family: Family) -> List<StatedTie> {
+  ties(family).filter(stated => stated.tie.kinship.is_ancestor)
+}
+
+// An ancestor has a higher rank than a descendant, except in a loop, where everyone's is the same.
+pub fn ranks(family: Family) -> Map<Tag, Size> {
+  edges = descents(family).map(stated => (stated.tie.relative, stated.tie.person))
+  var found = Map<Tag, Size>()
+  for rank, members in graph.strongly_connected_components(family.people.by_tag.keys(), edges) {
+    for person in members { found[person] = rank }
   }
 
-  descents
-    .filter(stated => group_of[stated.tie.relative] == group_of[stated.tie.person])
-    .group_by(stated => group_of[stated.tie.person])
+  found
+}
+
+// Every tie that helps to make someone their own ancestor. Loops that touch are one conflict.
+pub fn loops(family: Family) -> List<Conflict> {
+  rank_of = ranks(family)
+  descents(family)
+    .filter(stated => rank_of[stated.tie.relative] == rank_of[stated.tie.person])
+    .group_by(stated => rank_of[stated.tie.person])
     .map((_, looped) => Conflict { trouble: :own_ancestor, statements: ids(looped) })
 }
 

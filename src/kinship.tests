@@ -28,12 +28,12 @@ test "nobody has two mothers, two fathers or three parents" {
 
 test "a tie is in a loop just when it can be followed back to its start" (remarks: List<Remark>) {
   family = family_in([story_of(remarks)])
-  descents = ties(family)  // No remark is about a brother or a sister.
+  stated_ties = ties(family)  // No remark is about a brother or a sister.
   looped = loops(family).flat_map(conflict => conflict.statements)
-  for stated in descents {
+  for stated in stated_ties {
     var reached = Set.of([stated.tie.person])
     for _ in 0..family.people.by_tag.size {
-      for step in descents {
+      for step in stated_ties {
         if reached.has(step.tie.relative) { _ = reached.add(step.tie.person) }
       }
     }
