@@ -12,6 +12,7 @@ import ./history { History }
 import ./network { Network }
 import ./numbers { Margin }
 import ./story { Story }
+import ./tree_report
 import ./why_report
 import ./years_report
 
@@ -22,14 +23,20 @@ data Options {
 }
 
 type Command =
-  | years(stories: Files)           // list the possible years of each birth, marriage and death
-  | why(tag: Text, stories: Files)  // trace one person's years to the sentences behind them
-  | conflicts(stories: Files)       // quote the sentences that can't all be true
-  | clean(stories: Files)           // print the stories without their marks
+  | tree(stories: Files, TreeOptions)  // print a numbered list of descendants
+  | years(stories: Files)              // list the possible years of each birth, marriage and death
+  | why(tag: Text, stories: Files)     // trace one person's years to the sentences behind them
+  | conflicts(stories: Files)          // quote the sentences that can't all be true
+  | clean(stories: Files)              // print the stories without their marks
+
+data TreeOptions {
+  from: Text?,  // list only the descendants of the person with this tag
+}
 
 type Files = List<cli.File> where it.size > 0
 
 Options is cli.Cli { about as "--about YEARS", command as "COMMAND" }
+TreeOptions is cli.Cli { from as "--from TAG" }
 
 data Refusal { message: Text }
 
@@ -67,6 +74,11 @@ fn clean_copies(stories: [Story], about: Margin) -> Text {
 
 fn run(options: Options) -> u8 {
   match options.command {
+    :tree(files, tree) => {
+      found = read_family(files, options.about)
+      top = tree.from.map(typed => find_person(found, typed))
+      print(tree_report.report(History.of(found), top))
+    }
     :years(files) => print(years_report.report(History.of(read_family(files, options.about))))
     :why(typed, files) => {
       found = read_family(files, options.about)

@@ -104,3 +104,12 @@ test "why takes a tag in any case, and not a name" with scenarios {
       == refusal("nobody has the tag Mary. The years command shows everyone's tag")
   })
 }
+
+test "tree can start from one person" with scenarios {
+  with_tool(() => {
+    write_file("a", `{Ann = ann} {Joe = joe} {Sue = sue} {ann mother of joe} {joe father of sue}`)
+    expect run_command("tree a --from joe")
+      == CommandResult { stdout: "1 Joe\n  child of Ann\n  1.1 Sue\n      child of Joe\n" }
+    expect run_command("tree a --from pat").exit_code == 2
+  })
+}

@@ -1,0 +1,80 @@
+import ./helpers { Remark, Who, family_in, story_of }
+
+// The tree without its conflicts. Each letter of `tags` is a person.
+fn tree_of(tags: Str, marks: Str) -> List<Text> {
+  cast = tags.char_list().map(tag => "\{{"{tag}".upper_ascii()} = {tag}}").join(" ")
+  text = report(History.of(family_in([cast, marks])), none)
+  text.cut_text("\nConflict").0.lines().map(line => copy line)
+}
+
+test "children are listed eldest first, and someone who married in has no branch" {
+  expect tree_of(
+    "abcd",
+    `{b married a 1900} {a father of c and d} {c born 1905} {d born 1901} {a died}`,
+  )
+    == [
+      "1 A, born 1815 to 1888, died 1904 to 2008",
+      "  married 1900: B, born 1780 to 1888",
+      "  1.1 D, born 1901",
+      "      child of A",
+      "  1.2 C, born 1905",
+      "      child of A",
+    ]
+}
+
+test "two branches that meet point to each other" {
+  expect tree_of(
+    "abcde",
+    `{a mother of b} {c mother of d} {b married d} {e child of b and d} {a sister of c}`,
+  )
+    == [
+      "1 A",
+      "  sibling of C",
+      "  1.1 B",
+      "      child of A",
+      "      married: D (see 2.1)",
+      "    1.1.1 E",
+      "          child of B and D",
+      "",
+      "2 C",
+      "  sibling of A",
+      "  2.1 D",
+      "      child of C",
+      "      married: B (see 1.1)",
+      "    2.1.1 E: see 1.1.1",
+    ]
+}
+
+test "both of two rival mothers keep the child" {
+  expect tree_of("abc", `{a mother of c} {b mother of c}`)
+    == ["1 A", "  1.1 C", "      child of A and B [conflict 1]", "", "2 B", "  2.1 C: see 1.1"]
+}
+
+test "people in a loop are listed, but not as each other's ancestors" {
+  note = "  some kinship is left out, as it forms a loop [conflict 1]"
+  expect tree_of("ab", `{a father of b} {b grandmother of a}`) == ["1 A", note, "", "2 B", note]
+}
+
+test "everyone is in the tree, and never under themselves or as their own child" (
+  remarks: List<Remark>,
+) {
+  page = report(History.of(family_in([story_of(remarks)])), none)
+  (text, _) = page.cut_text("\nConflict")
+  expect Who.all.all(who => text.contains("Pat ({who})"))
+
+  // This reads the printed lines, such as "1.2 Pat (b)" and "child of Pat (a)".
+  var by_number = Map<Text, Text>(), current = ""
+  for line in text.lines().filter(line => not line.is_blank()) {
+    words = line.words().list()
+    if words[0][0].is_digit() {
+      current = words[2].first_bytes(3)
+      for number, person in by_number {
+        expect person != current or not words[0].starts_with("{number}.")
+      }
+
+      by_number[words[0]] = current
+    } else if words[0] is "child" | "grandchild" {
+      expect not line.contains(current)
+    }
+  }
+}
