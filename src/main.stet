@@ -16,7 +16,7 @@ import ./tree_report
 import ./why_report
 import ./years_report
 
-// Turns marked family stories into a family tree.
+// Turns marked family stories into a family tree. STORIES are text files, or folders of them.
 data Options {
   about: Margin = 3,  // how many years either way "about" allows
   command: Command,
@@ -40,19 +40,43 @@ TreeOptions is cli.Cli { from as "--from TAG" }
 
 data Refusal { message: Text }
 
-fn read_story(path: Path) -> Story {
-  text = io.read_text(path) catch io.Error { reason: :not_utf8, .. } {
-    fail Refusal { message: "{path} isn't plain text in UTF-8. Save it again in that form" }
-  }
+// A folder stands for the .txt and .md files in it and below it, apart from hidden ones.
+fn story_paths(file: cli.File) -> List<Path> {
+  path = file.path()
+  if io.stat(path)?.kind != :folder { return [path] }
+  found = io.walk(path, enter: below => not is_hidden(below)).filter(entry => {
+    name = entry.name.lower_ascii()
+    entry.stat.kind != :folder
+      and not is_hidden(name)
+      and (name.ends_with(".txt") or name.ends_with(".md"))
+  })
 
-  story.read(printf.replace_control_chars(path.display()), text)
+  if found.is_empty() { fail Refusal { message: "{path} has no .txt or .md files" } }
+  found.map(entry => entry.path)
 }
 
-fn read_stories(paths: [Path]) -> List<Story> { paths.map(path => read_story(path)) }
+fn is_hidden(path: Str) -> Bool { path.starts_with(".") or path.contains("/.") }
+
+// A file that's named twice is read once, or everyone in it would be introduced twice.
+fn read_stories(paths: [Path]) -> List<Story> {
+  var stories = List<Story>(), paths_by_text = Map<Text, List<Path>>()
+  for path in paths {
+    text = io.read_text(path) catch io.Error { reason: :not_utf8, .. } {
+      fail Refusal { message: "{path} isn't plain text in UTF-8. Save it again in that form" }
+    }
+
+    edit alike = paths_by_text.get_or_insert(text, [])
+    if alike.any(other => io.is_same_file(path, other)) { continue }
+    alike.push(path)
+    stories.push(story.read(printf.replace_control_chars(path.display()), text))
+  }
+
+  stories
+}
 
 // The order of the command line makes no difference to a family.
 fn read_family(files: Files, about: Margin) -> Family {
-  paths = files.map(file => file.path()).sorted_by(path => path.display())
+  paths = files.flat_map(file => story_paths(file)).sorted_by(path => path.display())
   family.gather(read_stories(paths), about)
 }
 
@@ -92,7 +116,7 @@ fn run(options: Options) -> u8 {
       if not disputes.conflicts.is_empty() { return 1 }
     }
     :clean(files) =>
-      print(clean_copies(read_stories(files.map(file => file.path())), options.about))
+      print(clean_copies(read_stories(files.flat_map(file => story_paths(file))), options.about))
   }
 
   0

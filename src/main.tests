@@ -113,3 +113,17 @@ test "tree can start from one person" with scenarios {
     expect run_command("tree a --from pat").exit_code == 2
   })
 }
+
+test "a folder stands for its stories, and each is read once" with scenarios {
+  with_tool(() => {
+    write_file("s/b.TXT", `{Ann = ann}`)
+    write_file("s/early/a.md", `{Joe = joe} {joe son of ann}`)
+    for other in ["s/photo.jpg", "s/.draft.txt", "s/.old/c.txt", "t/x.doc"] {
+      write_file(other, "}")
+    }
+
+    expect run_command("clean s s/b.TXT ./s/early") == CommandResult { stdout: "Ann\n\nJoe\n" }
+    expect run_command("tree s s").stdout == "1 Ann\n  1.1 Joe\n      child of Ann\n"
+    expect run_command("tree t") == refusal("t has no .txt or .md files")
+  })
+}
