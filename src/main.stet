@@ -77,7 +77,12 @@ fn read_stories(paths: [Path]) -> List<Story> {
 // The order of the command line makes no difference to a family.
 fn read_family(files: Files, about: Margin) -> Family {
   paths = files.flat_map(file => story_paths(file)).sorted_by(path => path.display())
-  family.gather(read_stories(paths), about)
+  found = family.gather(read_stories(paths), about)
+  if found.people.by_tag.is_empty() {
+    fail Refusal { message: "nobody is marked yet. Introduce someone with \{Mary Walsh = mary}" }
+  }
+
+  found
 }
 
 fn find_person(found: Family, typed: Str) -> Tag {

@@ -127,3 +127,11 @@ test "a folder stands for its stories, and each is read once" with scenarios {
     expect run_command("tree t") == refusal("t has no .txt or .md files")
   })
 }
+
+test "stories with nobody marked aren't passed as free of conflicts" with scenarios {
+  with_tool(() => {
+    write_file("a", "Mary was born in 1890, or else in 1895.\n")
+    expect run_command("{each("tree", "years", "conflicts")} a")
+      == refusal(`nobody is marked yet. Introduce someone with {Mary Walsh = mary}`)
+  })
+}
