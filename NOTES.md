@@ -16,3 +16,26 @@
 5. Conflicting statements are both kept, and neither wins.
 6. Nobody is ever listed as their own ancestor.
 7. My stories are never changed, and a clean copy loses nothing but the marks.
+
+## Other rules
+- Dates are calendar years, written with four digits. "The 1900s" is refused, as it may be a century.
+- Someone aged 30 was born 30 or 31 calendar years before, and was alive at the time.
+- "Two years after" and "two years older" allow one calendar year more or less.
+- "Before 1900" rules out 1900. "Before" an event, and "older than", allow the same year.
+- A mother is alive at her child's birth. Any other parent may have died the year before.
+- Twins are born in the same year, siblings within 50 years, and a grandparent 24 to 180 years before.
+- A couple has one wedding. A mark can only mention it if some mark says that they married.
+- "His" and "her" aren't understood in a mark, since they could mean anyone.
+- A mark between two sentences is quoted with the one before it. In a paragraph of nothing but marks,
+  it's quoted alone.
+- A mark that isn't understood stops every command. `clean` doesn't need the stories that introduce
+  its tags, and prints stories in the order given. The other commands read them in order of name.
+- Not every combination of statements that conflicts is listed, so mending one conflict may reveal
+  another. No single disputed statement contradicts the undisputed ones' years, unless it's impossible
+  by itself.
+- The tree leaves out every tie in an ancestry loop, and says so. Other disputed kinship stays in it,
+  with its conflict's number, but narrows no years.
+- The tree shows a death only if a mark mentions it, since the person may be alive.
+- Children are ordered by the middle of their range of birth years, with the undated ones last.
+- Someone who descends by two lines has a number in each, and their children are under the first.
+- Someone who only married into the family is shown beside their spouse, with no number.
