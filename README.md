@@ -90,7 +90,8 @@ Checked on every call, by a check that's proved:
 Only tested:
 - Ranges are as narrow as the limits allow, and rest on no disputed statement.
 - A conflict over dates quotes no statement that it could do without.
-- Ancestry loops and rival parents are reported, and everyone appears in the tree.
+- Ancestry loops, rival parents and other impossible kinship are reported.
+- Everyone appears in the tree.
 - A clean copy loses nothing but the marks and the space around them.
 
 The program can't write any file: package.stet only lets it read what the command line names.

@@ -32,5 +32,9 @@ fn headline(family: Family, trouble: Trouble) -> Text {
       "{wording.person(family.people, child)} is given more than one {role}"
     :too_many_parents(child) =>
       "{wording.person(family.people, child)} is given more than two parents"
+    :mother_and_father(parent) =>
+      "{wording.person(family.people, parent)} is both a mother and a father"
+    :sibling_and_ancestor => "this would make someone the ancestor of their own brother or sister"
+    :no_shared_parent => "these brothers or sisters would have no parent in common"
   }
 }

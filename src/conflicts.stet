@@ -11,6 +11,9 @@ pub type Trouble =
   | own_ancestor
   | more_than_one(role: Kinship, child: Tag)
   | too_many_parents(child: Tag)
+  | mother_and_father(parent: Tag)
+  | sibling_and_ancestor
+  | no_shared_parent
 
 pub data Conflict { trouble: Trouble, statements: List<StatementId> }
 
@@ -54,7 +57,7 @@ pub fn Disputes.positions_with(self, statements: [StatementId]) -> List<Size> {
 // disputed, unless that one is impossible by itself.
 pub fn find(family: Family, network: Network) -> Disputes {
   var disputes = Disputes { conflicts: [], disputed: Set() }
-  for conflict in kinship.loops(family) + kinship.rival_parents(family) { disputes.add(conflict) }
+  for conflict in kinship.all_conflicts(family) { disputes.add(conflict) }
   for pair in head_on(family, network) {
     disputes.add(conflict_among(pair, network) else panic("opposite limits contradict each other"))
   }

@@ -38,7 +38,7 @@ pub fn loops(family: Family) -> List<Conflict> {
 }
 
 // Two mothers, two fathers or three parents.
-pub fn rival_parents(family: Family) -> List<Conflict> {
+fn rival_parents(family: Family) -> List<Conflict> {
   var found = List<Conflict>()
   by_child = ties(family)
     .filter(stated => stated.tie.kinship.is_parent)
@@ -59,6 +59,50 @@ pub fn rival_parents(family: Family) -> List<Conflict> {
   }
 
   found
+}
+
+// This usually means that two people have been given one tag.
+fn mothers_who_are_fathers(family: Family) -> List<Conflict> {
+  by_parent = ties(family)
+    .filter(stated => stated.tie.kinship is :mother | :father)
+    .group_by(stated => stated.tie.relative)
+  by_parent.filter_map((parent, roles) => {
+    if roles.all(stated => stated.tie.kinship == roles[0].tie.kinship) { return none }
+    Conflict { trouble: :mother_and_father(parent), statements: ids(roles) }
+  })
+}
+
+// Siblings of whom one is the other's parent or grandparent, or who have no parent in common.
+fn false_siblings(family: Family) -> List<Conflict> {
+  var found = List<Conflict>()
+  by_descendant = descents(family).group_by(stated => stated.tie.person)
+  for stated in ties(family).filter(stated => stated.tie.kinship is :sibling | :twin) {
+    pair = [stated.tie.relative, stated.tie.person]
+    elders = pair.flat_map(person => by_descendant.get(person) else [])
+    for elder in elders {
+      if not pair.has(elder.tie.relative) or elder.tie.relative == elder.tie.person { continue }
+      found.push(Conflict {
+        trouble: :sibling_and_ancestor,
+        statements: ids([stated, elder]).sorted(),
+      })
+    }
+
+    parents = elders.filter(elder => elder.tie.kinship.is_parent)
+    have_two_each =
+      pair.all(person => count_relatives(parents.filter(each => each.tie.person == person)) == 2)
+    if have_two_each and count_relatives(parents) == 4 {
+      found.push(Conflict {
+        trouble: :no_shared_parent,
+        statements: ids(parents + [stated]).sorted(),
+      })
+    }
+  }
+
+  found
+}
+
+pub fn all_conflicts(family: Family) -> List<Conflict> {
+  loops(family) + rival_parents(family) + mothers_who_are_fathers(family) + false_siblings(family)
 }
 
 fn count_relatives(stated: [StatedTie]) -> Int {

@@ -2,10 +2,9 @@ import ./helpers { Remark, family_in, story_of }
 
 // Each conflict, as its trouble and the positions of its statements.
 fn conflicts_in(marks: Str) -> List<Text> {
-  family = family_in([`{A = a} {B = b} {C = c} {D = d}`, marks])
-  (loops(family) + rival_parents(family)).map(
-    conflict => "{conflict.trouble} {conflict.statements.map(id => Int(id))}"
-  )
+  family = family_in([`{A = a} {B = b} {C = c} {D = d} {E = e} {F = f}`, marks])
+  all_conflicts(family)
+    .map(conflict => "{conflict.trouble} {conflict.statements.map(id => Int(id))}")
 }
 
 test "a loop is found at any length, without the ties that only lead to it" {
@@ -24,6 +23,20 @@ test "nobody has two mothers, two fathers or three parents" {
   expect conflicts_in(`{b mother of a} {c father of a} {d mother of a}`)
     == [`more_than_one(mother, "a") [0, 2]`]
   expect conflicts_in(`{b father of a} {c father of a}`) == [`more_than_one(father, "a") [0, 1]`]
+}
+
+test "nobody is both a mother and a father" {
+  expect conflicts_in(`{a mother of b} {a parent of c} {a father of d}`)
+    == [`mother_and_father("a") [0, 2]`]
+}
+
+test "siblings share a parent, and neither descends from the other" {
+  expect conflicts_in(`{a brother of b} {a child of c and d} {b child of c and e}`) == []
+  expect conflicts_in(`{a brother of b} {a child of c and d} {b child of e}`) == []
+  expect conflicts_in(`{a twin of b} {a child of c and d} {b child of e and f}`)
+    == ["no_shared_parent [0, 1, 2, 3, 4]"]
+  expect conflicts_in(`{a sister of b} ` + each(`{a mother of b}`, `{a grandchild of b}`))
+    == ["sibling_and_ancestor [0, 1]"]
 }
 
 test "a tie is in a loop just when it can be followed back to its start" (remarks: List<Remark>) {
