@@ -25,7 +25,7 @@
 - A mother is alive at her child's birth. Any other parent may have died the year before.
 - Twins are born in the same year, siblings within 50 years, and a grandparent 24 to 180 years before.
 - Apart from dates, these are conflicts: an ancestry loop; two mothers, two fathers or three parents; a
-  mother who is also a father; and siblings who are also parent and child or grandparent and grandchild,
+  mother who is also a father; and siblings of whom one descends from the other, by however many ties,
   or who have four parents between them. "Son", "sister" and the like don't record anyone's sex.
 - A couple has one wedding. A mark can only mention it if some mark says that they married.
 - "His" and "her" aren't understood in a mark, since they could mean anyone.

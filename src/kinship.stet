@@ -37,13 +37,14 @@ pub fn loops(family: Family) -> List<Conflict> {
     .map((_, looped) => Conflict { trouble: :own_ancestor, statements: ids(looped) })
 }
 
+fn parents_by_child(family: Family) -> Map<Tag, List<StatedTie>> {
+  ties(family).filter(stated => stated.tie.kinship.is_parent).group_by(stated => stated.tie.person)
+}
+
 // Two mothers, two fathers or three parents.
 fn rival_parents(family: Family) -> List<Conflict> {
   var found = List<Conflict>()
-  by_child = ties(family)
-    .filter(stated => stated.tie.kinship.is_parent)
-    .group_by(stated => stated.tie.person)
-  for child, parents in by_child {
+  for child, parents in parents_by_child(family) {
     var extra = 0
     for role in [Kinship.mother, Kinship.father] {
       rivals = parents.filter(stated => stated.tie.kinship == role)
@@ -72,37 +73,67 @@ fn mothers_who_are_fathers(family: Family) -> List<Conflict> {
   })
 }
 
-// Siblings of whom one is the other's parent or grandparent, or who have no parent in common.
-fn false_siblings(family: Family) -> List<Conflict> {
-  var found = List<Conflict>()
-  by_descendant = descents(family).group_by(stated => stated.tie.person)
-  for stated in ties(family).filter(stated => stated.tie.kinship is :sibling | :twin) {
-    pair = [stated.tie.relative, stated.tie.person]
-    elders = pair.flat_map(person => by_descendant.get(person) else [])
-    for elder in elders {
-      if not pair.has(elder.tie.relative) or elder.tie.relative == elder.tie.person { continue }
-      found.push(Conflict {
-        trouble: :sibling_and_ancestor,
-        statements: ids([stated, elder]).sorted(),
-      })
-    }
+fn siblings(family: Family) -> List<StatedTie> {
+  ties(family).filter(stated => stated.tie.kinship is :sibling | :twin)
+}
 
-    parents = elders.filter(elder => elder.tie.kinship.is_parent)
+// Siblings of whom one descends from the other, in one tie or in several.
+fn siblings_who_are_ancestors(family: Family) -> List<Conflict> {
+  rank_of = ranks(family)
+  by_descendant = descents(family).group_by(stated => stated.tie.person)
+  siblings(family).filter_map(stated => {
+    Tie { relative, person, .. } = stated.tie
+    lines = lines_of_descent(relative, person, by_descendant, rank_of)
+      + lines_of_descent(person, relative, by_descendant, rank_of)
+    if lines.is_empty() { return none }
+    Conflict { trouble: :sibling_and_ancestor, statements: ids(lines + [stated]).sorted() }
+  })
+}
+
+// Every tie on the way down from `elder` to `younger`. It's empty if there's no such way.
+fn lines_of_descent(
+  elder: Tag,
+  younger: Tag,
+  by_descendant: Map<Tag, List<StatedTie>>,
+  rank_of: Map<Tag, Size>,
+) -> List<StatedTie> {
+  var upward = List<StatedTie>()
+  _ = graph.reachable([younger], person => {
+    // Nobody who outranks the elder can descend from them, so the search stays short.
+    if person == elder or rank_of[person] > rank_of[elder] { return [] }
+    elders = (by_descendant.get(person) else []).filter(
+      stated => stated.tie.relative != person and stated.tie.relative != younger
+    )
+    upward.extend(elders)
+    elders.map(stated => stated.tie.relative)
+  })
+
+  by_ancestor = upward.group_by(stated => stated.tie.relative)
+  on_the_way = graph.reachable([elder], person => {
+    (by_ancestor.get(person) else []).map(stated => stated.tie.person)
+  })
+
+  upward.filter(stated => on_the_way.has(stated.tie.relative))
+}
+
+fn siblings_with_no_shared_parent(family: Family) -> List<Conflict> {
+  by_child = parents_by_child(family)
+  siblings(family).filter_map(stated => {
+    pair = [stated.tie.relative, stated.tie.person]
+    parents = pair.flat_map(person => by_child.get(person) else [])
     have_two_each =
       pair.all(person => count_relatives(parents.filter(each => each.tie.person == person)) == 2)
-    if have_two_each and count_relatives(parents) == 4 {
-      found.push(Conflict {
-        trouble: :no_shared_parent,
-        statements: ids(parents + [stated]).sorted(),
-      })
-    }
-  }
-
-  found
+    if not have_two_each or count_relatives(parents) != 4 { return none }
+    Conflict { trouble: :no_shared_parent, statements: ids(parents + [stated]).sorted() }
+  })
 }
 
 pub fn all_conflicts(family: Family) -> List<Conflict> {
-  loops(family) + rival_parents(family) + mothers_who_are_fathers(family) + false_siblings(family)
+  loops(family)
+    + rival_parents(family)
+    + mothers_who_are_fathers(family)
+    + siblings_who_are_ancestors(family)
+    + siblings_with_no_shared_parent(family)
 }
 
 fn count_relatives(stated: [StatedTie]) -> Int {

@@ -39,6 +39,25 @@ test "siblings share a parent, and neither descends from the other" {
     == ["sibling_and_ancestor [0, 1]"]
 }
 
+test "a sibling can't be an ancestor by way of other people, whichever of them is the elder" {
+  expect conflicts_in(
+    `{a brother of c} ` + each(
+      `{a father of b} {b father of c}`,
+      `{c mother of b} {a son of b}`,
+      `{a grandfather of b} {b father of c}`,
+    )
+  ) == ["sibling_and_ancestor [0, 1, 2]"]
+  expect conflicts_in(`{a brother of b} {c father of a} {b father of d} {c father of e}`) == []
+}
+
+test "every line from one sibling down to the other is blamed, and no tie beside them" {
+  expect conflicts_in(
+    `{a twin of d} {a father of b, c and e} {d child of b and c} {f mother of a and b}`
+  ) == ["sibling_and_ancestor [0, 1, 2, 4, 5]"]
+  expect conflicts_in(`{a sister of b} {a mother of b} {b child of b}`)
+    == ["own_ancestor [2]", "sibling_and_ancestor [0, 1]"]
+}
+
 test "a tie is in a loop just when it can be followed back to its start" (remarks: List<Remark>) {
   family = family_in([story_of(remarks)])
   stated_ties = ties(family)  // No remark is about a brother or a sister.
