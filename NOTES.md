@@ -27,6 +27,7 @@
 - Apart from dates, these are conflicts: an ancestry loop; two mothers, two fathers or three parents; a
   mother who is also a father; and siblings of whom one descends from the other, by however many ties,
   or who have four parents between them. "Son", "sister" and the like don't record anyone's sex.
+- In counting parents, rival mothers are one parent, and so are rival fathers.
 - A couple has one wedding. A mark can only mention it if some mark says that they married.
 - "His" and "her" aren't understood in a mark, since they could mean anyone.
 - A mark between two sentences is quoted with the one before it. In a paragraph of nothing but marks,

@@ -41,20 +41,38 @@ fn parents_by_child(family: Family) -> Map<Tag, List<StatedTie>> {
   ties(family).filter(stated => stated.tie.kinship.is_parent).group_by(stated => stated.tie.person)
 }
 
+// Whether two ties to one child can give both of its parents. Two mothers are rivals for one place.
+fn are_both_parents(one: StatedTie, other: StatedTie) -> Bool {
+  one.tie.relative != other.tie.relative
+    and (one.tie.kinship != other.tie.kinship or one.tie.kinship == :parent)
+}
+
+// Every way of choosing both of a child's parents from these ties.
+fn pairs_among(parents: [StatedTie]) -> List<List<StatedTie>> {
+  var pairs = List<List<StatedTie>>()
+  for at, one in parents {
+    for other in parents[at + 1..] {
+      if are_both_parents(one, other) { pairs.push([one, other]) }
+    }
+  }
+
+  pairs
+}
+
 // Two mothers, two fathers or three parents.
 fn rival_parents(family: Family) -> List<Conflict> {
   var found = List<Conflict>()
   for child, parents in parents_by_child(family) {
-    var extra = 0
     for role in [Kinship.mother, Kinship.father] {
       rivals = parents.filter(stated => stated.tie.kinship == role)
       if count_relatives(rivals) <= 1 { continue }
       found.push(Conflict { trouble: :more_than_one(role, child), statements: ids(rivals) })
-      extra += count_relatives(rivals) - 1
     }
 
     // Two mothers don't cast doubt on the father.
-    if count_relatives(parents) - extra > 2 {
+    has_three = pairs_among(parents)
+      .any(pair => parents.any(third => pair.all(stated => are_both_parents(stated, third))))
+    if has_three {
       found.push(Conflict { trouble: :too_many_parents(child), statements: ids(parents) })
     }
   }
@@ -119,13 +137,22 @@ fn lines_of_descent(
 fn siblings_with_no_shared_parent(family: Family) -> List<Conflict> {
   by_child = parents_by_child(family)
   siblings(family).filter_map(stated => {
-    pair = [stated.tie.relative, stated.tie.person]
-    parents = pair.flat_map(person => by_child.get(person) else [])
-    have_two_each =
-      pair.all(person => count_relatives(parents.filter(each => each.tie.person == person)) == 2)
-    if not have_two_each or count_relatives(parents) != 4 { return none }
-    Conflict { trouble: :no_shared_parent, statements: ids(parents + [stated]).sorted() }
+    ones = pairs_among(by_child.get(stated.tie.relative) else [])
+    others = pairs_among(by_child.get(stated.tie.person) else [])
+    parents = parents_apart(ones, others) + parents_apart(others, ones)
+    if parents.is_empty() { return none }
+    statements = Set.of(ids(parents + [stated])).keys().sorted()
+    Conflict { trouble: :no_shared_parent, statements }
   })
+}
+
+// The ties in each of `pairs` that has nobody in common with one of `others`.
+fn parents_apart(pairs: [List<StatedTie>], others: [List<StatedTie>]) -> List<StatedTie> {
+  pairs.filter(pair => others.any(other => not overlap(pair, other))).flat_map(pair => pair)
+}
+
+fn overlap(ones: [StatedTie], others: [StatedTie]) -> Bool {
+  ones.any(one => others.any(other => one.tie.relative == other.tie.relative))
 }
 
 pub fn all_conflicts(family: Family) -> List<Conflict> {

@@ -25,6 +25,15 @@ test "nobody has two mothers, two fathers or three parents" {
   expect conflicts_in(`{b father of a} {c father of a}`) == [`more_than_one(father, "a") [0, 1]`]
 }
 
+test "rival mothers don't hide a third parent" {
+  expect conflicts_in(`{b mother of a} {c mother of a} {a child of b, c and d}`)
+    == [`more_than_one(mother, "a") [0, 1]`, `too_many_parents("a") [0, 1, 2, 3, 4]`]
+
+  // If "child of b" stayed undisputed, it would settle the question in b's favor.
+  expect conflicts_in(`{b mother of a} {c mother of a} {a child of b and d}`)
+    == [`more_than_one(mother, "a") [0, 1]`, `too_many_parents("a") [0, 1, 2, 3]`]
+}
+
 test "nobody is both a mother and a father" {
   expect conflicts_in(`{a mother of b} {a parent of c} {a father of d}`)
     == [`mother_and_father("a") [0, 2]`]
@@ -37,6 +46,17 @@ test "siblings share a parent, and neither descends from the other" {
     == ["no_shared_parent [0, 1, 2, 3, 4]"]
   expect conflicts_in(`{a sister of b} ` + each(`{a mother of b}`, `{a grandchild of b}`))
     == ["sibling_and_ancestor [0, 1]"]
+}
+
+test "rival mothers count as one of a sibling's parents" {
+  marks = `{a brother of b} {c mother of a} {d mother of a} `
+  rivals = `more_than_one(mother, "a") [1, 2]`
+  expect conflicts_in(marks + `{b child of e and f}`) == [rivals]
+  expect conflicts_in(marks + `{e father of a} {b child of e and f}`) == [rivals]
+
+  // The siblings share a parent if c is the mother, but not if d is.
+  expect conflicts_in(marks + `{e father of a} {b child of c and f}`)
+    == [rivals, "no_shared_parent [0, 2, 3, 4, 5]"]
 }
 
 test "a sibling can't be an ancestor by way of other people, whichever of them is the elder" {
