@@ -1,5 +1,6 @@
 import ./conflicts
 import ./helpers { Remark, family_in, story_of }
+import ./kinship
 import ./network { Network }
 
 fn report_on(texts: [Str]) -> Text {
@@ -35,6 +36,16 @@ test "impossible kinship is named" {
   ]
 }
 
+fn first_line(marks: Str) -> Text {
+  report_on([`{A = a} {B = b} {C = c} {D = d} {E = e} {F = f}`, marks]).lines()[0]
+}
+
+test first_line {
+  `{a mother of b} {a father of c}`                     => "Conflict 1: A (a) is both a mother and a father."
+  `{a father of b} {b father of c} {a brother of c}`    => "Conflict 1: this would make someone the ancestor of their own brother or sister."
+  `{a twin of b} {a son of c and d} {b son of e and f}` => "Conflict 1: these brothers or sisters would have no parent in common."
+}
+
 test "a sentence is quoted just when something in it is disputed" (remarks: List<Remark>) {
   family = family_in([story_of(remarks)])
   disputes = conflicts.find(family, Network.of(family))
@@ -44,5 +55,14 @@ test "a sentence is quoted just when something in it is disputed" (remarks: List
   text = report(family, disputes)
   for at in 0..remarks.size {
     expect text.contains("1.txt:{at + 2}: \"Remark number {at}.\"") == lines.has(at + 2)
+  }
+}
+
+test "impossible kinship is always quoted, whatever the dates are" (remarks: List<Remark>) {
+  family = family_in([story_of(remarks)])
+  text = report(family, conflicts.find(family, Network.of(family)))
+  for conflict in kinship.all_conflicts(family) {
+    marks = conflict.statements.flat_map(id => family.statements[id].marks)
+    expect text.split_text("\n\n").any(block => marks.all(mark => block.contains(mark.written())))
   }
 }

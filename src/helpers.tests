@@ -20,7 +20,10 @@ pub type Remark =
   | older(Who, Who)
   | child(Who, Who)
   | mother(Who, Who)
+  | father(Who, Who)
   | grandchild(Who, Who)
+  | sibling(Who, Who)
+  | twin(Who, Who)
 
 fn Remark.mark(self) -> Text {
   match self {
@@ -33,7 +36,11 @@ fn Remark.mark(self) -> Text {
     :older(who, other) => "{who} older than {other}"
     :child(who, parent) => "{who} child of {parent}"
     :mother(who, child) => "{who} mother of {child}"
+    :father(who, child) => "{who} father of {child}"
     :grandchild(who, elder) => "{who} grandchild of {elder}"
+    :sibling(who, other) | :twin(who, other) if who == other => "{who} died"
+    :sibling(who, other) => "{who} sibling of {other}"
+    :twin(who, other) => "{who} twin of {other}"
   }
 }
 

@@ -1,3 +1,5 @@
+import random
+import ./conflicts { Trouble }
 import ./helpers { Remark, family_in, story_of }
 
 // Each conflict, as its trouble and the positions of its statements.
@@ -80,7 +82,7 @@ test "every line from one sibling down to the other is blamed, and no tie beside
 
 test "a tie is in a loop just when it can be followed back to its start" (remarks: List<Remark>) {
   family = family_in([story_of(remarks)])
-  stated_ties = ties(family)  // No remark is about a brother or a sister.
+  stated_ties = ties(family).filter(stated => stated.tie.kinship is not :sibling | :twin)
   looped = loops(family).flat_map(conflict => conflict.statements)
   for stated in stated_ties {
     var reached = Set.of([stated.tie.person])
@@ -91,5 +93,152 @@ test "a tie is in a loop just when it can be followed back to its start" (remark
     }
 
     expect looped.has(stated.id) == reached.has(stated.tie.relative)
+  }
+}
+
+// People are numbers here. This is written as "{p1 mother of p2}".
+data Told { relative: Int, kinship: Kinship, person: Int }
+
+const cast_size = 7
+
+// Up to eight different ties. They're mostly about a few children, so that they often clash.
+fn draw_ties(edit rng: random.Rng) -> List<Told> {
+  children = 2 + rng.below(3)
+  var drawn = List<Told>()
+  if rng.chance(0.7) {
+    drawn.push(Told {
+      relative: 0,
+      kinship: if rng.chance(0.5) { :sibling } else { :twin },
+      person: 1,
+    })
+  }
+
+  // Chance alone would seldom give each of two siblings both parents.
+  if rng.chance(0.5) {
+    for person in 0..2 {
+      for at, relative in rng.sample([2, 3, 4, 5, 6], 2) {
+        kinship = if rng.chance(0.5) { Kinship.parent } else { [Kinship.mother, :father][at] }
+        drawn.push(Told { relative, kinship, person })
+      }
+    }
+  }
+
+  for _ in drawn.size..5 + rng.below(4) {
+    kinship = Kinship.all[rng.below(if rng.below(3) == 0 { Kinship.all.size } else { 3 })]
+    told = Told { relative: rng.below(cast_size), kinship, person: rng.below(children) }
+
+    // Siblings are told one way round, since the other way is the same statement.
+    if kinship is :sibling | :twin and told.relative >= told.person { continue }
+    drawn.push_unique(told)
+  }
+
+  rng.shuffle(edit drawn)
+  drawn
+}
+
+// The ties' positions are their statements' ids.
+fn family_with(drawn: [Told]) -> Family {
+  cast = List.filled_by(cast_size, person => "\{Pat = p{person}}")
+  marks = drawn.map(told => "\{p{told.relative} {told.kinship} of p{told.person}}")
+  family_in([cast.join(" "), marks.join(" ")])
+}
+
+// The model: NOTES.md's list of impossible kinship, word for word.
+type Harm =
+  | own_ancestor
+  | two_mothers
+  | two_fathers
+  | three_parents
+  | mother_and_father
+  | sibling_and_ancestor
+  | four_parents
+
+fn Harm.is_in(self, ties: [Told]) -> Bool {
+  ties.any(told => {
+    Told { relative, kinship, person } = told
+    are_siblings = kinship is :sibling | :twin
+    match self {
+      :own_ancestor => descends(person, person, ties)
+      :two_mothers => count_of([:mother], [person], ties) >= 2
+      :two_fathers => count_of([:father], [person], ties) >= 2
+      :three_parents => count_of([:parent, :mother, :father], [person], ties) >= 3
+      :mother_and_father => kinship == :mother
+        and ties.any(other => other.kinship == :father and other.relative == relative)
+      :sibling_and_ancestor =>
+        are_siblings and (descends(person, relative, ties) or descends(relative, person, ties))
+      :four_parents =>
+        are_siblings and count_of([:parent, :mother, :father], [relative, person], ties) >= 4
+    }
+  })
+}
+
+fn descends(younger: Int, elder: Int, ties: [Told]) -> Bool {
+  var is_below = [false; cast_size]
+  for _ in ties {
+    for told in ties {
+      if told.kinship is :sibling | :twin { continue }
+      if told.relative == elder or is_below[told.relative] { is_below[told.person] = true }
+    }
+  }
+
+  is_below[younger]
+}
+
+// How many people are kin of these kinds to any of these people.
+fn count_of(kinds: [Kinship], people: [Int], ties: [Told]) -> Int {
+  var is_kin = [false; cast_size]
+  for told in ties {
+    if kinds.has(told.kinship) and people.has(told.person) { is_kin[told.relative] = true }
+  }
+
+  is_kin.count(each => each)
+}
+
+// The ties that are in some set that's impossible, but that would be possible without any one of
+// them.
+fn culprits(ties: [Told], harms: [Harm]) -> Set<Told> {
+  var found = Set<Told>(), is_impossible = List<Bool>()
+  for set in 0..1 << ties.size {  // A set has a bit for each tie.
+    members = List.filled_by(ties.size, at => at).filter(at => ((set >> at) & 1) == 1)
+    has_spare = members.any(at => is_impossible[set - (1 << at)])
+    chosen = members.map(at => ties[at])
+    is_impossible.push(has_spare or harms.any(harm => harm.is_in(chosen)))
+    if is_impossible[set] and not has_spare { found.extend(chosen) }
+  }
+
+  found
+}
+
+fn harm_named(trouble: Trouble) -> Harm {
+  match trouble {
+    :own_ancestor => :own_ancestor
+    :more_than_one(role, _) => if role == :mother { :two_mothers } else { :two_fathers }
+    :too_many_parents(_) => :three_parents
+    :mother_and_father(_) => :mother_and_father
+    :sibling_and_ancestor => :sibling_and_ancestor
+    :no_shared_parent => :four_parents
+    :years(_, _) => panic("no kinship conflict is about years")
+  }
+}
+
+test "every tie that makes kinship impossible is in a conflict" (seed: u64) {
+  var rng = random.new(seed)
+  drawn = draw_ties(edit rng)
+  blamed = all_conflicts(family_with(drawn))
+    .flat_map(conflict => conflict.statements.map(id => drawn[Int(id)]))
+  expect culprits(drawn, Harm.all).keys().filter(told => not blamed.has(told)) == []
+}
+
+test "a kinship conflict is what it says, and each of its ties plays a part" (seed: u64) {
+  var rng = random.new(seed)
+  drawn = draw_ties(edit rng)
+  for conflict in all_conflicts(family_with(drawn)) {
+    blamed = conflict.statements.map(id => drawn[Int(id)])
+    harm = harm_named(conflict.trouble)
+    expect harm.is_in(blamed)
+
+    // A line of descent that runs into a loop takes the loop's ties along.
+    needed = culprits(blamed, [harm]).union(culprits(blamed, [:own_ancestor]))
+    expect blamed.filter(told => not needed.has(told)) == []
   }
 }
