@@ -1,5 +1,6 @@
 import random
 import ./helpers { Remark, Who, family_in, story_of }
+import ./true_family { TrueFamily }
 
 fn history_of(marks: Str) -> History { History.of(family_in([`{A = a} {B = b} {C = c}`, marks])) }
 
@@ -54,55 +55,40 @@ test "no stated year of birth is lost" (remarks: List<Remark>) {
   }
 }
 
-// A life that really happened. Times are in months.
-data Life { born: Int, died: Int }
-
-// Tells the truth about a line of mothers and daughters, in each of the ways that a story might.
-fn true_story(lives: [Life], edit rng: random.Rng) -> Text {
-  var marks = List<Text>()
-  for at, life in lives {
-    then = life.born + rng.below(life.died - life.born + 1)
-    age = (then - life.born) / 12
-    var truths: List<Text> = [
-      "born about {life.born / 12 + rng.below(7) - 3}",
-      "born in the {life.born / 120}0s".replace("in the 1900s", "1900 to 1909"),
-      "died before {life.died / 12 + 1}",
-      "died aged {(life.died - life.born) / 12}",
-      "aged {age} in {then / 12}",
-      "aged about {age + rng.below(4)} by {then / 12}",
-      "alive after {then / 12 - 1}",
-    ]
-    if lives.get(at - 1) is some(mother) {
-      gap = life.born - mother.born
-      truths.push("{(gap + rng.below(12)) / 12} years younger than p{at - 1}")
-      truths.push("aged {(mother.died - life.born) / 12} at p{at - 1}'s death")
-      marks.push("p{at - 1} mother of p{at}")
-    }
-
-    marks.push("Mary = p{at}")
-    for truth in truths {
-      if rng.below(3) == 0 { marks.push("p{at} {truth}") }
-    }
-  }
-
-  rng.shuffle(edit marks)
-  marks.map(mark => "\{{mark}}").join(" ")
-}
-
 fn Span.has(self, year: Int) -> Bool { (@least else year) <= year <= (@most else year) }
 
 test "true stories never conflict, and every range holds the true year" (seed: u64) {
-  var rng = random.new(seed), lives = List<Life>(), born = 1810 * 12
-  for _ in 0..5 {
-    next_born = born + 15 * 12 + rng.below(20 * 12)
-    lives.push(Life { born, died: next_born + rng.below(14 * 12) })
-    born = next_born
+  var rng = random.new(seed)
+  truth = TrueFamily.draw(edit rng)
+  history = History.of(family_in([truth.story(edit rng)]))
+  expect history.disputes.conflicts.is_empty()
+  for each in truth.happenings() {
+    expect history.range(each.event).years().has(each.month / 12)
+  }
+}
+
+test "one wrong year is in every conflict, and pushes no true year out of its range" (seed: u64) {
+  var rng = random.new(seed)
+  truth = TrueFamily.draw(edit rng)
+  all = truth.happenings()
+  disputed = all[rng.below(all.size)]
+  right = disputed.month / 12
+  wrong = right + [-40, -1, 1, 40][rng.below(4)]
+  history = History.of(family_in([
+    truth.story(edit rng),
+    "\{{disputed.said} in {right}}",
+    "\{{disputed.said} in {wrong}}",
+  ]))
+
+  for conflict in history.disputes.conflicts {
+    marks = conflict.statements.flat_map(id => history.family.statements[id].marks)
+    expect marks.any(mark => mark.place.file == "3.txt")
   }
 
-  history = History.of(family_in([true_story(lives, edit rng)]))
-  expect history.disputes.conflicts.is_empty()
-  for at, life in lives {
-    expect history.range(:birth("p{at}")).years().has(life.born / 12)
-    expect history.range(:death("p{at}")).years().has(life.died / 12)
+  for each in all {
+    expect history.range(each.event).years().has(each.month / 12)
   }
+
+  sides = history.accounts(disputed.event).map(account => account.range.years())
+  expect sides.has(Span.exactly(right)) and sides.has(Span.exactly(wrong))
 }
