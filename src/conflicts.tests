@@ -1,4 +1,5 @@
 import ./helpers { Remark, family_in, story_of }
+import ./years_model { Model }
 
 // Each conflict, as its marks with "; " between them.
 fn conflicts_in(marks: Str) -> List<Text> {
@@ -61,5 +62,17 @@ test "conflicts are real and minimal, and no disputed statement is overruled" (
   expect network.judge(trusted) is :possible(_)
   for id in disputes.disputed {
     expect network.judge(trusted + [id]) is :possible(_) or network.judge([id]) is :impossible(_)
+  }
+}
+
+test "a plain model agrees about which dates conflict" (remarks: List<Remark>) {
+  family = family_in([story_of(remarks)])
+  disputes = find(family, Network.of(family))
+  expect Model.of(family, disputes.trusted(family)).is_possible()
+  for conflict in disputes.conflicts.filter(each => each.trouble is :years(_, _)) {
+    expect not Model.of(family, conflict.statements).is_possible()
+    for id in conflict.statements {
+      expect Model.of(family, conflict.statements.filter(other => other != id)).is_possible()
+    }
   }
 }

@@ -17,6 +17,9 @@ pub type Remark =
   | died(Who, Decade)
   | married(Who, Who, Decade)
   | aged_at_death(Who, Age, Who)
+  | aged_at_wedding(Who, Age, Who, Who)
+  | aged(Who, Age, Decade)
+  | alive(Who, Decade)
   | older(Who, Who)
   | child(Who, Who)
   | mother(Who, Who)
@@ -33,6 +36,11 @@ fn Remark.mark(self) -> Text {
     :married(who, spouse, _) if who == spouse => "{who} died"
     :married(who, spouse, decade) => "{who} married {spouse} in {decade}5"
     :aged_at_death(who, age, other) => "{who} aged {age} at {other}'s death"
+    :aged_at_wedding(who, age, one, other) if one == other => "{who} died aged about {age}"
+    :aged_at_wedding(who, age, one, other) =>
+      "{one} married {other}} \{{who} aged about {age} at the wedding of {one} and {other}"
+    :aged(who, age, decade) => "{who} aged {age} between {decade}0 and {decade}9"
+    :alive(who, decade) => "{who} alive in {decade}1"
     :older(who, other) => "{who} older than {other}"
     :child(who, parent) => "{who} child of {parent}"
     :mother(who, child) => "{who} mother of {child}"

@@ -1,6 +1,7 @@
 import random
 import ./helpers { Remark, Who, family_in, story_of }
 import ./true_family { TrueFamily }
+import ./years_model { Model }
 
 fn history_of(marks: Str) -> History { History.of(family_in([`{A = a} {B = b} {C = c}`, marks])) }
 
@@ -91,4 +92,26 @@ test "one wrong year is in every conflict, and pushes no true year out of its ra
 
   sides = history.accounts(disputed.event).map(account => account.range.years())
   expect sides.has(Span.exactly(right)) and sides.has(Span.exactly(wrong))
+}
+
+fn expect_the_models_years(history: History) {
+  family = history.family
+  believed = family.ids().filter(id => not history.disputes.disputed.has(id))
+  model = Model.of(family, believed)
+  expect model.is_possible()
+  for event in history.network.events[1..] {
+    expect history.range(event).years() == model.years(event)
+    for account in history.accounts(event) {
+      expect account.range.years() == Model.of(family, believed + [account.statement]).years(event)
+    }
+  }
+}
+
+test "each range is just the years that a plain model allows" (remarks: List<Remark>) {
+  expect_the_models_years(History.of(family_in([story_of(remarks)])))
+}
+
+test "each range in a true story is just the years that a plain model allows" (seed: u64) {
+  var rng = random.new(seed)
+  expect_the_models_years(History.of(family_in([TrueFamily.draw(edit rng).story(edit rng)])))
 }
