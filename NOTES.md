@@ -39,6 +39,8 @@
   by itself.
 - The tree leaves out every tie in an ancestry loop, and says so. Other disputed kinship stays in it,
   with its conflict's number, but narrows no years.
+- A disputed statement gives its own years for the events that it names. Being alive, or some age, also
+  gives years for the death, if it conflicts with a mark that names that death.
 - The tree shows a death only if a mark mentions it, since the person may be alive.
 - Children are ordered by the middle of their range of birth years, with the undated ones last.
 - Someone who descends by two lines has a number in each, and their children are under the first.

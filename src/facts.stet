@@ -51,6 +51,11 @@ pub fn Fact.people(self) -> List<Tag> {
   }
 }
 
+// The events that the mark names. Year zero isn't one.
+pub fn Dating.events(self) -> List<Event> {
+  Set.of([@what.event(), @anchor]).keys().filter(event => event != :year_zero)
+}
+
 // The event that this helps to date.
 pub fn Occurrence.event(self) -> Event {
   match self {

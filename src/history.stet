@@ -46,12 +46,27 @@ fn History.add_statement(edit self, id: StatementId, believed: [StatementId]) {
         .push(Marriage { statement: id, couple, spouse })
     }
     :dated(dating) => {
-      events =
-        Set.of([dating.what.event(), dating.anchor]).keys().filter(event => event != :year_zero)
+      var events = dating.events()
       @marked_events.extend(events)
-      if @disputes.disputed.has(id) { @add_accounts(id, events, believed) }
+      if not @disputes.disputed.has(id) { return }
+
+      // To be alive, or some age, at a time is to take a side in a dispute about the death.
+      if dating.what is :aged(person, _) and @is_in_dispute_about(id, :death(person)) {
+        events.push_unique(:death(person))
+      }
+
+      @add_accounts(id, events, believed)
     }
   }
+}
+
+// Whether this statement shares a conflict with one that names the event.
+fn History.is_in_dispute_about(self, id: StatementId, event: Event) -> Bool {
+  @disputes.positions_with([id]).any(at => {
+    @disputes.conflicts[at].statements.any(other => {
+      @family.statements[other].fact is :dated(dating) and dating.events().has(event)
+    })
+  })
 }
 
 fn History.add_accounts(edit self, id: StatementId, events: [Event], believed: [StatementId]) {

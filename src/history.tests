@@ -12,6 +12,13 @@ test "both sides of a conflict are kept, and the range rests on neither" {
     == [Span.exactly(1890), Span.exactly(1895)]
 }
 
+test "being alive is a side in a dispute about the death, but not in one about the birth" {
+  history = history_of(`{a born 1890} {a died 1940} {a alive in 1950}`)
+  expect history.accounts(:death("a")).map(account => account.range.years())
+    == [Span.exactly(1940), Span { least: 1950, most: 2010 }]
+  expect history_of(`{a born 1890} {a aged 5 in 1950} {a died}`).accounts(:death("a")).is_empty()
+}
+
 test "a conflict leaves the years of other people alone" {
   history = history_of(`{a born 1890} {a born 1895} {b born 1920} {b child of a} {c twin of b}`)
   expect history.range(:birth("c")).years() == Span.exactly(1920)

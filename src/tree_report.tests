@@ -45,6 +45,18 @@ test "two branches that meet point to each other" {
     ]
 }
 
+test "a death is shown even if it only dates something else" {
+  expect tree_of("ad", `{d born 1900} {d aged 5 at a's death}`)
+    == ["1 A, born 1785 to 1906, died 1905 to 1906", "", "2 D, born 1900"]
+}
+
+test "each side of a dispute about a wedding or a death is shown" {
+  expect tree_of("ab", `{a married b in 1920} {b married a in 1925}`)[1]
+    == "  married perhaps 1920 or perhaps 1925 [conflict 1]: B"
+  expect tree_of("a", `{a born 1890} {a died 1940} {a alive in 1950}`)
+    == ["1 A, born 1890, died perhaps 1940 or perhaps 1950 to 2010 [conflict 1]"]
+}
+
 test "both of two rival mothers keep the child" {
   expect tree_of("abc", `{a mother of c} {b mother of c}`)
     == ["1 A", "  1.1 C", "      child of A and B [conflict 1]", "", "2 B", "  2.1 C: see 1.1"]
