@@ -1,0 +1,204 @@
+// Reads the printed reports of drawn stories, and compares what they say with the plain model.
+import ./facts { Couple, Event, Span }
+import ./family { StatementId }
+import ./helpers { Remark, Who, family_in, story_of }
+import ./history { History }
+import ./tree_report
+import ./why_report
+import ./wording
+import ./years_model { Model }
+import ./years_report
+
+// What `years` says of an event in this person's life: its range, and then a line for each side.
+fn in_years(page: Str, person: Str, event: Event) -> List<Text> {
+  life = page.split_text("\n\n").first_where(block => block.starts_with("Pat ({person})"))
+    else panic("everyone is listed")
+  var found = List<Text>(), is_wanted = false
+  for line in life.lines()[1..] {
+    (label, text) = (line[..11].trim(), line[11..])
+    if not label.is_empty() {
+      is_wanted = match event {
+        :wedding(couple) => text.contains("to Pat ({spouse_in(couple, person)})")
+        else => label == if event is :birth(_) { "born" } else { "died" }
+      }
+    }
+
+    if is_wanted { found.push(text) }
+  }
+
+  found
+}
+
+fn spouse_in(couple: Couple, person: Str) -> Text {
+  if couple.first == person { couple.second } else { couple.first }
+}
+
+// What `why` says of an event: a block for its range, and then one for each side.
+fn in_why(history: History, person: Str, event: Event) -> List<Text> {
+  heading = wording.event(history.family.people, event).trim_prefix("the ")
+  var found = List<Text>(), is_wanted = false
+  for block in why_report.report(history, person).split_text("\n\n") {
+    if not block.starts_with("Or ") { is_wanted = block.starts_with("The {heading}: ") }
+    if is_wanted { found.push(block) }
+  }
+
+  found
+}
+
+// The years that `tree` gives an event, each time that it mentions that event. A birth with no
+// years is mentioned by the name alone.
+fn in_tree(page: Str, event: Event) -> List<Text> {
+  var found = List<Text>(), listed = ""
+  for line in page.cut_text("\nConflict").0.lines() {
+    (start, some(rest)) = line.trim().cut_text("Pat (") else continue
+    person = rest[..1]
+    if start.strip_prefix("married") is some(when) {
+      if event == :wedding(Couple.of(listed, person)) { found.push(when.trim_suffix(": ").trim()) }
+    } else if start[0].is_digit() and not rest.contains(": see ") {
+      listed = person
+    } else {
+      continue
+    }
+
+    (birth, death) = rest[2..].cut_text(", died ")
+    if event == :birth(person) { found.push(birth.trim_prefix(", born ")) }
+    if event == :death(person) and death is some(years) { found.push(years) }
+  }
+
+  found
+}
+
+// This leaves off what may follow some years, such as " (see 1.2)" or ", to Pat (b)".
+fn years_at_start(text: Str) -> Str { text.cut('[').0.cut('(').0.cut(',').0.trim() }
+
+fn is_marked_dead(story: Str, person: Str) -> Bool {
+  story.contains("\{{person} died") or story.contains("{person}'s death")
+}
+
+test "each report shows a death just when some mark mentions it" (remarks: List<Remark>, who: Who) {
+  story = story_of(remarks)
+  history = History.of(family_in([story]))
+  death = Event.death(who.name)
+  is_dead = is_marked_dead(story, who.name)
+  doubt = "(no death is marked)"
+  expect in_years(years_report.report(history), who.name, death)[0].contains(doubt) != is_dead
+  expect in_why(history, who.name, death)[0].contains(doubt) != is_dead
+  expect in_tree(tree_report.report(history, none), death).is_empty() != is_dead
+}
+
+fn undisputed(history: History) -> List<StatementId> {
+  history.family.ids().filter(id => not history.disputes.disputed.has(id))
+}
+
+fn events_of(history: History, person: Str) -> List<Event> {
+  weddings = history.family.statements.filter_map(statement => {
+    :married(couple) = statement.fact else return none
+    if couple.has(person) { Event.wedding(couple) } else { none }
+  })
+
+  weddings + [Event.birth(person), Event.death(person)]
+}
+
+fn names(history: History, id: StatementId, event: Event) -> Bool {
+  history.family.statements[id].fact is :dated(dating)
+    and (dating.what.event() == event or dating.anchor == event)
+}
+
+// Whether a disputed statement has a say in when this event was.
+fn is_a_side(history: History, id: StatementId, event: Event) -> Bool {
+  if names(history, id, event) { return true }
+  :dated(dating) = history.family.statements[id].fact else return false
+  :aged(person, _) = dating.what else return false
+  event == :death(person) and history.disputes.conflicts.any(conflict => {
+    conflict.statements.has(id) and conflict.statements.any(other => names(history, other, event))
+  })
+}
+
+// The disputed statements that would change this event's range, each with what it would make of it.
+fn sides(history: History, event: Event) -> List<(StatementId, Span)> {
+  family = history.family
+  believed = undisputed(history)
+  agreed = Model.of(family, believed).years(event)
+  family.ids().filter_map(id => {
+    if believed.has(id) or not is_a_side(history, id, event) { return none }
+    if not Model.of(family, [id]).is_possible() { return none }
+    years = Model.of(family, believed + [id]).years(event)
+    if years == agreed { none } else { (id, years) }
+  })
+}
+
+test "each range, and each side of a dispute about it, reaches every report" (
+  remarks: List<Remark>,
+  who: Who,
+) {
+  story = story_of(remarks)
+  history = History.of(family_in([story]))
+  model = Model.of(history.family, undisputed(history))
+  years_page = years_report.report(history)
+  tree_page = tree_report.report(history, none)
+  for event in events_of(history, who.name) {
+    range = wording.years(model.years(event))
+    disputed = sides(history, event)
+    suppositions = disputed.map(((id, years)) => {
+      "{wording.years(years)} if {history.family.statements[id].marks[0].place} is right"
+    })
+
+    expect in_years(years_page, who.name, event).map(line => copy years_at_start(line))
+      == [range] + suppositions
+
+    blocks = in_why(history, who.name, event)
+    expect years_at_start(blocks[0].lines()[0].cut(':').1 else "") == range
+    expect blocks[1..].map(block => copy years_at_start(block.trim_prefix("Or "))) == suppositions
+
+    if event is :death(_) and not is_marked_dead(story, who.name) { continue }
+    unknown = if event is :death(_) { "in an unknown year" } else { "" }
+    options = Set.of(disputed.map(((_, years)) => "perhaps {wording.years(years)}")).keys()
+    expected = if options.is_empty() {
+      range.replace("year unknown", unknown)
+    } else {
+      options.join(" or ")
+    }
+
+    expect Set.of(in_tree(tree_page, event).map(text => copy years_at_start(text))).keys()
+      == [expected]
+  }
+}
+
+// The statements among `believed` that this end of a range quotes. It may quote no others.
+fn quoted_for(
+  history: History,
+  block: Str,
+  end: Str,
+  believed: [StatementId],
+) -> List<StatementId> {
+  (_, some(rest)) = block.cut_text("\n  Not {end} ") else return []
+  steps = rest.cut_text("\n  Not ").0.lines().map(line => copy line.trim())
+  family = history.family
+  quoted = believed.filter(id => {
+    family.statements[id].marks.all(mark => {
+      steps.has(mark.written()) and steps.has("{mark.place}: \"{mark.sentence.value}\"")
+    })
+  })
+
+  marks = quoted.flat_map(id => family.statements[id].marks.map(mark => mark.written()))
+  expect steps.filter(step => step.starts_with("\{") and not marks.has(step)) == []
+  quoted
+}
+
+test "the sentences that `why` quotes are enough for each year, and none is another side's" (
+  remarks: List<Remark>,
+  who: Who,
+) {
+  history = History.of(family_in([story_of(remarks)]))
+  family = history.family
+  believed = undisputed(history)
+  for event in events_of(history, who.name) {
+    bases = [believed] + sides(history, event).map(((id, _)) => believed + [id])
+    for at, block in in_why(history, who.name, event) {
+      expected = Model.of(family, bases[at]).years(event)
+      earliest = Model.of(family, quoted_for(history, block, "before", bases[at])).years(event)
+      latest = Model.of(family, quoted_for(history, block, "after", bases[at])).years(event)
+      expect Span { least: earliest.least, most: latest.most } == expected
+    }
+  }
+}
