@@ -90,3 +90,45 @@ test "everyone is in the tree, and never under themselves or as their own child"
     }
   }
 }
+
+// Each relative that's printed below a person, as in ("b", "child", "a").
+fn printed_kin(text: Str) -> List<(Text, Text, Text)> {
+  var found = List<(Text, Text, Text)>(), current = ""
+  for line in text.lines().filter(line => not line.is_blank()) {
+    words = line.words().list()
+    if words[0][0].is_digit() { current = words[2][1..2] }
+    if words[1] != "of" { continue }
+    for tag in words.filter(word => word.starts_with("(")) {
+      found.push((current, words[0], tag[1..2]))
+    }
+  }
+
+  found
+}
+
+test "the tree prints every tie that isn't in a loop, and no line of descent that loops" (
+  remarks: List<Remark>,
+) {
+  family = family_in([story_of(remarks)])
+  printed = printed_kin(report(History.of(family), none).cut_text("\nConflict").0)
+  looped = kinship.loops(family).flat_map(conflict => conflict.statements)
+  var expected = Set<(Text, Text, Text)>()
+  for stated in kinship.ties(family).filter(stated => not looped.has(stated.id)) {
+    Tie { relative, kinship: kind, person } = stated.tie
+    expected.extend(match kind {
+      :parent | :mother | :father => [(person, "child", relative)]
+      :grandparent => [(person, "grandchild", relative), (relative, "grandparent", person)]
+      :sibling | :twin => [(person, kind.name, relative), (relative, kind.name, person)]
+    })
+  }
+
+  expect Set.of(printed) == expected
+
+  // Take away the ties to people with no ancestors, again and again. Only a loop could be left.
+  var descents = printed.filter(((_, role, _)) => role is "child" | "grandchild")
+  for _ in Who.all {
+    descents = descents.filter(((_, _, elder)) => descents.any(((person, _, _)) => person == elder))
+  }
+
+  expect descents == []
+}
