@@ -38,6 +38,9 @@ fn Disputes.add(edit self, take conflict: Conflict) {
 }
 
 pub fn Disputes.trusted(self, family: Family) -> List<StatementId> {
+  claim every id in result { not @disputed.has(id) }
+  claim every id in family.ids() { @disputed.has(id) or result.has(id) }
+
   family.ids().filter(id => not @disputed.has(id))
 }
 

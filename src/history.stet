@@ -1,4 +1,5 @@
 // Everything that has been worked out about a family, for the reports to read.
+import ./chains { year_of }
 import ./conflicts { Disputes }
 import ./facts { Couple, Event, Span, Tag }
 import ./family { Family, StatementId }
@@ -10,6 +11,17 @@ pub data Range { earliest: Bound<Reason>?, latest: Bound<Reason>? }
 
 pub fn Range.years(self) -> Span { Span { least: @earliest?.year, most: @latest?.year } }
 
+// Whether a limit behind either end comes from this statement.
+pub spec fn Range.cites(self, id: StatementId) -> Bool {
+  (@earliest is some(first) and any link in first.because { link.reason.statement == id })
+    or (@latest is some(last) and any link in last.because { link.reason.statement == id })
+}
+
+pub spec fn Range.has(self, year: Int) -> Bool {
+  (if @earliest is some(first) { first.year <= year })
+    and (if @latest is some(last) { year <= last.year })
+}
+
 // What an event's years would be if one disputed statement were right.
 pub data Account { statement: StatementId, range: Range }
 
@@ -19,10 +31,21 @@ pub type History {
   pub readonly family: Family,
   pub readonly disputes: Disputes,
   network: Network,
+  believed: List<StatementId>,
   trusted: Timeline<Reason>,
   accounts_by_event: Map<Event, List<Account>> = Map(),
   marriages_by_person: Map<Tag, List<Marriage>> = Map(),
   marked_events: Set<Event> = Set(),
+}
+  claim every id in @believed { not @disputes.disputed.has(id) }
+  claim @network.supports(@trusted.limits, @believed)
+  claim every _, accounts in @accounts_by_event {
+    every account in accounts { account.stands_alone(@disputes) }
+  }
+
+// Whether this side of a dispute cites no disputed statement but its own.
+pub spec fn Account.stands_alone(self, disputes: Disputes) -> Bool {
+  every id in disputes.disputed { id == @statement or not @range.cites(id) }
 }
 
 pub fn History.of(take family: Family) -> History {
@@ -30,12 +53,12 @@ pub fn History.of(take family: Family) -> History {
   disputes = conflicts.find(family, network)
   believed = disputes.trusted(family)
   ids = family.ids()
-  var history = History { trusted: network.timeline(believed), family, disputes, network }
-  for id in ids { history.add_statement(id, believed) }
+  var history = History { trusted: network.timeline(believed), family, disputes, network, believed }
+  for id in ids { history.add_statement(id) }
   history
 }
 
-fn History.add_statement(edit self, id: StatementId, believed: [StatementId]) {
+fn History.add_statement(edit self, id: StatementId) {
   match copy @family.statements[id].fact {
     :kin(_) => {}
     :married(couple) => for (person, spouse) in [
@@ -55,7 +78,7 @@ fn History.add_statement(edit self, id: StatementId, believed: [StatementId]) {
         events.push_unique(:death(person))
       }
 
-      @add_accounts(id, events, believed)
+      @add_accounts(id, events)
     }
   }
 }
@@ -69,9 +92,9 @@ fn History.is_in_dispute_about(self, id: StatementId, event: Event) -> Bool {
   })
 }
 
-fn History.add_accounts(edit self, id: StatementId, events: [Event], believed: [StatementId]) {
+fn History.add_accounts(edit self, id: StatementId, events: [Event]) {
   if @network.judge([id]) is :impossible(_) { return }
-  supposed = @network.timeline(believed + [id])
+  supposed = @network.timeline(@believed + [id])
   for event in events {
     range = range_in(supposed, @network.number(event))
     if range.years() == @range(event).years() { continue }
@@ -83,10 +106,25 @@ fn range_in(years: Timeline<Reason>, event: Size) -> Range {
   Range { earliest: years.earliest(event), latest: years.latest(event) }
 }
 
-// This rests on no disputed statement.
-pub fn History.range(self, event: Event) -> Range { range_in(@trusted, @network.number(event)) }
+pub fn History.range(self, event: Event) -> Range {
+  // A range rests on no disputed statement.
+  claim every id in @disputes.disputed { not result.cites(id) }
 
-pub fn History.accounts(self, event: Event) -> [Account] { @accounts_by_event.get(event) else [] }
+  // It leaves out no year that the undisputed statements allow.
+  claim every years: List<Int> {
+    if @network.allows(years, @believed) {
+      result.has(year_of(years, @network.number(event)) - year_of(years, timeline.year_zero))
+    }
+  }
+
+  range_in(@trusted, @network.number(event))
+}
+
+pub fn History.accounts(self, event: Event) -> [Account] {
+  claim every account in result { account.stands_alone(@disputes) }
+
+  @accounts_by_event.get(event) else []
+}
 
 // The event that a limit in a Range means by this number.
 pub fn History.event(self, number: Size) -> read Event { @network.events[number] }

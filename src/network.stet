@@ -1,5 +1,5 @@
 // Numbers a family's events, and turns its statements into limits on their years.
-import ./chains
+import ./chains { obeys }
 import ./facts { Event, Span }
 import ./family { Family, StatementId }
 import ./rules { Assumption, Gap }
@@ -15,6 +15,30 @@ pub type Network {
   numbers: Map<Event, Size>,
   standing: List<Limit>,
   by_statement: List<List<Limit>>,
+}
+  // Each limit names the statement that it's kept under, so a citation can be believed.
+  claim every limit in @standing { limit.reason.statement is none }
+  claim every at, limits in @by_statement {
+    every limit in limits { limit.reason.statement is some(id) and Int(id) == at }
+  }
+
+spec fn Network.stated_by(self, statement: StatementId) -> [Limit] {
+  @by_statement.get(Int(statement)) else []
+}
+
+// Whether things could have gone this way, if just these statements are believed.
+pub spec fn Network.allows(self, years: [Int], believed: [StatementId]) -> Bool {
+  obeys(years, @standing) and every id in believed { obeys(years, @stated_by(id)) }
+}
+
+// Whether each of these limits holds for everyone, or else comes from a statement that's believed.
+pub spec fn Network.supports(self, limits: [Limit], believed: [StatementId]) -> Bool {
+  every limit in limits {
+    match limit.reason.statement {
+      some(id) => believed.has(id) and @stated_by(id).has(limit)
+      none => @standing.has(limit)
+    }
+  }
 }
 
 pub fn Network.of(family: Family) -> Network {
@@ -36,6 +60,8 @@ pub fn Network.of(family: Family) -> Network {
 }
 
 fn Network.add_event(edit self, event: Event) -> Size {
+  claim @standing == old @standing and @by_statement == old @by_statement
+
   if @numbers.get(event) is some(number) { return number }
   @numbers[event] = @events.size
   @events.push(event)
@@ -43,6 +69,9 @@ fn Network.add_event(edit self, event: Event) -> Size {
 }
 
 fn Network.add_gaps(edit self, gaps: [Gap], statement: StatementId?) -> List<Limit> {
+  claim every limit in result { limit.reason.statement == statement }
+  claim @standing == old @standing and @by_statement == old @by_statement
+
   var limits = List<Limit>()
   for gap in gaps {
     from = @add_event(gap.from)
@@ -64,6 +93,8 @@ pub fn Network.number(self, event: Event) -> Size {
 pub fn Network.limits_of(self, statement: StatementId) -> [Limit] { @by_statement[Int(statement)] }
 
 fn Network.limits_if(self, believed: [StatementId]) -> List<Limit> {
+  claim @supports(result, believed)
+
   var limits = @standing
   for statement in believed { limits.extend(@limits_of(statement)) }
   limits
@@ -76,5 +107,7 @@ pub fn Network.judge(self, believed: [StatementId]) -> Verdict<Reason> {
 
 // The statements have to be ones that can all be true.
 pub fn Network.timeline(self, believed: [StatementId]) -> Timeline<Reason> {
+  claim @supports(result.limits, believed)
+
   Timeline.of(@events.size, @limits_if(believed))
 }
