@@ -17,6 +17,10 @@ pub type Trouble =
 
 pub data Conflict { trouble: Trouble, statements: List<StatementId> }
 
+pub spec fn Conflict.is_real(self, network: Network) -> Bool {
+  if @trouble is :years(_, _) { not network.is_possible(@statements) }
+}
+
 // `disputed` is in the order in which the statements came into dispute.
 pub type Disputes {
   pub readonly conflicts: List<Conflict>,
@@ -32,13 +36,16 @@ pub type Disputes {
   }
 
 fn Disputes.add(edit self, take conflict: Conflict) {
+  claim every id in old @disputed { @disputed.has(id) }
+  claim every known in @conflicts { (old @conflicts).has(known) or known == old conflict }
+
   if @conflicts.any(known => known.statements == conflict.statements) { return }
   @disputed.extend(conflict.statements)
   @conflicts.push(conflict)
 }
 
 pub fn Disputes.trusted(self, family: Family) -> List<StatementId> {
-  claim every id in result { not @disputed.has(id) }
+  claim every id in result { family.ids().has(id) and not @disputed.has(id) }
   claim every id in family.ids() { @disputed.has(id) or result.has(id) }
 
   family.ids().filter(id => not @disputed.has(id))
@@ -59,6 +66,12 @@ pub fn Disputes.positions_with(self, statements: [StatementId]) -> List<Size> {
 // Afterward the years of the trusted statements can all be true, even together with any one that's
 // disputed, unless that one is impossible by itself.
 pub fn find(family: Family, network: Network) -> Disputes {
+  // No conflict over dates is missed: some years fit all that's left undisputed.
+  claim network.is_possible(result.trusted(family))
+
+  // There are no false alarms: no years fit all the statements in a conflict over dates.
+  claim every conflict in result.conflicts { conflict.is_real(network) }
+
   var disputes = Disputes { conflicts: [], disputed: Set() }
   for conflict in kinship.all_conflicts(family) { disputes.add(conflict) }
   for pair in head_on(family, network) {
@@ -69,10 +82,18 @@ pub fn find(family: Family, network: Network) -> Disputes {
     disputes.add(conflict)
   }
 
+  // What follows only disputes more, so years that fit these will still fit.
+  spec consistent = disputes.trusted(family)
+  prove network.is_possible(consistent)
+
   // If three accounts differ, the third mustn't win just because the first two are in dispute.
   var checked = 0
   while disputes.disputed.keys().get(checked) is some(id) {
+    invariant every each in family.ids() { disputes.disputed.has(each) or consistent.has(each) }
+
     while conflict_among(disputes.trusted(family) + [id], network) is some(conflict) {
+      invariant every each in family.ids() { disputes.disputed.has(each) or consistent.has(each) }
+
       is_impossible_alone = conflict.statements == [id]
       disputes.add(conflict)
       if is_impossible_alone { break }
@@ -109,6 +130,9 @@ fn head_on(family: Family, network: Network) -> List<List<StatementId>> {
 // Returns a conflict in which every statement plays a part: without any one, the others could be
 // true.
 fn conflict_among(believed: [StatementId], network: Network) -> Conflict? {
+  claim if result is none { network.is_possible(believed) }
+  claim if result is some(conflict) { not network.is_possible(conflict.statements) }
+
   :impossible(blamed) = network.judge(believed) else return none
   var conflict = conflict_in(blamed)
   for suspect in copy conflict.statements {
@@ -121,6 +145,10 @@ fn conflict_among(believed: [StatementId], network: Network) -> Conflict? {
 }
 
 fn conflict_in(blamed: [Limit]) -> Conflict {
+  claim every limit in blamed {
+    if limit.reason.statement is some(id) { result.statements.has(id) }
+  }
+
   assumed = Assumption.all.filter(known => blamed.any(limit => limit.reason.assumption == known))
   Conflict {
     trouble: :years(-blamed.sum(limit => limit.most), assumed),

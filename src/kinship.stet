@@ -6,6 +6,10 @@ import ./family { Family, StatementId }
 
 pub data StatedTie { id: StatementId, tie: Tie }
 
+spec fn ignores_dates(found: [Conflict]) -> Bool {
+  every conflict in found { conflict.trouble is not :years(_, _) }
+}
+
 pub fn ties(family: Family) -> List<StatedTie> {
   family.ids().filter_map(id => {
     :kin(tie) = family.statements[id].fact else return none
@@ -30,6 +34,8 @@ pub fn ranks(family: Family) -> Map<Tag, Size> {
 
 // Every tie that helps to make someone their own ancestor. Loops that touch are one conflict.
 pub fn loops(family: Family) -> List<Conflict> {
+  claim ignores_dates(result)
+
   rank_of = ranks(family)
   descents(family)
     .filter(stated => rank_of[stated.tie.relative] == rank_of[stated.tie.person])
@@ -61,6 +67,8 @@ fn pairs_among(parents: [StatedTie]) -> List<List<StatedTie>> {
 
 // Two mothers, two fathers or three parents.
 fn rival_parents(family: Family) -> List<Conflict> {
+  claim ignores_dates(result)
+
   var found = List<Conflict>()
   for child, parents in parents_by_child(family) {
     for role in [Kinship.mother, Kinship.father] {
@@ -82,6 +90,8 @@ fn rival_parents(family: Family) -> List<Conflict> {
 
 // This usually means that two people have been given one tag.
 fn mothers_who_are_fathers(family: Family) -> List<Conflict> {
+  claim ignores_dates(result)
+
   by_parent = ties(family)
     .filter(stated => stated.tie.kinship is :mother | :father)
     .group_by(stated => stated.tie.relative)
@@ -97,6 +107,8 @@ fn siblings(family: Family) -> List<StatedTie> {
 
 // Siblings of whom one descends from the other, in one tie or in several.
 fn siblings_who_are_ancestors(family: Family) -> List<Conflict> {
+  claim ignores_dates(result)
+
   rank_of = ranks(family)
   by_descendant = descents(family).group_by(stated => stated.tie.person)
   siblings(family).filter_map(stated => {
@@ -135,6 +147,8 @@ fn lines_of_descent(
 }
 
 fn siblings_with_no_shared_parent(family: Family) -> List<Conflict> {
+  claim ignores_dates(result)
+
   by_child = parents_by_child(family)
   siblings(family).filter_map(stated => {
     ones = pairs_among(by_child.get(stated.tie.relative) else [])
@@ -156,6 +170,8 @@ fn overlap(ones: [StatedTie], others: [StatedTie]) -> Bool {
 }
 
 pub fn all_conflicts(family: Family) -> List<Conflict> {
+  claim ignores_dates(result)
+
   loops(family)
     + rival_parents(family)
     + mothers_who_are_fathers(family)

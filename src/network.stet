@@ -31,6 +31,10 @@ pub spec fn Network.allows(self, years: [Int], believed: [StatementId]) -> Bool 
   obeys(years, @standing) and every id in believed { obeys(years, @stated_by(id)) }
 }
 
+pub spec fn Network.is_possible(self, believed: [StatementId]) -> Bool {
+  any years: List<Int> { @allows(years, believed) }
+}
+
 // Whether each of these limits holds for everyone, or else comes from a statement that's believed.
 pub spec fn Network.supports(self, limits: [Limit], believed: [StatementId]) -> Bool {
   every limit in limits {
@@ -94,6 +98,9 @@ pub fn Network.limits_of(self, statement: StatementId) -> [Limit] { @by_statemen
 
 fn Network.limits_if(self, believed: [StatementId]) -> List<Limit> {
   claim @supports(result, believed)
+  claim every years: List<Int> {
+    if obeys(years, result) { @allows(years, believed) }
+  }
 
   var limits = @standing
   for statement in believed { limits.extend(@limits_of(statement)) }
@@ -102,6 +109,11 @@ fn Network.limits_if(self, believed: [StatementId]) -> List<Limit> {
 
 // Whether these statements can all be true.
 pub fn Network.judge(self, believed: [StatementId]) -> Verdict<Reason> {
+  claim if result is :possible(years) { @allows(years, believed) }
+  claim if result is :impossible(blamed) {
+    @supports(blamed, believed) and every years: List<Int> { not obeys(years, blamed) }
+  }
+
   timeline.judge(@events.size, @limits_if(believed))
 }
 
