@@ -12,6 +12,10 @@ pub spec fn Lineage.is_parent(self, parent: Tag, child: Tag) -> Bool {
   @children.get(parent) is some(theirs) and theirs.has(child)
 }
 
+pub spec fn Lineage.is_line_from(self, top: Tag, line: [Tag]) -> Bool {
+  line.first() == top and every at in 1..line.size { @is_parent(line[at - 1], line[at]) }
+}
+
 // However far you follow parents to their children, you never come back to where you began.
 pub proof fn nobody_is_their_own_ancestor(lineage: Lineage, line: [Tag]) {
   require line.size >= 2
@@ -26,6 +30,21 @@ pub proof fn nobody_is_their_own_ancestor(lineage: Lineage, line: [Tag]) {
 // `ranks` comes from `kinship.ranks`, so the ties that are left out are the ones in loops. Children
 // stay in the order of `ties`.
 pub fn Lineage.of(take ranks: Map<Tag, Size>, ties: [Tie]) -> Lineage {
+  // No parent is made up, and none is left out unless the ranks put them in a loop.
+  claim every parent, theirs in result.children {
+    every child in theirs {
+      any tie in ties {
+        tie.kinship.is_parent and tie.relative == parent and tie.person == child
+      }
+    }
+  }
+
+  claim every tie in ties {
+    if tie.kinship.is_parent and rank_in(old ranks, tie.relative) > rank_in(old ranks, tie.person) {
+      result.is_parent(tie.relative, tie.person)
+    }
+  }
+
   var lineage = Lineage { ranks, children: Map() }
   for tie in ties {
     if tie.kinship.is_parent and not lineage.is_in_loop(tie) {
@@ -64,11 +83,16 @@ pub fn Lineage.list(self, top: Tag, number: Int, edit numbers: Map<Tag, Text>) -
   // Nobody is listed under themselves.
   claim every entry in result { not entry.under.has(entry.person) }
 
+  // `under` is the whole line of parents from the top down to that person.
+  claim every entry in result { @is_line_from(top, entry.under + [entry.person]) }
+
   var entries = List<Entry>()
   var waiting: List<Entry> = [Entry { person: top, number: "{number}", under: [] }]
   while waiting.pop() is some(entry) {
     invariant every each in waiting { @is_below_all(each) }
     invariant every each in entries { @is_below_all(each) }
+    invariant every each in waiting { @is_line_from(top, each.under + [each.person]) }
+    invariant every each in entries { @is_line_from(top, each.under + [each.person]) }
 
     if not numbers.has(entry.person) {
       numbers[entry.person] = entry.number
