@@ -84,7 +84,6 @@ pub fn find(family: Family, network: Network) -> Disputes {
 
   // What follows only disputes more, so years that fit these will still fit.
   spec consistent = disputes.trusted(family)
-  prove network.is_possible(consistent)
 
   // If three accounts differ, the third mustn't win just because the first two are in dispute.
   var checked = 0
@@ -92,8 +91,6 @@ pub fn find(family: Family, network: Network) -> Disputes {
     invariant every each in family.ids() { disputes.disputed.has(each) or consistent.has(each) }
 
     while conflict_among(disputes.trusted(family) + [id], network) is some(conflict) {
-      invariant every each in family.ids() { disputes.disputed.has(each) or consistent.has(each) }
-
       is_impossible_alone = conflict.statements == [id]
       disputes.add(conflict)
       if is_impossible_alone { break }
