@@ -1,9 +1,16 @@
-import ./family { Family }
+import ./family { Family, StatementId }
+import ./kinship
 import ./story
 
 // The stories are called 1.txt, 2.txt and so on.
 pub fn family_in(texts: [Str]) -> Family {
   family.gather(List.filled_by(texts.size, at => story.read("{at + 1}.txt", texts[at])), 3)
+}
+
+pub fn ties_in_loops(family: Family) -> List<StatementId> {
+  kinship.all_conflicts(family)
+    .filter(conflict => conflict.trouble is :own_ancestor)
+    .flat_map(conflict => conflict.statements)
 }
 
 // Generated marks are about only four people and a few years, so that they often meet.

@@ -6,6 +6,8 @@ import ./family { Family, StatementId }
 
 pub data StatedTie { id: StatementId, tie: Tie }
 
+type TiesByPerson = Map<Tag, List<StatedTie>>
+
 spec fn ignores_dates(found: [Conflict]) -> Bool {
   every conflict in found { conflict.trouble is not :years(_, _) }
 }
@@ -17,13 +19,11 @@ pub fn ties(family: Family) -> List<StatedTie> {
   })
 }
 
-fn descents(family: Family) -> List<StatedTie> {
-  ties(family).filter(stated => stated.tie.kinship.is_ancestor)
-}
-
 // An ancestor has a higher rank than a descendant, except in a loop, where everyone's is the same.
 pub fn ranks(family: Family) -> Map<Tag, Size> {
-  edges = descents(family).map(stated => (stated.tie.relative, stated.tie.person))
+  edges = ties(family)
+    .filter(stated => stated.tie.kinship.is_ancestor)
+    .map(stated => (stated.tie.relative, stated.tie.person))
   var found = Map<Tag, Size>()
   for rank, members in graph.strongly_connected_components(family.people.by_tag.keys(), edges) {
     for person in members { found[person] = rank }
@@ -33,18 +33,13 @@ pub fn ranks(family: Family) -> Map<Tag, Size> {
 }
 
 // Every tie that helps to make someone their own ancestor. Loops that touch are one conflict.
-pub fn loops(family: Family) -> List<Conflict> {
+fn loops(descending: [StatedTie], rank_of: Map<Tag, Size>) -> List<Conflict> {
   claim ignores_dates(result)
 
-  rank_of = ranks(family)
-  descents(family)
+  descending
     .filter(stated => rank_of[stated.tie.relative] == rank_of[stated.tie.person])
     .group_by(stated => rank_of[stated.tie.person])
     .map((_, looped) => Conflict { trouble: :own_ancestor, statements: ids(looped) })
-}
-
-fn parents_by_child(family: Family) -> Map<Tag, List<StatedTie>> {
-  ties(family).filter(stated => stated.tie.kinship.is_parent).group_by(stated => stated.tie.person)
 }
 
 // Whether two ties to one child can give both of its parents. Two mothers are rivals for one place.
@@ -66,11 +61,11 @@ fn pairs_among(parents: [StatedTie]) -> List<List<StatedTie>> {
 }
 
 // Two mothers, two fathers or three parents.
-fn rival_parents(family: Family) -> List<Conflict> {
+fn rival_parents(by_child: TiesByPerson) -> List<Conflict> {
   claim ignores_dates(result)
 
   var found = List<Conflict>()
-  for child, parents in parents_by_child(family) {
+  for child, parents in by_child {
     for role in [Kinship.mother, Kinship.father] {
       rivals = parents.filter(stated => stated.tie.kinship == role)
       if count_relatives(rivals) <= 1 { continue }
@@ -89,10 +84,10 @@ fn rival_parents(family: Family) -> List<Conflict> {
 }
 
 // This usually means that two people have been given one tag.
-fn mothers_who_are_fathers(family: Family) -> List<Conflict> {
+fn mothers_who_are_fathers(all: [StatedTie]) -> List<Conflict> {
   claim ignores_dates(result)
 
-  by_parent = ties(family)
+  by_parent = all
     .filter(stated => stated.tie.kinship is :mother | :father)
     .group_by(stated => stated.tie.relative)
   by_parent.filter_map((parent, roles) => {
@@ -101,17 +96,15 @@ fn mothers_who_are_fathers(family: Family) -> List<Conflict> {
   })
 }
 
-fn siblings(family: Family) -> List<StatedTie> {
-  ties(family).filter(stated => stated.tie.kinship is :sibling | :twin)
-}
-
 // Siblings of whom one descends from the other, in one tie or in several.
-fn siblings_who_are_ancestors(family: Family) -> List<Conflict> {
+fn siblings_who_are_ancestors(
+  siblings: [StatedTie],
+  by_descendant: TiesByPerson,
+  rank_of: Map<Tag, Size>,
+) -> List<Conflict> {
   claim ignores_dates(result)
 
-  rank_of = ranks(family)
-  by_descendant = descents(family).group_by(stated => stated.tie.person)
-  siblings(family).filter_map(stated => {
+  siblings.filter_map(stated => {
     Tie { relative, person, .. } = stated.tie
     lines = lines_of_descent(relative, person, by_descendant, rank_of)
       + lines_of_descent(person, relative, by_descendant, rank_of)
@@ -124,7 +117,7 @@ fn siblings_who_are_ancestors(family: Family) -> List<Conflict> {
 fn lines_of_descent(
   elder: Tag,
   younger: Tag,
-  by_descendant: Map<Tag, List<StatedTie>>,
+  by_descendant: TiesByPerson,
   rank_of: Map<Tag, Size>,
 ) -> List<StatedTie> {
   var upward = List<StatedTie>()
@@ -146,11 +139,10 @@ fn lines_of_descent(
   upward.filter(stated => on_the_way.has(stated.tie.relative))
 }
 
-fn siblings_with_no_shared_parent(family: Family) -> List<Conflict> {
+fn siblings_with_no_shared_parent(siblings: [StatedTie], by_child: TiesByPerson) -> List<Conflict> {
   claim ignores_dates(result)
 
-  by_child = parents_by_child(family)
-  siblings(family).filter_map(stated => {
+  siblings.filter_map(stated => {
     ones = pairs_among(by_child.get(stated.tie.relative) else [])
     others = pairs_among(by_child.get(stated.tie.person) else [])
     parents = parents_apart(ones, others) + parents_apart(others, ones)
@@ -172,11 +164,18 @@ fn overlap(ones: [StatedTie], others: [StatedTie]) -> Bool {
 pub fn all_conflicts(family: Family) -> List<Conflict> {
   claim ignores_dates(result)
 
-  loops(family)
-    + rival_parents(family)
-    + mothers_who_are_fathers(family)
-    + siblings_who_are_ancestors(family)
-    + siblings_with_no_shared_parent(family)
+  all = ties(family)
+  rank_of = ranks(family)
+  descending = all.filter(stated => stated.tie.kinship.is_ancestor)
+  by_descendant = descending.group_by(stated => stated.tie.person)
+  by_child =
+    all.filter(stated => stated.tie.kinship.is_parent).group_by(stated => stated.tie.person)
+  siblings = all.filter(stated => stated.tie.kinship is :sibling | :twin)
+  loops(descending, rank_of)
+    + rival_parents(by_child)
+    + mothers_who_are_fathers(all)
+    + siblings_who_are_ancestors(siblings, by_descendant, rank_of)
+    + siblings_with_no_shared_parent(siblings, by_child)
 }
 
 fn count_relatives(stated: [StatedTie]) -> Int {

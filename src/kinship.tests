@@ -1,6 +1,6 @@
 import random
 import ./conflicts { Trouble }
-import ./helpers { Remark, family_in, story_of }
+import ./helpers { Remark, family_in, story_of, ties_in_loops }
 
 // Each conflict, as its trouble and the positions of its statements.
 fn conflicts_in(marks: Str) -> List<Text> {
@@ -83,7 +83,7 @@ test "every line from one sibling down to the other is blamed, and no tie beside
 test "a tie is in a loop just when it can be followed back to its start" (remarks: List<Remark>) {
   family = family_in([story_of(remarks)])
   stated_ties = ties(family).filter(stated => stated.tie.kinship is not :sibling | :twin)
-  looped = loops(family).flat_map(conflict => conflict.statements)
+  looped = ties_in_loops(family)
   for stated in stated_ties {
     var reached = Set.of([stated.tie.person])
     for _ in 0..family.people.by_tag.size {

@@ -1,5 +1,5 @@
 import ./family { Family }
-import ./helpers { Remark, family_in, story_of }
+import ./helpers { Remark, family_in, story_of, ties_in_loops }
 import ./kinship
 
 fn lineage_of(family: Family) -> Lineage {
@@ -30,7 +30,7 @@ test "no tie in a loop is followed" {
 test "a parent is left out only for a loop that's reported" (remarks: List<Remark>) {
   family = family_in([story_of(remarks)])
   lineage = lineage_of(family)
-  looped = kinship.loops(family).flat_map(conflict => conflict.statements)
+  looped = ties_in_loops(family)
   for stated in kinship.ties(family).filter(stated => stated.tie.kinship.is_parent) {
     expect lineage.children_of(stated.tie.relative).has(stated.tie.person) != looped.has(stated.id)
   }

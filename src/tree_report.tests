@@ -1,4 +1,4 @@
-import ./helpers { Remark, Who, family_in, story_of }
+import ./helpers { Remark, Who, family_in, story_of, ties_in_loops }
 
 // The tree without its conflicts. Each letter of `tags` is a person.
 fn tree_of(tags: Str, marks: Str) -> List<Text> {
@@ -111,7 +111,7 @@ test "the tree prints every tie that isn't in a loop, and no line of descent tha
 ) {
   family = family_in([story_of(remarks)])
   printed = printed_kin(report(History.of(family), none).cut_text("\nConflict").0)
-  looped = kinship.loops(family).flat_map(conflict => conflict.statements)
+  looped = ties_in_loops(family)
   var expected = Set<(Text, Text, Text)>()
   for stated in kinship.ties(family).filter(stated => not looped.has(stated.id)) {
     Tie { relative, kinship: kind, person } = stated.tie
