@@ -150,5 +150,7 @@ fn pull_up_punctuation(edit prose: Text, after: Str) -> Str {
 fn starts_a_word(text: Str) -> Bool {
   var rest = text.trim_start_chars(ascii_set("\"'*_"))
   first = rest.next_char() else return false
-  unicode.is_letter(first) or first.is_digit() or first is '{' | '(' | '[' | '“' | '‘'
+  unicode.is_letter(first)
+    or unicode.category(first).label.first_bytes(1) is "N" | "S"  // A number, or a sign such as £.
+    or first is '{' | '(' | '[' | '“' | '‘' | '«' | '&' | '#'
 }

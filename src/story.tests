@@ -6,6 +6,7 @@ test "a clean copy keeps a person's name, and drops the other marks" {
   expect clean(`She left. {m} {n} He stayed{o}, and {p}wept {q}{r}.`)
     == "She left. He stayed, and wept."
   expect clean(`"Go {m}" and {n}"stay"`) == `"Go" and "stay"`
+  expect clean(`Paid {m}£5 {n}& {o}½ an acre`) == "Paid £5 & ½ an acre"
   expect clean(`  {m} Indented`) == "  Indented"
 }
 
@@ -49,6 +50,7 @@ test "every stray brace is reported, and an open one doesn't swallow what follow
 
 table Piece       | written: Str      | kept: Str {
   word            | "Zoë"             | "Zoë"
+  amount          | "£5"              | "£5"
   stop            | "."               | "."
   quote           | "”"               | "”"
   space           | " "               | " "
@@ -65,4 +67,22 @@ test "a clean copy loses nothing but the marks and the space around them" (piece
   expect story.clean.words().list().join("") == expected.words().list().join("")
   expect story.marks.size == pieces.count(piece => piece is :person | :remark)
   if not pieces.has(:remark) { expect story.clean == expected }
+}
+
+// The words of each paragraph that has any. A "~" stands for a mark, so its line isn't blank.
+fn words_by_paragraph(text: Str) -> List<List<Text>> {
+  var found: List<List<Text>> = [[]]
+  for line in text.lines() {
+    if line.is_blank() { found.push([]) }
+    prose = line.replace("~", "").replace(".", " ").replace("”", " ")
+    found[found.size - 1].extend(prose.words().map(word => copy word))
+  }
+
+  found.filter(words => not words.is_empty())
+}
+
+test "a clean copy never joins or splits words or paragraphs" (pieces: List<Piece>) {
+  outline = pieces.map(piece => if piece == :remark { "~" } else { piece.kept }).join("")
+  expect words_by_paragraph(clean(pieces.map(piece => piece.written).join("")))
+    == words_by_paragraph(outline)
 }
