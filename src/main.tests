@@ -135,3 +135,20 @@ test "stories with nobody marked aren't passed as free of conflicts" with scenar
       == refusal(`nobody is marked yet. Introduce someone with {Mary Walsh = mary}`)
   })
 }
+
+test "a second file isn't passed over just because its text is the same" with scenarios {
+  with_tool(() => {
+    for name in ["a", "b"] { write_file(name, `{Mary = mary}`) }
+    expect run_command("clean a b") == CommandResult { stdout: "Mary\n\nMary\n" }
+    result = run_command("tree a b")
+    expect result.exit_code == 2 and result.stderr.contains("the tag mary already belongs to Mary")
+  })
+}
+
+test "--about reaches every report of years" with scenarios {
+  with_tool(() => {
+    write_file("a", `{Mary = mary} {mary born about 1890}`)
+    expect run_command("{each("tree", "years", "why mary")} a --about 5").stdout
+      .contains("1885 to 1895")
+  })
+}

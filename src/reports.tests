@@ -202,3 +202,20 @@ test "the sentences that `why` quotes are enough for each year, and none is anot
     }
   }
 }
+
+test "a disputed marriage is kept, and points to its conflict" {
+  history = History.of(family_in([`{A = a} {B = b} {a died 1900} {b born 1910} {a married b}`]))
+  expect years_report.report(history).contains("  married  year unknown, to B (b) [conflict 1]\n")
+  expect tree_report.report(history, none)
+    .contains("  married: B, born perhaps 1910 [conflict 1] [conflict 1]\n")
+}
+
+test "`why` ends with every conflict that names the person" (remarks: List<Remark>, who: Who) {
+  history = History.of(family_in([story_of(remarks)]))
+  page = why_report.report(history, who.name)
+  for at, conflict in history.disputes.conflicts {
+    marks = conflict.statements.map(id => history.family.statements[id].marks[0].text)
+    is_named = marks.any(mark => mark.replace("'s", "").words().has(who.name))
+    expect page.contains("\nConflict {at + 1}: ") == is_named
+  }
+}

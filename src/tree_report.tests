@@ -45,6 +45,21 @@ test "two branches that meet point to each other" {
     ]
 }
 
+test "two people who share a name are told apart by their tags" {
+  history = History.of(family_in([`{Mary = gran} {MARY = aunt} {Joe = joe} {gran mother of aunt}`]))
+  expect report(history, none)
+    == "1 Mary (gran)\n  1.1 MARY (aunt)\n      child of Mary (gran)\n\n2 Joe\n"
+}
+
+test "someone who married in has a branch if a child or another spouse would be missed" {
+  marks = `{a father of c} {a married b} `
+  start: List<Text> = ["1 A", "  married: B (see 2)", "  1.1 C", "      child of A", ""]
+  expect tree_of("abcd", marks + `{b mother of d}`)
+    == start + ["2 B", "  married: A (see 1)", "  2.1 D", "      child of B"]
+  expect tree_of("abcd", marks + `{b married d}`)
+    == start + ["2 B", "  married: A (see 1)", "  married: D"]
+}
+
 test "a death is shown even if it only dates something else" {
   expect tree_of("ad", `{d born 1900} {d aged 5 at a's death}`)
     == ["1 A, born 1785 to 1906, died 1905 to 1906", "", "2 D, born 1900"]

@@ -23,6 +23,18 @@ test "each end of a range is traced step by step" {
     """)
 }
 
+test "an assumption that holds for everyone is quoted too" {
+  expect report(History.of(family_in([`{A = a} {a born 1890}`])), "a").ends_with("""
+      Not after 2010, because:
+        1.txt:1: "A"
+          \{a born 1890}
+        => the birth of A (a): 1890 or earlier
+        Assuming that nobody lives more than 120 years.
+        => the death of A (a): 2010 or earlier
+
+    """)
+}
+
 test "each side of a dispute is traced, and only this person's conflicts follow" {
   history = History.of(family_in([
     `{A = a} {B = b}`,
