@@ -7,6 +7,8 @@
 - **Do adoptive parents and step-parents belong in the tree?** A parent here is a parent by birth, so a
   third parent or a second mother is a conflict.
 - **Should brothers and sisters get each other's parents?** They don't, since they may share only one.
+- **Should more kinds of kinship be conflicts?** Only those that are listed below are. Twins with
+  different mothers, or five grandparents, aren't reported. A sibling who is a great-grandparent is.
 
 ## Rules that must always hold
 1. Two people are never merged just because they share a name.

@@ -74,24 +74,34 @@ has the rest.
 
 ## What's proved, and what's only tested
 Each mark about dates or kinship is turned into limits, such as "this birth was at least 12 years
-after that one". Reading the marks, turning them into limits and wording the reports are only tested.
+after that one". The proofs begin at those limits, and end before anything is printed. Reading the
+marks, turning them into limits and wording the reports are only tested.
 
 Proved:
 - A new tag always makes a new person, whatever the name, and a tag that's taken is refused.
-- When limits are found to be possible, there are years that obey them all.
 - Every statement in a conflict is disputed, and none is disputed without being in a conflict.
-- No line of parents and children in the tree comes back to where it began, and nobody is listed under
-  themselves.
+- No conflict over dates is missed: there are years that obey all the undisputed statements' limits.
+- A range rests on no disputed statement. The years for one side of a dispute rest on no disputed
+  statement but that side's own.
+- The numbered list follows only stated ties from parent to child. No line of them comes back to where
+  it began, and nobody is listed under themselves. The "child of" and "grandchild of" lines below a
+  name are only tested.
 
 Checked on every call, by a check that's proved:
 - The limits that are cited for an earliest or latest year are enough to rule out every year beyond it.
-- No years could obey all the limits that are blamed for a conflict over dates.
+  So a range leaves out no year that the undisputed statements' limits allow.
+- No years could fit all the statements in a conflict over dates, given what's taken for granted.
 
-Only tested:
-- Ranges are as narrow as the limits allow, and rest on no disputed statement.
-- A conflict over dates quotes no statement that it could do without.
-- Ancestry loops, rival parents and other impossible kinship are reported.
-- Everyone appears in the tree.
-- A clean copy loses nothing but the marks and the space around them.
+Only tested, on drawn stories as well as examples:
+- Ranges are as narrow as the statements allow, and a conflict over dates quotes no statement that it
+  could do without. Both are compared with a slow, separate model of the rules.
+- True stories of whole families, with their weddings, never conflict, and each range holds the true
+  year. Adding one wrong year for an event whose right year is given doesn't push any true year out.
+- Every tie that makes kinship impossible, in one of the ways that NOTES.md lists, is in a conflict, and
+  no kinship conflict is a false alarm.
+- Each marked death, each range and each side of a dispute reaches `tree`, `years` and `why`. The
+  sentences that `why` quotes are enough to give each year.
+- Everyone appears in the tree, and so does every tie that isn't in a loop.
+- A clean copy loses nothing but the marks and the space around them, and runs no words together.
 
 The program can't write any file: package.stet only lets it read what the command line names.
