@@ -76,3 +76,11 @@ test "a plain model agrees about which dates conflict" (remarks: List<Remark>) {
     }
   }
 }
+
+test "a second account of a disputed year is quoted too, even if it takes two marks" {
+  son = ` {a mother of b} {b born 1895}`
+  expect conflicts_in(`{a born 1890} {a aged 10 in 1901}` + son).sorted()
+    == ["a aged 10 in 1901; a mother of b; b born 1895", "a born 1890; a mother of b; b born 1895"]
+  expect conflicts_in(`{a born 1890} {a married c in 1920} {a aged about 30 at the wedding}` + son)
+    .has("a married c in 1920; a aged about 30 at the wedding; a mother of b; b born 1895")
+}
