@@ -101,6 +101,26 @@ test "one wrong year is in every conflict, and pushes no true year out of its ra
   expect sides.has(Span.exactly(right)) and sides.has(Span.exactly(wrong))
 }
 
+test "a wrong year that's found out isn't believed for being told twice" (seed: u64) {
+  var rng = random.new(seed)
+  truth = TrueFamily.draw(edit rng)
+  all = truth.happenings()
+  story = truth.story(edit rng)
+  mistaken = all[rng.below(all.size)]
+  said = mistaken.said
+  wrong = mistaken.month / 12 + each(-100, -40, 40, 100)
+  history = History.of(family_in([
+    story,
+    "\{{said} in {wrong}}",
+    "\{{said} before {wrong + 1}} \{{said} after {wrong - 1}}",
+  ]))
+
+  if history.disputes.conflicts.is_empty() { return }
+  for happening in all {
+    expect history.range(happening.event).years().has(happening.month / 12)
+  }
+}
+
 fn expect_the_models_years(history: History) {
   family = history.family
   believed = family.ids().filter(id => not history.disputes.disputed.has(id))
