@@ -38,7 +38,8 @@
   its tags, and prints stories in the order given. The other commands read them in order of name.
 - Not every combination of statements that conflicts is listed, so mending one conflict may reveal
   another. No single disputed statement contradicts the undisputed ones' years, unless it's impossible
-  by itself.
+  by itself. Whichever statement in a conflict over dates is the wrong one, the rest of that conflict
+  fits all that's undisputed about its people and their spouses.
 - The tree leaves out every tie in an ancestry loop, and says so. Other disputed kinship stays in it,
   with its conflict's number, but narrows no years.
 - A disputed statement gives its own years for the events that it names. Being alive, or some age, also

@@ -64,7 +64,8 @@ pub fn Disputes.positions_with(self, statements: [StatementId]) -> List<Size> {
 }
 
 // Afterward the years of the trusted statements can all be true, even together with any one that's
-// disputed, unless that one is impossible by itself.
+// disputed, unless that one is impossible by itself. And whichever statement in a conflict over
+// dates is the wrong one, the rest of it fits what's trusted about the same people.
 pub fn find(family: Family, network: Network) -> Disputes {
   // No conflict over dates is missed: some years fit all that's left undisputed.
   claim network.is_possible(result.trusted(family))
@@ -85,21 +86,56 @@ pub fn find(family: Family, network: Network) -> Disputes {
   // What follows only disputes more, so years that fit these will still fit.
   spec consistent = disputes.trusted(family)
 
-  // If three accounts differ, the third mustn't win just because the first two are in dispute.
-  var checked = 0
-  while disputes.disputed.keys().get(checked) is some(id) {
+  var checked = 0, heard = Set<StatementId>()
+  while checked < disputes.conflicts.size {
     invariant every each in family.ids() { disputes.disputed.has(each) or consistent.has(each) }
 
-    while conflict_among(disputes.trusted(family) + [id], network) is some(conflict) {
-      is_impossible_alone = conflict.statements == [id]
-      disputes.add(conflict)
-      if is_impossible_alone { break }
+    conflict = copy disputes.conflicts[checked]
+    checked += 1
+
+    // If three accounts differ, the third mustn't win just because the first two are in dispute.
+    for id in conflict.statements {
+      if heard.add(id) { disputes.add_rivals([id], family.ids(), network) }
     }
 
-    checked += 1
+    // Nor must an account win just because another that says much the same was quoted first. Going
+    // beyond these people would let one wrong year put whole generations in dispute.
+    if conflict.trouble is not :years(_, _) or conflict.statements.size <= 2 { continue }
+    nearby = about_the_same_people(conflict.statements, family)
+    for id in conflict.statements {
+      disputes.add_rivals(conflict.statements.filter(other => other != id), nearby, network)
+    }
   }
 
   disputes
+}
+
+// Adds conflicts until those of `others` that are undisputed could be true along with `side`,
+// unless `side` is impossible by itself.
+fn Disputes.add_rivals(edit self, side: [StatementId], others: [StatementId], network: Network) {
+  claim every id in old @disputed { @disputed.has(id) }
+  claim every known in @conflicts { (old @conflicts).has(known) or known.is_real(network) }
+
+  loop {
+    believed = others.filter(id => not @disputed.has(id)) + side
+    conflict = conflict_among(believed, network) else return
+    is_impossible_alone = conflict.statements.all(id => side.has(id))
+    @add(conflict)
+    if is_impossible_alone { return }
+  }
+}
+
+// The statements that name nobody but the people in these ones, and their spouses.
+fn about_the_same_people(statements: [StatementId], family: Family) -> List<StatementId> {
+  named = Set.of(statements.flat_map(id => family.statements[id].fact.people()))
+  var people = copy named
+  for statement in family.statements {
+    :married(couple) = statement.fact else continue
+    if named.has(couple.first) { people.add(couple.second) }
+    if named.has(couple.second) { people.add(couple.first) }
+  }
+
+  family.ids().filter(id => family.statements[id].fact.people().all(person => people.has(person)))
 }
 
 // Pairs that disagree about the same two events, such as two years for one birth. They're the
