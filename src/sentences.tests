@@ -22,3 +22,8 @@ test "any text splits into sentences that reach its end" (paragraph: Text) {
   ends = split(paragraph).map(sentence => sentence.end)
   expect ends.is_sorted() and ends.last() == paragraph.size
 }
+
+test "a shortened month doesn't cut off the year" {
+  expect texts("Tom was born on 3 Mar. 1890. He farmed.")
+    == ["Tom was born on 3 Mar. 1890.", "He farmed."]
+}
