@@ -27,3 +27,18 @@ test "a shortened month doesn't cut off the year" {
   expect texts("Tom was born on 3 Mar. 1890. He farmed.")
     == ["Tom was born on 3 Mar. 1890.", "He farmed."]
 }
+
+type Letter = Int where 0 <= it < 26
+
+test "no abbreviation parts a number from its sentence" (first: Letter, others: List<Letter>) {
+  letters = others.map(letter => "{Char('a' + u8(letter))}")
+  word = "{Char(each('a', 'A') + u8(first))}{letters.join("")}"
+  number = each("1890", "3rd", "25")
+  expect texts("It rained. He came {word}.{each(" ", "\n")}{number} or so. He left.")
+    == ["It rained.", "He came {word}. {number} or so.", "He left."]
+}
+
+test "a number in a list still begins a sentence" {
+  expect texts("They had two.\n1. Tom died.\n2) Ann wed.").filter(text => text.size > 2)
+    == ["They had two.", "Tom died.", "2) Ann wed."]
+}
