@@ -34,6 +34,8 @@
 - "His" and "her" aren't understood in a mark, since they could mean anyone.
 - A mark between two sentences is quoted with the one before it. In a paragraph of nothing but marks,
   it's quoted alone.
+- A full stop before a number doesn't end a sentence, except in a numbered list. One before a capital
+  does, unless it follows an initial or a common title such as "Mrs." or "St.".
 - A mark that isn't understood stops every command. `clean` doesn't need the stories that introduce
   its tags, and prints stories in the order given. The other commands read them in order of name.
 - Not every combination of statements that conflicts is listed, so mending one conflict may reveal

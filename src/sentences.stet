@@ -25,17 +25,32 @@ fn on_one_line(text: Str) -> Frozen<Text> {
 
 // Whether a sentence ends with `before`, when `after` begins with the space that follows it.
 fn ends_between(before: Str, after: Str) -> Bool {
-  var next = after.trim_start()
+  next = after.trim_start()
   if next.is_empty() { return false }
-  if after[..after.size - next.size].has('\n') {
+  is_new_line = after[..after.size - next.size].has('\n')
+  if is_new_line {
     is_heading = before.trim_start().starts_with("#")
     if is_heading or ["- ", "* ", "#"].any(bullet => next.starts_with(bullet)) { return true }
   }
 
-  if next.next_char() is some(first) and unicode.is_lower(first) { return false }
+  if starts_in_lower_case(next) { return false }
   (body, _) = unicode.split_suffix_where(before, c => c is '"' | '\'' | '”' | '’' | ')' | ']')
-  if body.strip_suffix(".") is some(words) { return not ends_with_abbreviation(words) }
-  ["!", "?", "…"].any(stop => body.ends_with(stop))
+  words = body.strip_suffix(".") else return ["!", "?", "…"].any(stop => body.ends_with(stop))
+
+  // Any word may be shortened before a number, as in "Mar. 1890" or "bef. 1885". It's better to
+  // quote two sentences than a part of one.
+  if next[0].is_digit() and not (is_new_line and starts_numbered_item(next)) { return false }
+  not ends_with_abbreviation(words)
+}
+
+fn starts_in_lower_case(text: Str) -> Bool {
+  var rest = text
+  rest.next_char() is some(first) and unicode.is_lower(first)
+}
+
+fn starts_numbered_item(text: Str) -> Bool {
+  (number, rest) = unicode.split_prefix_where(text, c => c.is_digit())
+  number.size <= 2 and (rest.starts_with(". ") or rest.starts_with(") "))
 }
 
 const abbreviations: List<Text> = [
