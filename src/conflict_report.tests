@@ -66,3 +66,8 @@ test "impossible kinship is always quoted, whatever the dates are" (remarks: Lis
     expect text.split_text("\n\n").any(block => marks.all(mark => block.contains(mark.written())))
   }
 }
+
+test "marks on different lines aren't cited at one line" {
+  expect report_on(["\{A = a}\n\n\{a born 1890}\n\{a died 1950}\n\{a born 1895}"]).lines()[1..]
+    == [`  1.txt:3: {a born 1890}`, `  1.txt:5: {a born 1895}`]
+}
