@@ -46,15 +46,19 @@ pub fn doubt_of_death(history: History, tag: Str) -> Str {
   if history.has_died(tag) { "" } else { " (no death is marked)" }
 }
 
-// Quotes each sentence once, with those of these marks that are in it.
+// Quotes each sentence once, with those of these marks that are in it. Marks that have no sentence
+// go line by line.
 pub fn quotations(marks: [Mark]) -> List<Text> {
   var lines = List<Text>()
   in_order = marks.sorted_by(mark => (mark.place.file[..], mark.place.line))
-  for _, together in in_order.group_by(
-    mark => (mark.place.file, mark.paragraph, mark.sentence.value)
-  ) {
+  passages = in_order.group_by(mark => {
+    own_line = if mark.sentence.value.is_empty() { mark.place.line } else { 0 }
+    (mark.place.file, mark.paragraph, mark.sentence.value, own_line)
+  })
+
+  for _, together in passages {
     first = together[0]
-    written = Set.of(together.map(mark => mark.written())).keys()
+    written = Set.of(together.map(mark => cited(mark, first.place.line))).keys()
     if first.sentence.value.is_empty() {
       lines.push("{first.place}: {written.join(" ")}")
     } else {
@@ -64,6 +68,12 @@ pub fn quotations(marks: [Mark]) -> List<Text> {
   }
 
   lines
+}
+
+// A sentence may run over many lines, and only one of them is in its heading.
+fn cited(mark: Mark, heading_line: Int) -> Text {
+  if mark.place.line == heading_line { return mark.written() }
+  "{mark.written()} (line {mark.place.line})"
 }
 
 pub fn assumption(assumed: Assumption) -> Text { "Assuming that {assumed.text}." }
