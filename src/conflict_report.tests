@@ -71,3 +71,8 @@ test "marks on different lines aren't cited at one line" {
   expect report_on(["\{A = a}\n\n\{a born 1890}\n\{a died 1950}\n\{a born 1895}"]).lines()[1..]
     == [`  1.txt:3: {a born 1890}`, `  1.txt:5: {a born 1895}`]
 }
+
+test "twins with different mothers are a conflict" {
+  expect first_line(`{a twin of b} {c mother of a} {d mother of b}`)
+    == "Conflict 1: these twins would have different parents."
+}
