@@ -152,6 +152,7 @@ type Harm =
   | mother_and_father
   | sibling_and_ancestor
   | four_parents
+  | twins_apart
 
 fn Harm.is_in(self, ties: [Told]) -> Bool {
   ties.any(told => {
@@ -168,8 +169,16 @@ fn Harm.is_in(self, ties: [Told]) -> Bool {
         are_siblings and (descends(person, relative, ties) or descends(relative, person, ties))
       :four_parents =>
         are_siblings and count_of([:parent, :mother, :father], [relative, person], ties) >= 4
+      :twins_apart => kinship == :twin and not could_be_one_childs([relative, person], ties)
     }
   })
+}
+
+// Whether one child could have all the parents that these people have.
+fn could_be_one_childs(people: [Int], ties: [Told]) -> Bool {
+  count_of([:mother], people, ties) <= 1
+    and count_of([:father], people, ties) <= 1
+    and count_of([:parent, :mother, :father], people, ties) <= 2
 }
 
 fn descends(younger: Int, elder: Int, ties: [Told]) -> Bool {
