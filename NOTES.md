@@ -7,8 +7,8 @@
 - **Do adoptive parents and step-parents belong in the tree?** A parent here is a parent by birth, so a
   third parent or a second mother is a conflict.
 - **Should brothers and sisters get each other's parents?** They don't, since they may share only one.
-- **Should more kinds of kinship be conflicts?** Only those that are listed below are. Twins with
-  different mothers, or five grandparents, aren't reported. A sibling who is a great-grandparent is.
+- **Should more kinds of kinship be conflicts?** Only those that are listed below are. Five
+  grandparents aren't reported. A sibling who is a great-grandparent is.
 
 ## Rules that must always hold
 1. Two people are never merged just because they share a name.
@@ -27,8 +27,9 @@
 - A mother is alive at her child's birth. Any other parent may have died the year before.
 - Twins are born in the same year, siblings within 50 years, and a grandparent 24 to 180 years before.
 - Apart from dates, these are conflicts: an ancestry loop; two mothers, two fathers or three parents; a
-  mother who is also a father; and siblings of whom one descends from the other, by however many ties,
-  or who have four parents between them. "Son", "sister" and the like don't record anyone's sex.
+  mother who is also a father; siblings of whom one descends from the other, by however many ties, or
+  who have four parents between them; and twins with two mothers, two fathers or three parents between
+  them. "Son", "sister" and the like don't record anyone's sex.
 - In counting parents, rival mothers are one parent, and so are rival fathers.
 - A couple has one wedding. A mark can only mention it if some mark says that they married.
 - "His" and "her" aren't understood in a mark, since they could mean anyone.

@@ -36,5 +36,6 @@ fn headline(family: Family, trouble: Trouble) -> Text {
       "{wording.person(family.people, parent)} is both a mother and a father"
     :sibling_and_ancestor => "this would make someone the ancestor of their own brother or sister"
     :no_shared_parent => "these brothers or sisters would have no parent in common"
+    :twins_apart => "these twins would have different parents"
   }
 }

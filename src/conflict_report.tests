@@ -41,9 +41,9 @@ fn first_line(marks: Str) -> Text {
 }
 
 test first_line {
-  `{a mother of b} {a father of c}`                     => "Conflict 1: A (a) is both a mother and a father."
-  `{a father of b} {b father of c} {a brother of c}`    => "Conflict 1: this would make someone the ancestor of their own brother or sister."
-  `{a twin of b} {a son of c and d} {b son of e and f}` => "Conflict 1: these brothers or sisters would have no parent in common."
+  `{a mother of b} {a father of c}`                       => "Conflict 1: A (a) is both a mother and a father."
+  `{a father of b} {b father of c} {a brother of c}`      => "Conflict 1: this would make someone the ancestor of their own brother or sister."
+  `{a sister of b} {a son of c and d} {b son of e and f}` => "Conflict 1: these brothers or sisters would have no parent in common."
 }
 
 test "a sentence is quoted just when something in it is disputed" (remarks: List<Remark>) {

@@ -14,6 +14,7 @@ pub type Trouble =
   | mother_and_father(parent: Tag)
   | sibling_and_ancestor
   | no_shared_parent
+  | twins_apart
 
 pub data Conflict { trouble: Trouble, statements: List<StatementId> }
 

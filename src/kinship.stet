@@ -161,6 +161,34 @@ fn overlap(ones: [StatedTie], others: [StatedTie]) -> Bool {
   ones.any(one => others.any(other => one.tie.relative == other.tie.relative))
 }
 
+// Twins have the same parents, so between them they can't have more than one child could.
+fn twins_with_different_parents(twins: [StatedTie], by_child: TiesByPerson) -> List<Conflict> {
+  claim ignores_dates(result)
+
+  twins.filter_map(stated => {
+    ones = by_child.get(stated.tie.relative) else []
+    others = by_child.get(stated.tie.person) else []
+    parents = crowding_out(ones, others) + crowding_out(others, ones)
+    if parents.is_empty() { return none }
+    statements = Set.of(ids(parents + [stated])).keys().sorted()
+    Conflict { trouble: :twins_apart, statements }
+  })
+}
+
+// Each of `others` that a child of `ones` would have no place for, and the ties that take its
+// place.
+fn crowding_out(ones: [StatedTie], others: [StatedTie]) -> List<StatedTie> {
+  pairs = pairs_among(ones)
+  others.flat_map(other => {
+    rivals = ones.filter(
+      one => one.tie.relative != other.tie.relative and not are_both_parents(one, other)
+    )
+    both = pairs.filter(pair => pair.all(one => are_both_parents(one, other)))
+    in_the_way = rivals + both.flat_map(pair => pair)
+    if in_the_way.is_empty() { [] } else { in_the_way + [other] }
+  })
+}
+
 pub fn all_conflicts(family: Family) -> List<Conflict> {
   claim ignores_dates(result)
 
@@ -170,12 +198,14 @@ pub fn all_conflicts(family: Family) -> List<Conflict> {
   by_descendant = descending.group_by(stated => stated.tie.person)
   by_child =
     all.filter(stated => stated.tie.kinship.is_parent).group_by(stated => stated.tie.person)
-  siblings = all.filter(stated => stated.tie.kinship is :sibling | :twin)
+  siblings = all.filter(stated => stated.tie.kinship == :sibling)
+  twins = all.filter(stated => stated.tie.kinship == :twin)
   loops(descending, rank_of)
     + rival_parents(by_child)
     + mothers_who_are_fathers(all)
-    + siblings_who_are_ancestors(siblings, by_descendant, rank_of)
+    + siblings_who_are_ancestors(siblings + twins, by_descendant, rank_of)
     + siblings_with_no_shared_parent(siblings, by_child)
+    + twins_with_different_parents(twins, by_child)
 }
 
 fn count_relatives(stated: [StatedTie]) -> Int {

@@ -44,10 +44,17 @@ test "nobody is both a mother and a father" {
 test "siblings share a parent, and neither descends from the other" {
   expect conflicts_in(`{a brother of b} {a child of c and d} {b child of c and e}`) == []
   expect conflicts_in(`{a brother of b} {a child of c and d} {b child of e}`) == []
-  expect conflicts_in(`{a twin of b} {a child of c and d} {b child of e and f}`)
+  expect conflicts_in(`{a brother of b} {a child of c and d} {b child of e and f}`)
     == ["no_shared_parent [0, 1, 2, 3, 4]"]
   expect conflicts_in(`{a sister of b} ` + each(`{a mother of b}`, `{a grandchild of b}`))
     == ["sibling_and_ancestor [0, 1]"]
+}
+
+test "twins share both parents" {
+  marks = `{a twin of b} {a child of c and d} `
+  expect conflicts_in(marks + `{c mother of b} {d father of b}`) == []
+  expect conflicts_in(marks + `{b child of c and e}`) == ["twins_apart [0, 1, 2, 3, 4]"]
+  expect conflicts_in(marks + `{b child of e and f}`) == ["twins_apart [0, 1, 2, 3, 4]"]
 }
 
 test "rival mothers count as one of a sibling's parents" {
@@ -75,7 +82,7 @@ test "a sibling can't be an ancestor by way of other people, whichever of them i
 test "every line from one sibling down to the other is blamed, and no tie beside them" {
   expect conflicts_in(
     `{a twin of d} {a father of b, c and e} {d child of b and c} {f mother of a and b}`
-  ) == ["sibling_and_ancestor [0, 1, 2, 4, 5]"]
+  ) == ["sibling_and_ancestor [0, 1, 2, 4, 5]", "twins_apart [0, 4, 5, 6]"]
   expect conflicts_in(`{a sister of b} {a mother of b} {b child of b}`)
     == ["own_ancestor [2]", "sibling_and_ancestor [0, 1]"]
 }
@@ -226,6 +233,7 @@ fn harm_named(trouble: Trouble) -> Harm {
     :mother_and_father(_) => :mother_and_father
     :sibling_and_ancestor => :sibling_and_ancestor
     :no_shared_parent => :four_parents
+    :twins_apart => :twins_apart
     :years(_, _) => panic("no kinship conflict is about years")
   }
 }
