@@ -27,3 +27,10 @@ expect_text err 'no such file or folder'
 
 expect_exit 0 "$PROGRAM" --help
 expect_text out usage
+
+mkdir stories more
+printf '{Mary = mary} {mary born 1890}\n' > stories/a.txt
+printf '{mary born 1899}\n' > more/b.txt
+ln -s ../more stories/linked
+expect_exit 0 "$PROGRAM" conflicts stories
+expect_text err 'stories/linked is a link'
