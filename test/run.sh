@@ -28,6 +28,25 @@ expect_text err 'no such file or folder'
 expect_exit 0 "$PROGRAM" --help
 expect_text out usage
 
+# However a story comes to be in a folder, it's read, or else the writer is told what was left out.
+# The arguments are a link's name and its target.
+expect_read_or_named() {
+  rm -rf stories more
+  mkdir -p stories/sub stories/.kept more
+  echo 'First.' > stories/a.txt
+  echo 'Second.' | tee more/b.txt > stories/.kept/b.txt
+  ln -s "$2" "stories/$1"
+  "$PROGRAM" clean stories > out 2> err || :
+  grep -q Second out || expect_text err "stories/$1"
+}
+
+for name in linked linked.old linked.txt sub/linked sub/linked.md; do
+  for target in more more/b.txt stories/.kept stories/.kept/b.txt; do
+    expect_read_or_named "$name" "$PWD/$target"
+  done
+done
+
+rm -r stories more
 mkdir stories more
 printf '{Mary = mary} {mary born 1890}\n' > stories/a.txt
 printf '{mary born 1899}\n' > more/b.txt
