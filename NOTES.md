@@ -39,6 +39,8 @@
   does, unless it follows an initial or a common title such as "Mrs." or "St.".
 - A mark that isn't understood stops every command. `clean` doesn't need the stories that introduce
   its tags, and prints stories in the order given. The other commands read them in order of name.
+- A folder stands for the .txt and .md files in it and below it, apart from hidden ones. A link with
+  such a name has to stay inside the folder. Any other link isn't followed, and gets a warning.
 - Not every combination of statements that conflicts is listed, so mending one conflict may reveal
   another. No single disputed statement contradicts the undisputed ones' years, unless it's impossible
   by itself. Whichever statement in a conflict over dates is the wrong one, the rest of that conflict

@@ -44,15 +44,21 @@ data Refusal { message: Text }
 fn story_paths(file: cli.File) -> List<Path> {
   path = file.path()
   if io.stat(path)?.kind != :folder { return [path] }
-  found = io.walk(path, enter: below => not is_hidden(below)).filter(entry => {
+  var found = List<Path>()
+  for entry in io.walk(path, enter: below => not is_hidden(below)) {
     name = entry.name.lower_ascii()
-    entry.stat.kind != :folder
-      and not is_hidden(name)
-      and (name.ends_with(".txt") or name.ends_with(".md"))
-  })
+    if entry.stat.kind == :folder or is_hidden(name) { continue }
+    if name.ends_with(".txt") or name.ends_with(".md") {
+      found.push(entry.path)
+    } else if entry.stat.kind == :link {
+      // It may lead to a folder of stories, but package.stet doesn't let the program look.
+      link = entry.path.display()
+      io.print_error("family-tree: {link} is a link, so it's only read if you name it too")
+    }
+  }
 
   if found.is_empty() { fail Refusal { message: "{path} has no .txt or .md files" } }
-  found.map(entry => entry.path)
+  found
 }
 
 fn is_hidden(path: Str) -> Bool { path.starts_with(".") or path.contains("/.") }
