@@ -10,6 +10,10 @@ test "a clean copy keeps a person's name, and drops the other marks" {
   expect clean(`  {m} Indented`) == "  Indented"
 }
 
+test "a clean copy keeps the space before a shortened year" {
+  expect clean(`He rose in {m}’98 with a {n}.22 rifle`) == "He rose in ’98 with a .22 rifle"
+}
+
 test "a line or a paragraph of nothing but marks leaves no hole" {
   expect clean("One\n \{m} \{n}\nTwo\n") == "One\nTwo\n"
   expect clean("One\r\n\r\n\{m}\r\n\{n}\r\n\r\nTwo\r\n") == "One\r\n\r\nTwo\r\n"
