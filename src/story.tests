@@ -90,3 +90,15 @@ test "a clean copy never joins or splits words or paragraphs" (pieces: List<Piec
   expect words_by_paragraph(clean(pieces.map(piece => piece.written).join("")))
     == words_by_paragraph(outline)
 }
+
+test "a clean copy keeps the space before a word, whatever sign it begins with" {
+  opening =
+    each("", "\"", "'", "“", "‘", "„", "‚", "«", "‹", "¿", "¡", "(", "[", "「", "*", "@", "§")
+  word = each("Zoë", "5", "£5", "’98", "'98", ".22", "-5")
+  expect clean("One \{m}{opening}{word}.") == "One {opening}{word}."
+}
+
+test "a clean copy leaves no space before a sign that ends a word" {
+  closing = each(".", ",", "?", "…", ")", "”", "’", "’s", "\"", "»", "—and", "-", ".[1]", "。")
+  expect clean("One \{m}{closing} two") == "One{closing} two"
+}
