@@ -150,7 +150,13 @@ fn pull_up_punctuation(edit prose: Text, after: Str) -> Str {
 fn starts_a_word(text: Str) -> Bool {
   var rest = text.trim_start_chars(ascii_set("\"'*_"))
   first = rest.next_char() else return false
+  if first is '’' | '.' | '-' {
+    return rest.next_char() is some(second) and second.is_digit()
+  }
+
+  category = unicode.category(first).label
   unicode.is_letter(first)
-    or unicode.category(first).label.first_bytes(1) is "N" | "S"  // A number, or a sign such as £.
-    or first is '{' | '(' | '[' | '“' | '‘' | '«' | '&' | '#'
+    or category.first_bytes(1) is "N" | "S"  // A number, or a sign such as £.
+    or category is "Ps" | "Pi"               // An opening bracket or quotation mark.
+    or first is '¿' | '¡' | '&' | '#' | '@' | '§'
 }
