@@ -95,3 +95,7 @@ test "no run of words makes the reader panic or hang" (picks: List<u8>, about: M
   text = picks.map(pick => vocabulary[Int(pick) % vocabulary.size]).join(" ")
   _ = read("mary {each("", "born", "aged 5", "married tom")} {text}", about) catch _ {}
 }
+
+test "someone called Than can be a relative" {
+  expect said("ann mother of than") == [kin("ann", :mother, "than")]
+}
