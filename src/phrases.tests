@@ -99,3 +99,24 @@ test "no run of words makes the reader panic or hang" (picks: List<u8>, about: M
 test "someone called Than can be a relative" {
   expect said("ann mother of than") == [kin("ann", :mother, "than")]
 }
+
+// The "to" is spelled out, since `married to` alone can't be told from a marriage to someone's tag.
+const forms: List<Text> = [
+  "TAG born 1890",
+  "TAG mother of zoe",
+  "zoe a son of TAG",
+  "zoe child of ann and TAG",
+  "zoe twin of TAG",
+  "zoe married to TAG in 1920",
+  "zoe older than TAG",
+  "zoe a year older than TAG",
+  "zoe aged 5 at TAG's death",
+  "zoe died two years after the wedding of TAG",
+]
+
+test "a word of the marks' own is as good a tag as any other" {
+  tag = each(vocabulary.filter(word => words.is_tag(word)))
+  form = each(forms)
+  expect "{said(form.replace("TAG", tag))}"
+    == "{said(form.replace("TAG", "pat"))}".replace("\"pat\"", "\"{tag}\"")
+}
