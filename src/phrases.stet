@@ -66,7 +66,9 @@ fn said_of(subject: Tag, edit rest: Words, about: Margin) -> List<Phrase> {
     return [:dated(:aged(subject, Span { least: 0 }), when(edit rest, about))]
   }
 
-  if rest.has("than") { return [comparison(subject, edit rest, about)] }
+  // After a word for kinship, "than" is someone's tag.
+  is_kinship = kinship_word(rest.peek(if rest.peek() == "a" { 1 } else { 0 })) is not none
+  if rest.has("than") and not is_kinship { return [comparison(subject, edit rest, about)] }
 
   _ = rest.accept("a")
   (kinship, side) = kinship_word(rest.peek()) else fail rest.expected(
