@@ -7,8 +7,20 @@
 - **Do adoptive parents and step-parents belong in the tree?** A parent here is a parent by birth, so a
   third parent or a second mother is a conflict.
 - **Should brothers and sisters get each other's parents?** They don't, since they may share only one.
+- **Should a conflict be chased through the whole family?** It's only chased among its own people and
+  their spouses, so rules 4 and 5 have two gaps. If Ann's year is disputed but her twin is given the
+  same wrong year, Ann gets the twin's. And if a parent's and a child's years are each in a dispute of
+  their own, their tie is believed even when no choice of years allows it. Chasing further would close
+  the first gap, but one wrong year would then give about twenty conflicts and not four.
 - **Should more kinds of kinship be conflicts?** Only those that are listed below are. Five
-  grandparents aren't reported. A sibling who is a great-grandparent is.
+  grandparents aren't reported, as the word is also used of step-grandparents. Nor is what has to be
+  inferred: different mothers for two triplets who are each only marked as the third's twin, or a second
+  mother who is only called a mother of some other child. A sibling who is a great-grandparent is.
+- **Can someone who is "over 70" be 70 and a half?** No, it means 71 or more. So a birth in 1800 and a
+  death in 1870 "aged over 70" conflict.
+- **Should `clean` check tags?** It doesn't, so that one story can be cleaned alone. But then an aside in
+  braces that reads like a mark, such as `{he was the son of a farmer}`, is dropped with no warning. The
+  other commands refuse it.
 
 ## Rules that must always hold
 1. Two people are never merged just because they share a name.

@@ -39,8 +39,9 @@ finds any. The first command prints:
       example/2-the-wedding.txt:11: "She always said that her father was born in 1897."
         {john born 1897}
 
-When statements conflict, all of them are kept and none is believed over another. The ranges come
-from the undisputed statements, and `years` adds what each disputed one would make of its event.
+The statements in a conflict are *disputed*: all of them are kept, and none is believed over another.
+The ranges come from the undisputed statements, and `years` adds what each disputed one would make of
+its event. Mending one conflict may reveal another, so run it again until there are none.
 
 ## Marks
 Introduce each person once, in any of the stories, as `{Mary Walsh = mary}`. The name stays in the
@@ -69,8 +70,8 @@ from. Capitals and commas don't matter. For a real brace, write `{{` or `}}`.
 - **"About"** allows three years either way. `--about 5` makes that five.
 
 A few things are taken for granted, and quoted wherever they're used. Nobody lives past 120, or marries
-or has a child before 12. A mother is at most 60 at a birth, and any other parent at most 90. NOTES.md
-has the rest.
+or has a child before 12. A mother is at most 60 at a birth, and any other parent at most 90. These
+limits go by calendar years and ignore birthdays. NOTES.md has the rest.
 
 ## What's proved, and what's only tested
 Each mark about dates or kinship is turned into limits, such as "this birth was at least 12 years
@@ -80,7 +81,8 @@ marks, turning them into limits and wording the reports are only tested.
 Proved:
 - A new tag always makes a new person, whatever the name, and a tag that's taken is refused.
 - Every statement in a conflict is disputed, and none is disputed without being in a conflict.
-- No conflict over dates is missed: there are years that obey all the undisputed statements' limits.
+- The undisputed statements fit together: there are years that obey all their limits. So if the dates
+  can't all be true, at least one conflict is reported. It may not be the only one.
 - A range rests on no disputed statement. The years for one side of a dispute rest on no disputed
   statement but that side's own.
 - The numbered list follows only stated ties from parent to child. No line of them comes back to where
@@ -96,11 +98,12 @@ Only tested, on drawn stories as well as examples:
 - Ranges are as narrow as the statements allow, and a conflict over dates quotes no statement that it
   could do without. Both are compared with a slow, separate model of the rules.
 - True stories of whole families, with their weddings, never conflict, and each range holds the true
-  year. Adding one wrong year for an event whose right year is given doesn't push any true year out.
+  year. Adding one wrong year for an event whose right year is given doesn't push any true year out. Nor
+  does a wrong year that's told twice of the same event, once it has caused a conflict.
 - Every tie that makes kinship impossible, in one of the ways that NOTES.md lists, is in a conflict, and
   no kinship conflict is a false alarm.
 - Each marked death, each range and each side of a dispute reaches `tree`, `years` and `why`. The
-  sentences that `why` quotes are enough to give each year.
+  sentences that `why` quotes are enough to give each year, and each mark is cited at its own line.
 - Everyone appears in the tree, and so does every tie that isn't in a loop.
 - A clean copy loses nothing but the marks and the space around them, and runs no words together.
 

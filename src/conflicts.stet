@@ -68,7 +68,7 @@ pub fn Disputes.positions_with(self, statements: [StatementId]) -> List<Size> {
 // disputed, unless that one is impossible by itself. And whichever statement in a conflict over
 // dates is the wrong one, the rest of it fits what's trusted about the same people.
 pub fn find(family: Family, network: Network) -> Disputes {
-  // No conflict over dates is missed: some years fit all that's left undisputed.
+  // Some years fit all that's left undisputed.
   claim network.is_possible(result.trusted(family))
 
   // There are no false alarms: no years fit all the statements in a conflict over dates.
