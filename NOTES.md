@@ -1,21 +1,6 @@
 # Notes
 
 ## Open questions
-- **How wide is "about"?** The spec doesn't say. It's three years either way, and `--about` changes it.
-- **Which wedding is "the wedding"?** It's the one marriage that's marked in the same paragraph. If
-  there's none, or more than one, the writer is asked to name the couple.
-- **Do adoptive parents and step-parents belong in the tree?** A parent here is a parent by birth, so a
-  third parent or a second mother is a conflict.
-- **Should brothers and sisters get each other's parents?** They don't, since they may share only one.
-- **Should a conflict be chased through the whole family?** It's only chased among its own people and
-  their spouses, so rules 4 and 5 have two gaps. If Ann's year is disputed but her twin is given the
-  same wrong year, Ann gets the twin's. And if a parent's and a child's years are each in a dispute of
-  their own, their tie is believed even when no choice of years allows it. Chasing further would close
-  the first gap, but one wrong year would then give about twenty conflicts and not four.
-- **Should more kinds of kinship be conflicts?** Only those that are listed below are. Five
-  grandparents aren't reported, as the word is also used of step-grandparents. Nor is what has to be
-  inferred: different mothers for two triplets who are each only marked as the third's twin, or a second
-  mother who is only called a mother of some other child. A sibling who is a great-grandparent is.
 - **Can someone who is "over 70" be 70 and a half?** No, it means 71 or more. So a birth in 1800 and a
   death in 1870 "aged over 70" conflict.
 - **Should `clean` check tags?** It doesn't, so that one story can be cleaned alone. But then an aside in
@@ -33,17 +18,22 @@
 
 ## Other rules
 - Dates are calendar years, written with four digits. "The 1900s" is refused, as it may be a century.
+- "About" is three years either way, unless `--about` changes it.
 - Someone aged 30 was born 30 or 31 calendar years before, and was alive at the time.
 - "Two years after" and "two years older" allow one calendar year more or less.
 - "Before 1900" rules out 1900. "Before" an event, and "older than", allow the same year.
-- A mother is alive at her child's birth. Any other parent may have died the year before.
-- Twins are born in the same year, siblings within 50 years, and a grandparent 24 to 180 years before.
 - Apart from dates, these are conflicts: an ancestry loop; two mothers, two fathers or three parents; a
   mother who is also a father; siblings of whom one descends from the other, by however many ties, or
   who have four parents between them; and twins with two mothers, two fathers or three parents between
   them. "Son", "sister" and the like don't record anyone's sex.
+- No other kinship is a conflict. Five grandparents aren't, and nor is a clash that has to be inferred:
+  different mothers for two triplets who are each only marked as the third's twin, or a second mother
+  who is only called a mother of some other child.
+- A parent is a parent by birth. Brothers and sisters don't get each other's parents.
 - In counting parents, rival mothers are one parent, and so are rival fathers.
 - A couple has one wedding. A mark can only mention it if some mark says that they married.
+- "The wedding" is the one marriage that's marked in the same paragraph. If there's none, or more than
+  one, the writer is asked to name the couple.
 - "His" and "her" aren't understood in a mark, since they could mean anyone.
 - A mark between two sentences is quoted with the one before it. In a paragraph of nothing but marks,
   it's quoted alone.
@@ -57,6 +47,9 @@
   another. No single disputed statement contradicts the undisputed ones' years, unless it's impossible
   by itself. Whichever statement in a conflict over dates is the wrong one, the rest of that conflict
   fits all that's undisputed about its people and their spouses.
+- A conflict is chased among its own people and their spouses, and no further, so that one slip doesn't
+  put generations in dispute. A tie between two people whose years are each in dispute may go unquoted
+  until one of those is mended.
 - The tree leaves out every tie in an ancestry loop, and says so. Other disputed kinship stays in it,
   with its conflict's number, but narrows no years.
 - A disputed statement gives its own years for the events that it names. Being alive, or some age, also

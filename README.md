@@ -43,6 +43,13 @@ The statements in a conflict are *disputed*: all of them are kept, and none is b
 The ranges come from the undisputed statements, and `years` adds what each disputed one would make of
 its event. Mending one conflict may reveal another, so run it again until there are none.
 
+Some things that can't be true aren't reported:
+- A conflict is followed up among the people in it and their husbands and wives, but not through the
+  whole family. So if a mother's year and her son's are each in dispute, you may not be told that she
+  is too young to be his mother on any of those years, until you've mended one of the two.
+- Nothing is said if someone has five grandparents, or if a clash of kinship has to be pieced together.
+  For instance, Ann and Bet may each be marked as Cat's twin, and be given different mothers.
+
 ## Marks
 Introduce each person once, in any of the stories, as `{Mary Walsh = mary}`. The name stays in the
 clean copy. The word after the `=` is a *tag* of your choosing, and the other marks use it. Another
@@ -69,9 +76,12 @@ from. Capitals and commas don't matter. For a real brace, write `{{` or `}}`.
   `under five`.
 - **"About"** allows three years either way. `--about 5` makes that five.
 
-A few things are taken for granted, and quoted wherever they're used. Nobody lives past 120, or marries
-or has a child before 12. A mother is at most 60 at a birth, and any other parent at most 90. These
-limits go by calendar years and ignore birthdays. NOTES.md has the rest.
+A few things are taken for granted about dates, and quoted wherever they're used. Nobody lives past 120,
+or marries or has a child before 12. A mother is at most 60 at a birth, and alive. Any other parent is at
+most 90, and may have died the year before. Twins are born in the same year, brothers and sisters within
+50 years, and a grandparent 24 to 180 years before. These limits go by calendar years and ignore
+birthdays. It's also taken for granted that a parent is a parent by birth, that brothers and sisters
+share at least one, and that a couple has one wedding. NOTES.md has the finer points.
 
 ## What's proved, and what's only tested
 Each mark about dates or kinship is turned into limits, such as "this birth was at least 12 years
