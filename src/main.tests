@@ -152,3 +152,99 @@ test "--about reaches every report of years" with scenarios {
       .contains("1885 to 1895")
   })
 }
+
+// `second_line` gives a year of birth that's too late for Ann's son, and that her twin has too.
+fn write_twins(second_line: Str) {
+  write_file(
+    "lee.txt",
+    [
+      `{Ann Lee = ann} and {Bet Lee = bet} were twins {ann twin of bet}.`,
+      second_line,
+      `Her son {Joe Lee = joe} was born in 1895 {ann mother of joe} {joe born 1895}.`,
+      `Bet's stone says 1890 {bet born 1890}.`,
+    ].join("\n"),
+  )
+}
+
+test "a disputed year isn't shown as certain because a twin has it too" with scenarios {
+  with_tool(() => {
+    write_twins(`The Bible says Ann was born in 1890 {ann born 1890}.`)
+    expect run_command("tree lee.txt") == CommandResult {
+      stdout: """
+        1 Ann Lee, born perhaps 1890 [conflict 1]
+          twin of Bet Lee
+          1.1 Joe Lee, born perhaps 1895 [conflict 1]
+              child of Ann Lee [conflict 1]
+
+        2 Bet Lee, born 1890
+          twin of Ann Lee
+
+        Conflict 1: the dates are out by at least 7 years.
+          lee.txt:2: "The Bible says Ann was born in 1890."
+            \{ann born 1890}
+          lee.txt:3: "Her son Joe Lee was born in 1895."
+            \{ann mother of joe}
+            \{joe born 1895}
+          Assuming that a parent is at least 12 years older than their child.
+
+        """,
+    }
+  })
+}
+
+test "a disputed age is a side for the birth, though a twin gives the same year" with scenarios {
+  with_tool(() => {
+    write_twins(`The census has Ann as ten in 1901 {ann aged 10 in 1901}.`)
+    expect run_command("years lee.txt") == CommandResult {
+      stdout: """
+        Ann Lee (ann)
+          born     1890
+                   1890 if lee.txt:2 is right [conflict 1]
+          died     1890 to 2010 (no death is marked)
+
+        Bet Lee (bet)
+          born     1890
+          died     1890 to 2010 (no death is marked)
+
+        Joe Lee (joe)
+          born     year unknown
+                   1895 if lee.txt:3 is right [conflict 1]
+          died     year unknown (no death is marked)
+
+        Conflict 1: the dates are out by at least 7 years.
+          lee.txt:2: "The census has Ann as ten in 1901."
+            \{ann aged 10 in 1901}
+          lee.txt:3: "Her son Joe Lee was born in 1895."
+            \{ann mother of joe}
+            \{joe born 1895}
+          Assuming that a parent is at least 12 years older than their child.
+
+        """,
+    }
+  })
+}
+
+test "a dispute over whether someone was still alive leaves their birth certain" with scenarios {
+  with_tool(() => {
+    write_file(
+      "lee.txt",
+      [
+        `{Ann Lee = ann} was born in 1890 {ann born 1890}.`,
+        `The census has her as ten in 1901 {ann aged 10 in 1901}.`,
+        `Gran said that she died in 1895 {ann died 1895}.`,
+      ].join("\n"),
+    )
+    expect run_command("tree lee.txt") == CommandResult {
+      stdout: """
+        1 Ann Lee, born 1890, died perhaps 1901 to 2010 or perhaps 1895 [conflict 1]
+
+        Conflict 1: the dates are out by at least 6 years.
+          lee.txt:2: "The census has her as ten in 1901."
+            \{ann aged 10 in 1901}
+          lee.txt:3: "Gran said that she died in 1895."
+            \{ann died 1895}
+
+        """,
+    }
+  })
+}
