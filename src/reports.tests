@@ -1,5 +1,6 @@
 // Reads the printed reports of drawn stories, and compares what they say with the plain model.
-import ./facts { Couple, Event, Span }
+import random
+import ./facts { Couple, Dating, Event, Span }
 import ./family { StatementId }
 import ./helpers { Remark, Who, family_in, story_of }
 import ./history { History }
@@ -114,7 +115,24 @@ fn is_a_side(history: History, id: StatementId, event: Event) -> Bool {
   })
 }
 
-// The disputed statements that would change this event's range, each with what it would make of it.
+// Whether a disputed statement has to be shown for this event, even if it changes no years.
+fn is_always_shown(history: History, id: StatementId, event: Event) -> Bool {
+  statement = history.family.statements[id]
+  :dated(Dating { what, anchor: :year_zero, .. }) = statement.fact else return false
+  if what is :happened(dated) { return dated == event }
+  if what.event() != event or statement.marks[0].text.contains(" alive ") { return false }
+
+  // An age is, if a conflict would remain had it only said when they were born.
+  offset = Model.of(history.family, [id]).years(event)
+  var reworded = copy history.family
+  reworded.statements[id].fact =
+    :dated(Dating { what: :happened(event), offset, anchor: :year_zero })
+  history.disputes.conflicts.any(conflict => {
+    conflict.statements.has(id) and not Model.of(reworded, conflict.statements).is_possible()
+  })
+}
+
+// The disputed statements that are shown for this event, each with what it would make of its range.
 fn sides(history: History, event: Event) -> List<(StatementId, Span)> {
   family = history.family
   believed = undisputed(history)
@@ -123,7 +141,7 @@ fn sides(history: History, event: Event) -> List<(StatementId, Span)> {
     if believed.has(id) or not is_a_side(history, id, event) { return none }
     if not Model.of(family, [id]).is_possible() { return none }
     years = Model.of(family, believed + [id]).years(event)
-    if years == agreed { none } else { (id, years) }
+    if years == agreed and not is_always_shown(history, id, event) { none } else { (id, years) }
   })
 }
 
@@ -162,6 +180,60 @@ test "each range, and each side of a dispute about it, reaches every report" (
     expect Set.of(in_tree(tree_page, event).map(text => copy years_at_start(text))).keys()
       == [expected]
   }
+}
+
+// How a mark dates an event in A's life, and how another ties that event to someone's birth.
+table Told     | dated: Str        | tied: Str {
+  born         | "a born"          | "a born"
+  died         | "a died"          | "a died"
+  married      | "a married b"     | "a married b"
+  aged         | "a aged 10"       | "a born"
+  roughly_aged | "a aged about 10" | "a born"
+}
+
+// Each way to give a calendar time, and a year that's far outside it.
+table Time | written: Str            | outside: Int {
+  year     | "in 1890"               | 1990
+  about    | "about 1890"            | 1790
+  decade   | "in the 1890s"          | 1990
+  span     | "between 1885 and 1895" | 1790
+  earlier  | "before 1890"           | 1990
+  no_later | "by 1890"               | 1990
+  later    | "after 1890"            | 1790
+}
+
+// The event is dated three times: by a mark of its own, by C's birth, which is far out, and by D's,
+// which agrees with the mark.
+test "a year that's in dispute is never shown as certain, whatever else agrees with it" (
+  told: Told,
+  time: Time,
+  seed: u64,
+) {
+  own = "{told.dated} {time.written}"
+  var marks: List<Text> = [
+    own,
+    "{told.tied} in the same year as c's birth",
+    "c born {time.outside}",
+    "{told.tied} in the same year as d's birth",
+    if told is :aged | :roughly_aged { "d{own[1..]}" } else { "d born {time.written}" },
+  ]
+  var rng = random.new(seed)
+  rng.shuffle(edit marks)
+  history = History.of(family_in([story_of([]), marks.map(mark => "\{{mark}}").join("\n")]))
+  event = match told {
+    :died => Event.death("a")
+    :married => Event.wedding(Couple.of("a", "b"))
+    else => Event.birth("a")
+  }
+
+  in_the_tree = in_tree(tree_report.report(history, none), event)
+  expect not in_the_tree.is_empty()
+  expect in_the_tree.all(years => years.starts_with("perhaps ") and years.contains(" [conflict"))
+
+  line = 1 + (marks.find(own) else panic("it's one of the marks"))
+  side = " if 2.txt:{line} is right [conflict"
+  expect in_years(years_report.report(history), "a", event).any(years => years.contains(side))
+  expect in_why(history, "a", event).any(block => block.contains(side))
 }
 
 // The statements among `believed` that this end of a range quotes. It may quote no others.
