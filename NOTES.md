@@ -12,7 +12,8 @@
 2. A range of years never leaves out a year that the undisputed statements allow.
 3. Every narrowed range of years can be traced to the statements behind it.
 4. When accounts can't all be true, I'm shown the sentences involved, and only then.
-5. Conflicting statements are both kept, and neither wins.
+5. Conflicting statements are both kept, and neither wins. A year that's in dispute is never shown to me
+   as certain.
 6. Nobody is ever listed as their own ancestor.
 7. My stories are never changed, and a clean copy loses nothing but the marks.
 
@@ -52,8 +53,13 @@
   until one of those is mended.
 - The tree leaves out every tie in an ancestry loop, and says so. Other disputed kinship stays in it,
   with its conflict's number, but narrows no years.
-- A disputed statement gives its own years for the events that it names. Being alive, or some age, also
-  gives years for the death, if it conflicts with a mark that names that death.
+- A disputed statement gives its own years for the events that it names, unless it's impossible by
+  itself. Being alive, or some age, also gives years for the death, if it conflicts with a mark that
+  names that death.
+- Those years are shown as a side if they differ from the undisputed ones. They're always shown if the
+  statement puts a birth, marriage or death in calendar years. So are those of an age at a calendar time,
+  for the birth, unless its conflicts are only over whether the person was alive then: that is, unless
+  the rest of each conflict allows a birth in those years. `{ann alive in 1901}` isn't an age.
 - The tree shows a death only if a mark mentions it, since the person may be alive.
 - Children are ordered by the middle of their range of birth years, with the undated ones last.
 - Someone who descends by two lines has a number in each, and their children are under the first.

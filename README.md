@@ -41,7 +41,8 @@ finds any. The first command prints:
 
 The statements in a conflict are *disputed*: all of them are kept, and none is believed over another.
 The ranges come from the undisputed statements, and `years` adds what each disputed one would make of
-its event. Mending one conflict may reveal another, so run it again until there are none.
+its event. A disputed date is shown as "perhaps" in the tree, even if other statements come to the same
+year. Mending one conflict may reveal another, so run it again until there are none.
 
 Some things that can't be true aren't reported:
 - A conflict is followed up among the people in it and their husbands and wives, but not through the
@@ -114,6 +115,8 @@ Only tested, on drawn stories as well as examples:
   no kinship conflict is a false alarm.
 - Each marked death, each range and each side of a dispute reaches `tree`, `years` and `why`. The
   sentences that `why` quotes are enough to give each year, and each mark is cited at its own line.
+- A disputed mark that gives calendar years for a birth, marriage or death is shown as a side, even where
+  the undisputed statements agree with it.
 - Everyone appears in the tree, and so does every tie that isn't in a loop.
 - A clean copy loses nothing but the marks and the space around them, and runs no words together.
 

@@ -35,8 +35,11 @@ pub fn Event.people(self) -> List<Tag> {
   }
 }
 
-// What was so at some time. Someone who is only said to be alive has an age of 0 or more.
+// What was so at some time.
 pub type Occurrence = happened(Event) | aged(person: Tag, age: Span)
+
+// The age of someone who is only said to be alive.
+pub const any_age = Span { least: 0 }
 
 // `what` was so `offset` calendar years after `anchor`.
 pub data Dating { what: Occurrence, offset: Span, anchor: Event }
@@ -77,6 +80,14 @@ pub fn Span.never_negative(self) -> Span { Span { ..self, least: max(@least else
 
 pub fn Span.negated(self) -> Span {
   Span { least: @most.map(most => -most), most: @least.map(least => -least) }
+}
+
+pub fn Span.overlaps(self, other: Span) -> Bool {
+  not @ends_before(other) and not other.ends_before(self)
+}
+
+fn Span.ends_before(self, other: Span) -> Bool {
+  @most is some(last) and other.least is some(first) and last < first
 }
 
 // Every total of a number from each span.

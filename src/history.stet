@@ -1,7 +1,7 @@
 // Everything that has been worked out about a family, for the reports to read.
 import ./chains { year_of }
 import ./conflicts { Disputes }
-import ./facts { Couple, Event, Span, Tag }
+import ./facts { Couple, Event, Span, Tag, any_age }
 import ./family { Family, StatementId }
 import ./network { Network, Reason }
 import ./timeline { Bound, Timeline }
@@ -97,9 +97,30 @@ fn History.add_accounts(edit self, id: StatementId, events: [Event]) {
   supposed = @network.timeline(@believed + [id])
   for event in events {
     range = range_in(supposed, @network.number(event))
-    if range.years() == @range(event).years() { continue }
+    if range.years() == @range(event).years() and not @puts_in_doubt(id, event) { continue }
     @accounts_by_event.get_or_insert(event, []).push(Account { statement: id, range })
   }
+}
+
+// Whether this disputed statement gives calendar years for the event that are themselves in
+// dispute. They aren't settled just because the undisputed statements come to the same years.
+fn History.puts_in_doubt(self, id: StatementId, event: Event) -> Bool {
+  :dated(dating) = @family.statements[id].fact else return false
+  if dating.anchor != :year_zero or dating.what.event() != event { return false }
+  :aged(_, age) = dating.what else return true
+  if age == any_age { return false }
+
+  // If each of its conflicts allows such a birth, they're only over whether the person was alive.
+  born = @years_from([id], event)
+  @disputes.positions_with([id]).any(at => {
+    others = @disputes.conflicts[at].statements.filter(other => other != id)
+    not @years_from(others, event).overlaps(born)
+  })
+}
+
+// The statements have to be ones that can all be true.
+fn History.years_from(self, statements: [StatementId], event: Event) -> Span {
+  range_in(@network.timeline(statements), @network.number(event)).years()
 }
 
 fn range_in(years: Timeline<Reason>, event: Size) -> Range {

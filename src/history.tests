@@ -19,6 +19,51 @@ test "being alive is a side in a dispute about the death, but not in one about t
   expect history_of(`{a born 1890} {a aged 5 in 1950} {a died}`).accounts(:death("a")).is_empty()
 }
 
+// Whether A's birth has a side, where a twin puts it in 1890 too. The order of the marks decides
+// which account is quoted, so this tries many, and answers for those that leave the twin
+// undisputed.
+fn has_side_despite_twin(written: Str) -> Set<Bool> {
+  var marks = "{written}; c born 1890; a twin of c".split(';').map(mark => "\{{mark}}")
+  var rng = random.new(0), answers = Set<Bool>()
+  for _ in 0..30 {
+    rng.shuffle(edit marks)
+    history = history_of(`{D = d}` + marks.join(" "))
+    expect not history.disputes.conflicts.is_empty()
+    if history.range(:birth("a")).years() == Span.exactly(1890) {
+      answers.add(not history.accounts(:birth("a")).is_empty())
+    }
+  }
+
+  answers
+}
+
+test "an age that changes no years is a side for the birth if any conflict is over the birth" {
+  marks = each(
+    "a aged 10 in 1901; a mother of b; b born 1901",
+    "a aged 11 in 1901; a child of b; b born 1879",
+    "a aged 10 in 1901; a mother of b; b born 1895; a died before d's birth; d born 1899",
+  )
+  expect has_side_despite_twin(marks) == Set.of([true])
+}
+
+test "it isn't if the conflict is only over being alive, or it's impossible by itself" {
+  marks = each(
+    "a aged 10 in 1901; a died 1890",
+    "a aged 10 in 1901; a died aged five",
+    "a aged 10 in 1901; a died before b's birth; b born 1895",
+    "a alive in 1901; a died 1895",
+    "a alive in 1890; a child of b; b born 1900",
+    "a aged 130 in 2020",
+  )
+  expect has_side_despite_twin(marks) == Set.of([false])
+}
+
+test "a disputed age that would change the birth is a side for it, whatever its conflict" {
+  history = history_of(`{a born about 1890} {a aged 10 in 1901} {a died 1895}`)
+  expect history.accounts(:birth("a")).map(account => account.range.years())
+    == [Span { least: 1890, most: 1891 }]
+}
+
 test "a conflict leaves the years of other people alone" {
   history = history_of(`{a born 1890} {a born 1895} {b born 1920} {b child of a} {c twin of b}`)
   expect history.range(:birth("c")).years() == Span.exactly(1920)

@@ -1,7 +1,7 @@
 // Reads what a mark says. README.md lists the forms.
 import printf
 import unicode
-import ./facts { Couple, Event, Kinship, Occurrence, Span, Tag, Tie }
+import ./facts { Couple, Event, Kinship, Occurrence, Span, Tag, Tie, any_age }
 import ./numbers { Margin }
 import ./story
 import ./words { Unclear, Words }
@@ -63,7 +63,7 @@ fn said_of(subject: Tag, edit rest: Words, about: Margin) -> List<Phrase> {
   }
 
   if rest.accept("alive") {
-    return [:dated(:aged(subject, Span { least: 0 }), when(edit rest, about))]
+    return [:dated(:aged(subject, any_age), when(edit rest, about))]
   }
 
   // After a word for kinship, "than" is someone's tag.
