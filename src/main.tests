@@ -248,3 +248,56 @@ test "a dispute over whether someone was still alive leaves their birth certain"
     }
   })
 }
+
+test "someone who is over seventy may be seventy and a half" with scenarios {
+  with_tool(() => {
+    write_file(
+      "byrne.txt",
+      [
+        `{Tom Byrne = tom} was born in 1800 {tom born 1800}.`,
+        `He died in 1870, over seventy {tom died in 1870 aged over 70}.`,
+        `{Ann Byrne = ann} was over eighty in 1901 {ann aged over 80 in 1901}.`,
+        `{Joe Byrne = joe} was over two years younger than Tom {joe over two years younger than tom}.`,
+      ].join("\n"),
+    )
+    expect run_command("years byrne.txt") == CommandResult {
+      stdout: """
+        Tom Byrne (tom)
+          born     1800
+          died     1870
+
+        Ann Byrne (ann)
+          born     1781 to 1821
+          died     1901 to 1941 (no death is marked)
+
+        Joe Byrne (joe)
+          born     1802 or later
+          died     1802 or later (no death is marked)
+
+        """,
+    }
+  })
+}
+
+test "someone who is over seventy can't be sixty-nine" with scenarios {
+  with_tool(() => {
+    write_file(
+      "byrne.txt",
+      [
+        `{Tom Byrne = tom} was born in 1800 {tom born 1800}.`,
+        `He died in 1869, over seventy {tom died in 1869 aged over 70}.`,
+      ].join("\n"),
+    )
+    expect run_command("conflicts byrne.txt") == CommandResult {
+      exit_code: 1,
+      stdout: """
+        Conflict 1: the dates are out by at least 1 year.
+          byrne.txt:1: "Tom Byrne was born in 1800."
+            \{tom born 1800}
+          byrne.txt:2: "He died in 1869, over seventy."
+            \{tom died in 1869 aged over 70}
+
+        """,
+    }
+  })
+}
