@@ -175,17 +175,23 @@ fn age(life: Life, month: Int, edit rng: Rng) -> Text {
     "{years}",
     "about {max(years + months(-3, 3, edit rng), 0)}",
     "{max(years - rng.below(3), 0)} to {years + rng.below(3)}",
-    "under {years + 1}",
   ]
-  if years > 0 { truths.push("over {years - 1}") }
-  one_of(truths, edit rng)
+  one_of(truths + over_and_under(month - life.born), edit rng)
+}
+
+// The nearest whole years on either side of a length of time. A month more than 70 years is over 70.
+fn over_and_under(length: Int) -> List<Text> {
+  var truths: List<Text> = ["under {length / 12 + 1}"]
+  if length > 0 { truths.push("over {(length - 1) / 12}") }
+  truths
 }
 
 // The gap may be rounded either way, or left out, as in "before the wedding".
 fn years_between(one: Int, other: Int, edit rng: Rng) -> Text {
   rounded = ((one - other).abs() + rng.below(12)) / 12
   roughly = max((one / 12 - other / 12).abs() + months(-3, 3, edit rng), 0)
-  one_of(["", "{rounded} years", "about {roughly} years"], edit rng)
+  bound = one_of(over_and_under((one - other).abs()), edit rng)
+  one_of(["", "{rounded} years", "about {roughly} years", "{bound} years"], edit rng)
 }
 
 // Dates a month by the calendar, or by another event.
