@@ -1,8 +1,6 @@
 # Notes
 
 ## Open questions
-- **Can someone who is "over 70" be 70 and a half?** No, it means 71 or more. So a birth in 1800 and a
-  death in 1870 "aged over 70" conflict.
 - **Should `clean` check tags?** It doesn't, so that one story can be cleaned alone. But then an aside in
   braces that reads like a mark, such as `{he was the son of a farmer}`, is dropped with no warning. The
   other commands refuse it.
@@ -11,7 +9,8 @@
 1. Two people are never merged just because they share a name.
 2. A range of years never leaves out a year that the undisputed statements allow.
 3. Every narrowed range of years can be traced to the statements behind it.
-4. When accounts can't all be true, I'm shown the sentences involved, and only then.
+4. When accounts can't all be true, I'm shown the sentences involved. Accounts that can all be true,
+   given what README.md takes for granted, are never called a conflict.
 5. Conflicting statements are both kept, and neither wins. A year that's in dispute is never shown to me
    as certain.
 6. Nobody is ever listed as their own ancestor.
@@ -21,7 +20,8 @@
 - Dates are calendar years, written with four digits. "The 1900s" is refused, as it may be a century.
 - "About" is three years either way, unless `--about` changes it.
 - Someone aged 30 was born 30 or 31 calendar years before, and was alive at the time.
-- "Two years after" and "two years older" allow one calendar year more or less.
+- "Two years after" and "two years older" allow one calendar year more or less. "Over two years" is two
+  calendar years or more, and "under two years" is two or fewer.
 - "Before 1900" rules out 1900. "Before" an event, and "older than", allow the same year.
 - Apart from dates, these are conflicts: an ancestry loop; two mothers, two fathers or three parents; a
   mother who is also a father; siblings of whom one descends from the other, by however many ties, or

@@ -74,7 +74,7 @@ from. Capitals and commas don't matter. For a real brace, write `{{` or `}}`.
 - **An event** is `tom's birth`, `tom's death`, `mary's wedding`, `the wedding of mary and sam`, or
   just `the wedding` if its marriage is marked in the same paragraph.
 - **An age** or a number of years is `32`, `thirty-two`, `about thirty`, `25 to 35`, `over 80` or
-  `under five`.
+  `under five`. An age of `over 80` is 80 or more, and one of `under five` is four or less.
 - **"About"** allows three years either way. `--about 5` makes that five.
 
 A few things are taken for granted about dates, and quoted wherever they're used. Nobody lives past 120,

@@ -31,7 +31,12 @@ fn year_in(word: Str) -> Int? {
   if word.size == 4 { word.parse_digits(10) } else { none }
 }
 
-// Reads a number of years, such as "30", "about thirty", "25 to 35", "over 80" or "under five".
+// Reads an age at the last birthday. Someone of seventy and a half is 70, and is over seventy too.
+pub fn age(edit rest: Words, about: Margin) -> Span {
+  if rest.accept("over") { Span { least: count(edit rest) } } else { amount(edit rest, about) }
+}
+
+// Reads a number of years, such as "30", "about thirty", "25 to 35", "over two" or "under five".
 pub fn amount(edit rest: Words, about: Margin) -> Span {
   if rest.accept("over") { return Span { least: count(edit rest) + 1 } }
   if rest.accept("under") {

@@ -95,7 +95,7 @@ fn dates(subject: Tag, event: Event, edit rest: Words, about: Margin) -> List<Ph
 }
 
 fn aged(subject: Tag, edit rest: Words, about: Margin) -> Occurrence {
-  :aged(subject, numbers.amount(edit rest, about))
+  :aged(subject, numbers.age(edit rest, about))
 }
 
 // Reads "older than tom" or "two years younger than tom".

@@ -71,6 +71,21 @@ test "aged about thirty at the wedding" {
     == [Phrase.dated(:aged("mary", Span { least: 27, most: 33 }), at_the_wedding)]
 }
 
+test "an age that's over a number includes it, and one that's under it doesn't" {
+  at_death = When { offset: Span.exactly(0), anchor: :event(:death("mary")) }
+  expect said("mary died aged over 70")
+    == [Phrase.dated(:aged("mary", Span { least: 70 }), at_death)]
+  expect said("mary died aged under five")
+    == [Phrase.dated(:aged("mary", Span { least: 0, most: 4 }), at_death)]
+}
+
+test "over or under two years may be two calendar years" {
+  tom = Anchor.event(:birth("tom"))
+  expect said("mary over two years younger than tom") == born(Span { least: 2 }, tom)
+  expect said("mary born under two years after tom's birth")
+    == born(Span { least: 0, most: 2 }, tom)
+}
+
 test "one mark can give a marriage, its year and an age" {
   expect said("mary married tom in 1920, aged 30")
     == said("tom married mary 1920") + said("mary aged 30 at the wedding of mary and tom")

@@ -179,7 +179,8 @@ fn age(life: Life, month: Int, edit rng: Rng) -> Text {
   one_of(truths + over_and_under(month - life.born), edit rng)
 }
 
-// The nearest whole years on either side of a length of time. A month more than 70 years is over 70.
+// The nearest whole years on either side of a length of time. A month more than 70 years is
+// over 70.
 fn over_and_under(length: Int) -> List<Text> {
   var truths: List<Text> = ["under {length / 12 + 1}"]
   if length > 0 { truths.push("over {(length - 1) / 12}") }
