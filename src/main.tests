@@ -40,6 +40,25 @@ test "clean doesn't drop words in braces that it can't understand" with scenario
   })
 }
 
+// `place` is a file and a line.
+fn left_out(place: Str, mark: Str) -> Text {
+  "{place}: {mark}: this was left out, as a mark about someone whom these stories don't introduce. "
+    + "So is any later mark about them\n"
+}
+
+test "clean warns when it drops an aside that reads as a mark" with scenarios {
+  with_tool(() => {
+    write_file(
+      "byrne.txt",
+      `{Tom Byrne = tom} came from Cork {he was the son of a farmer}. He was born in 1800 {tom born 1800}.`,
+    )
+    expect run_command("clean byrne.txt") == CommandResult {
+      stdout: "Tom Byrne came from Cork. He was born in 1800.\n",
+      stderr: left_out("byrne.txt:1", `{he was the son of a farmer}`),
+    }
+  })
+}
+
 test "conflicts exits with 1 if there are any, whatever the order of the files" with scenarios {
   with_tool(() => {
     write_file("a.txt", `{Mary = mary} was born in 1890 {mary born 1890}.`)
