@@ -1,5 +1,6 @@
 // These tests run the real main on a simulated machine.
 import server/scenarios { CommandResult, run_command, write_file }
+import ./helpers { Who }
 
 fn with_tool(scene: fn()) { scenarios.run(main, autostart: false, scene) }
 
@@ -56,6 +57,65 @@ test "clean warns when it drops an aside that reads as a mark" with scenarios {
       stdout: "Tom Byrne came from Cork. He was born in 1800.\n",
       stderr: left_out("byrne.txt:1", `{he was the son of a farmer}`),
     }
+  })
+}
+
+// Each place in a mark where a tag can go. X, Y and Z stand for three different tags.
+table Form             | written: Str {
+  introduction         | "Pat = X"
+  death                | "X died"
+  age                  | "X aged 5 in 1890"
+  parents              | "X son of Y and Z"
+  twin                 | "X twin of Y"
+  marriage             | "X married Y"
+  dated_marriage       | "X married Y in 1920 aged 30"
+  older                | "X older than Y"
+  at_a_death           | "X alive at Y's death"
+  at_a_wedding         | "X born after Y's wedding"
+  at_a_couples_wedding | "X aged 5 at the wedding of Y and Z"
+  at_the_wedding       | "X aged 30 at the wedding"
+}
+
+data DrawnMark { form: Form, first: Who, starts_a_line: Bool }
+
+// The mark as it's written, and the tags in it.
+fn DrawnMark.filled_in(self) -> (Text, List<Text>) {
+  var text = "\{{@form.written}}", tags = List<Text>()
+  for at, blank in ["X", "Y", "Z"] {
+    tag = Who.all[(Int(@first) + at) % Who.all.size].name
+    if text.contains(blank) { tags.push(tag) }
+    text = text.replace(blank, tag)
+  }
+
+  (text, tags)
+}
+
+test "clean warns of just the marks that are first to use a tag that nobody has" (
+  one: List<DrawnMark>,
+  other: List<DrawnMark>,
+) with scenarios {
+  with_tool(() => {
+    introductions = (one + other).filter(mark => mark.form == :introduction)
+    var seen = Set.of(introductions.flat_map(mark => mark.filled_in().1))
+    var copies = List<Text>(), warnings = ""
+    for (file, marks) in [("b.txt", one), ("a.txt", other)] {
+      var text = "Once", prose = "Once", line = 1
+      for mark in marks {
+        (written, tags) = mark.filled_in()
+        lead = if mark.starts_a_line { "\nthen" } else { " and" }
+        line += lead.count("\n")
+        text += "{lead} {written}"
+        prose += if mark.form == :introduction { "{lead} Pat" } else { "{lead}" }
+        if tags.any(tag => not seen.has(tag)) { warnings += left_out("{file}:{line}", written) }
+        seen.extend(tags)
+      }
+
+      write_file(file, text)
+      copies.push(prose + "\n")
+    }
+
+    expect run_command("clean b.txt a.txt")
+      == CommandResult { stdout: copies.join("\n"), stderr: warnings }
   })
 }
 
