@@ -1,9 +1,10 @@
 # Notes
 
 ## Open questions
-- **Should `clean` check tags?** It doesn't, so that one story can be cleaned alone. But then an aside in
-  braces that reads like a mark, such as `{he was the son of a farmer}`, is dropped with no warning. The
-  other commands refuse it.
+- **Should a disputed mark that gives no calendar years always be shown as a side too?** Only a calendar
+  date and an age at a calendar time are. Say that `{ann aged 30 at the wedding}` or `{ann alive in 1890}`
+  is in a conflict over her birth, and her twin's undisputed year agrees with it. Then her birth has the
+  twin's year, with no conflict number, though the conflict is printed below. Rule 5 may call for more.
 
 ## Rules that must always hold
 1. Two people are never merged just because they share a name.
@@ -14,7 +15,8 @@
 5. Conflicting statements are both kept, and neither wins. A year that's in dispute is never shown to me
    as certain.
 6. Nobody is ever listed as their own ancestor.
-7. My stories are never changed, and a clean copy loses nothing but the marks.
+7. My stories are never changed, and a clean copy loses nothing but the marks. I'm told when it drops one
+   about someone it doesn't know.
 
 ## Other rules
 - Dates are calendar years, written with four digits. "The 1900s" is refused, as it may be a century.
@@ -42,6 +44,8 @@
   does, unless it follows an initial or a common title such as "Mrs." or "St.".
 - A mark that isn't understood stops every command. `clean` doesn't need the stories that introduce
   its tags, and prints stories in the order given. The other commands read them in order of name.
+- `clean` warns of a mark once, however many unknown tags it's the first to use, and not of the later
+  marks that use them. "First" goes by the order in which it prints the stories.
 - A folder stands for the .txt and .md files in it and below it, apart from hidden ones. A link with
   such a name has to stay inside the folder. Any other link isn't followed, and gets a warning.
 - Not every combination of statements that conflicts is listed, so mending one conflict may reveal

@@ -57,6 +57,11 @@ clean copy. The word after the `=` is a *tag* of your choosing, and the other ma
 Mary Walsh needs another tag. Put each of the other marks in or just after the sentence that it comes
 from. Capitals and commas don't matter. For a real brace, write `{{` or `}}`.
 
+Braces are only for marks. `clean` can be given one story alone, so it accepts a tag that none of the
+given stories introduces, but it warns on standard error of the first mark to use each such tag. That
+catches an aside such as `{he was the son of a farmer}`. An aside that reads as a mark and uses only real
+tags, such as `{tom died}`, is taken for one, and left out with no warning.
+
 | To say | Write |
 |-|-|
 | Parents | `{mary daughter of tom and ann}`, `{ann mother of mary, joe and pat}`. Also son, child, father and parent |
@@ -118,6 +123,7 @@ Only tested, on drawn stories as well as examples:
 - A disputed mark that gives calendar years for a birth, marriage or death is shown as a side, even where
   the undisputed statements agree with it.
 - Everyone appears in the tree, and so does every tie that isn't in a loop.
-- A clean copy loses nothing but the marks and the space around them, and runs no words together.
+- A clean copy loses nothing but the marks and the space around them, and runs no words together. `clean`
+  warns of just the marks that are first to use a tag that isn't introduced.
 
 The program can't write any file: package.stet only lets it read what the command line names.

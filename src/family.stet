@@ -50,8 +50,24 @@ pub fn gather(stories: [Story], about: Margin) -> Family {
   }
 }
 
-// Fails unless every mark is understood. A story can pass this without the others.
-pub fn check_marks(stories: [Story], about: Margin) { _ = read_remarks(stories, about) }
+// The marks that are the first to use a tag that none of these stories introduces. Fails unless
+// every mark is understood, which a story can be without the others.
+pub fn marks_about_strangers(stories: [Story], about: Margin) -> List<Mark> {
+  remarks = read_remarks(stories, about)
+  var met = Set<Tag>(), marks = List<Mark>()
+  for remark in remarks {
+    if remark.phrase is :introduction(tag, _) { met.add(tag) }
+  }
+
+  for remark in remarks {
+    for tag in remark.phrase.people() {
+      if met.add(tag) { marks.push(remark.mark) }
+    }
+  }
+
+  marks.dedup()
+  marks
+}
 
 fn read_remarks(stories: [Story], about: Margin) -> List<Remark> {
   var remarks = List<Remark>(), mistakes = List<Mistake>()

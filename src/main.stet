@@ -100,8 +100,18 @@ fn find_person(found: Family, typed: Str) -> Tag {
   tag
 }
 
-fn clean_copies(stories: [Story], about: Margin) -> Text {
-  family.check_marks(stories, about)  // A mark that isn't understood may be prose.
+// A mark that isn't understood may be prose, and so may one about someone who isn't introduced. But
+// that one is only warned of, since its people may be in a story that wasn't given.
+fn check_for_prose(stories: [Story], about: Margin) {
+  for mark in family.marks_about_strangers(stories, about) {
+    io.print_error(
+      "{mark.place}: {mark.written()}: this was left out, as a mark about someone whom these stories "
+        + "don't introduce. So is any later mark about them"
+    )
+  }
+}
+
+fn clean_copies(stories: [Story]) -> Text {
   stories
     .map(each => if each.clean.ends_with("\n") { each.clean } else { each.clean + "\n" })
     .join("\n")
@@ -126,8 +136,11 @@ fn run(options: Options) -> u8 {
       print(conflict_report.report(found, disputes))
       if not disputes.conflicts.is_empty() { return 1 }
     }
-    :clean(files) =>
-      print(clean_copies(read_stories(files.flat_map(file => story_paths(file))), options.about))
+    :clean(files) => {
+      stories = read_stories(files.flat_map(file => story_paths(file)))
+      check_for_prose(stories, options.about)
+      print(clean_copies(stories))
+    }
   }
 
   0

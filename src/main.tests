@@ -12,8 +12,10 @@ test "clean prints each story, with a blank line between them" with scenarios {
   with_tool(() => {
     write_file("a.txt", `{Mary = mary} was born {mary child of tom}.`)
     write_file("b.txt", "She grew up.\n")
-    expect run_command("clean b.txt a.txt")
-      == CommandResult { stdout: "She grew up.\n\nMary was born.\n" }
+    expect run_command("clean b.txt a.txt") == CommandResult {
+      stdout: "She grew up.\n\nMary was born.\n",
+      stderr: left_out("a.txt:1", `{mary child of tom}`),
+    }
   })
 }
 

@@ -17,6 +17,23 @@ pub data When { offset: Span, anchor: Anchor }
 // "Mary's wedding" and "the wedding" can only be identified once every mark has been read.
 pub type Anchor = event(Event) | wedding_of(Tag) | the_wedding
 
+pub fn Phrase.people(self) -> List<Tag> {
+  match self {
+    :introduction(tag, _) => [tag]
+    :kin(tie) => [tie.relative, tie.person]
+    :married(couple) => [couple.first, couple.second]
+    :dated(what, when) => what.event().people() + when.anchor.people()
+  }
+}
+
+fn Anchor.people(self) -> List<Tag> {
+  match self {
+    :event(event) => event.people()
+    :wedding_of(person) => [person]
+    :the_wedding => []
+  }
+}
+
 // One mark may say several things, and each of them can be disputed by itself.
 pub fn read(mark: Str, about: Margin) -> List<Phrase> {
   if story.name_and_tag(mark) is some((name, tag)) { return [introduction(name, tag)] }

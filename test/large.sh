@@ -27,7 +27,8 @@ test "$(grep -c '^  born ' years)" = 5000
 "$PROGRAM" why p4999 stories > why
 grep -q 'Then came Pat Walsh' why
 
-"$PROGRAM" clean stories > clean
+"$PROGRAM" clean stories > clean 2> warnings
+test ! -s warnings
 test "$(grep -c '^Then came Pat Walsh, in about [0-9]*\.$' clean)" = 4999
 
 # Every conflict is down to one of the five slips, and each of them is found.

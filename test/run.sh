@@ -21,6 +21,7 @@ expect_text() {
 printf '{Mary = mary} was born {mary child of tom}.\n' > story.txt
 expect_exit 0 "$PROGRAM" clean story.txt
 expect_text out 'Mary was born.'
+expect_text err 'story.txt:1: {mary child of tom}: this was left out'
 
 expect_exit 2 "$PROGRAM" clean missing
 expect_text err 'no such file or folder'
