@@ -382,3 +382,44 @@ test "someone who is over seventy can't be sixty-nine" with scenarios {
     }
   })
 }
+
+const ann_and_her_son: List<Text> = [
+  `The Bible says Ann was born in 1890 {ann born 1890}.`,
+  `Her son {Joe Lee = joe} was born in 1895 {ann mother of joe} {joe born 1895}.`,
+]
+
+// Their conflict, where they're on lines 2 and 3.
+const too_young_a_mother = """
+  Conflict 1: the dates are out by at least 7 years.
+    lee.txt:2: "The Bible says Ann was born in 1890."
+      \{ann born 1890}
+    lee.txt:3: "Her son Joe Lee was born in 1895."
+      \{ann mother of joe}
+      \{joe born 1895}
+    Assuming that a parent is at least 12 years older than their child.
+
+  """
+
+test "a conflict is chased to a spouse, whichever tag comes first" with scenarios {
+  with_tool(() => {
+    tag = each("abe", "kay")
+    wedding = "\{Ann Lee = ann} married \{Abe Kay = {tag}} in 1920 \{ann married {tag} in 1920}, "
+      + `aged about thirty {ann aged about thirty at the wedding}.`
+    write_file("lee.txt", "{wedding}\n{ann_and_her_son.join("\n")}\n")
+    expect run_command("conflicts lee.txt") == CommandResult {
+      exit_code: 1,
+      stdout: """
+        {too_young_a_mother}
+        Conflict 2: the dates are out by at least 3 years.
+          lee.txt:1: "Ann Lee married Abe Kay in 1920, aged about thirty."
+            \{ann married {tag} in 1920}
+            \{ann aged about thirty at the wedding}
+          lee.txt:3: "Her son Joe Lee was born in 1895."
+            \{ann mother of joe}
+            \{joe born 1895}
+          Assuming that a parent is at least 12 years older than their child.
+
+        """,
+    }
+  })
+}
