@@ -84,3 +84,9 @@ test "a second account of a disputed year is quoted too, even if it takes two ma
   expect conflicts_in(`{a born 1890} {a married c in 1920} {a aged about 30 at the wedding}` + son)
     .has("a married c in 1920; a aged about 30 at the wedding; a mother of b; b born 1895")
 }
+
+test "a conflict isn't chased on to a spouse's other spouse" {
+  marriages = each(`{a married c} {c married d}`, `{c married d} {a married c}`)
+  years = ` {a two years older than d} {a born 1890} {a mother of b} {b born 1895} {d born 1892}`
+  expect conflicts_in(marriages + years) == ["a born 1890; a mother of b; b born 1895"]
+}

@@ -423,3 +423,16 @@ test "a conflict is chased to a spouse, whichever tag comes first" with scenario
     }
   })
 }
+
+test "a conflict is chased no further than its people's spouses" with scenarios {
+  with_tool(() => {
+    elder =
+      `{Ann Lee = ann} was two years older than {Bet Lee = bet} {ann two years older than bet}.`
+    write_file(
+      "lee.txt",
+      "{elder}\n{ann_and_her_son.join("\n")}\nBet's stone says 1892 \{bet born 1892}.\n",
+    )
+    expect run_command("conflicts lee.txt")
+      == CommandResult { exit_code: 1, stdout: too_young_a_mother }
+  })
+}
