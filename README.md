@@ -41,8 +41,10 @@ finds any. The first command prints:
 
 The statements in a conflict are *disputed*: all of them are kept, and none is believed over another.
 The ranges come from the undisputed statements, and `years` adds what each disputed one would make of
-its event. A disputed date is shown as "perhaps" in the tree, even if other statements come to the same
-year. Mending one conflict may reveal another, so run it again until there are none.
+its event. A disputed calendar date, or age at one, is shown as a side, with "perhaps" in the tree, even
+if the undisputed statements come to the same years. Any other disputed mark is only shown beside an event
+if it would change its years. So is an age whose conflict is only over whether the person was alive.
+Mending one conflict may reveal another, so run it again until there are none.
 
 Some things that can't be true aren't reported:
 - A conflict is followed up among the people in it and their husbands and wives, but not through the
