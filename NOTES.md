@@ -21,7 +21,8 @@
 ## Other rules
 - Dates are calendar years, written with four digits. "The 1900s" is refused, as it may be a century.
 - "About" is three years either way, unless `--about` changes it.
-- Someone aged 30 was born 30 or 31 calendar years before, and was alive at the time.
+- Someone aged 30 was born 30 or 31 calendar years before, and was alive at the time. An age of
+  "over 70" is 70 or more.
 - "Two years after" and "two years older" allow one calendar year more or less. "Over two years" is two
   calendar years or more, and "under two years" is two or fewer.
 - "Before 1900" rules out 1900. "Before" an event, and "older than", allow the same year.

@@ -43,8 +43,9 @@ The statements in a conflict are *disputed*: all of them are kept, and none is b
 The ranges come from the undisputed statements, and `years` adds what each disputed one would make of
 its event. A disputed calendar date, or age at one, is shown as a side, with "perhaps" in the tree, even
 if the undisputed statements come to the same years. Any other disputed mark is only shown beside an event
-if it would change its years. So is an age whose conflict is only over whether the person was alive.
-Mending one conflict may reveal another, so run it again until there are none.
+if it would change its years. So is an age whose conflict is only over whether the person was alive. A
+mark that's impossible by itself gives no years. Mending one conflict may reveal another, so run it again
+until there are none.
 
 Some things that can't be true aren't reported:
 - A conflict is followed up among the people in it and their husbands and wives, but not through the
@@ -123,7 +124,7 @@ Only tested, on drawn stories as well as examples:
 - Each marked death, each range and each side of a dispute reaches `tree`, `years` and `why`. The
   sentences that `why` quotes are enough to give each year, and each mark is cited at its own line.
 - A disputed mark that gives calendar years for a birth, marriage or death is shown as a side, even where
-  the undisputed statements agree with it.
+  the undisputed statements agree with it, unless it's impossible by itself.
 - Everyone appears in the tree, and so does every tie that isn't in a loop.
 - A clean copy loses nothing but the marks and the space around them, and runs no words together. `clean`
   warns of just the marks that are first to use a tag that isn't introduced.
