@@ -1,10 +1,9 @@
 # Notes
 
 ## Open questions
-- **Should a disputed mark that gives no calendar years always be shown as a side too?** Only a calendar
-  date and an age at a calendar time are. Say that `{ann aged 30 at the wedding}` or `{ann alive in 1890}`
-  is in a conflict over her birth, and her twin's undisputed year agrees with it. Then her birth has the
-  twin's year, with no conflict number, though the conflict is printed below. Rule 5 may call for more.
+- **Should `suspects` say when doubting a suspect would leave another mark to mend?** It names
+  `{john married ann in 1870}` if the rest fits without it, even where `{john aged 25 at the wedding}`
+  relies on that marriage. Only the run after doubting it says to add `{john married ann}`.
 
 ## Rules that must always hold
 1. Two people are never merged just because they share a name.
@@ -13,10 +12,14 @@
 4. When accounts can't all be true, I'm shown the sentences involved. Accounts that can all be true,
    given what README.md takes for granted, are never called a conflict.
 5. Conflicting statements are both kept, and neither wins. A year that's in dispute is never shown to me
-   as certain.
+   as certain, with one limit: a disputed mark that gives no calendar years is a side only if it changes
+   the years.
 6. Nobody is ever listed as their own ancestor.
 7. My stories are never changed, and a clean copy loses nothing but the marks. I'm told when it drops one
    about someone it doesn't know.
+8. A doubted mark is always still quoted, and otherwise has no more effect than if I'd deleted it.
+9. Only I set a mark aside. Until I do, no account wins, however many agree with it.
+10. If every mark but one is true and there's a conflict, `suspects` names that one.
 
 ## Other rules
 - Dates are calendar years, written with four digits. "The 1900s" is refused, as it may be a century.
@@ -35,9 +38,13 @@
   who is only called a mother of some other child.
 - A parent is a parent by birth. Brothers and sisters don't get each other's parents.
 - In counting parents, rival mothers are one parent, and so are rival fathers.
-- A couple has one wedding. A mark can only mention it if some mark says that they married.
+- A couple has one wedding. A mark can only mention it if some mark says that they married. If only
+  doubted marks say so, only a doubted mark can.
 - "The wedding" is the one marriage that's marked in the same paragraph. If there's none, or more than
   one, the writer is asked to name the couple.
+- "The wedding" and "Tom's wedding" go by the undoubted marks. In a doubted mark they go by the doubted
+  ones, if no undoubted mark gives a marriage in that paragraph, or for Tom. So an undoubted "the wedding"
+  needs an undoubted marriage in its own paragraph, even if the couple's is marked elsewhere.
 - "His" and "her" aren't understood in a mark, since they could mean anyone.
 - A mark between two sentences is quoted with the one before it. In a paragraph of nothing but marks,
   it's quoted alone.
@@ -65,6 +72,14 @@
   statement puts a birth, marriage or death in calendar years. So are those of an age at a calendar time,
   for the birth, unless its conflicts are only over whether the person was alive then: that is, unless
   the rest of each conflict allows a birth in those years. `{ann alive in 1901}` isn't an age.
+- A space on either side of the colon in `doubted:` makes no difference. A doubted introduction stops
+  every command, `clean` too.
+- A doubted mark is weighed whole, against the undisputed statements alone. If both kinship and dates go
+  against it, its block is the conflict of kinship.
+- `why` lists a doubt if the mark names the person, or a wedding of theirs. `tree --from` lists them all.
+- Conflicts that share a mark are one dispute, even if they're over different things that it says.
+- Doubting a mark takes away only what no other mark says. So a mark that's written twice is two marks,
+  even in one sentence, and neither is a suspect.
 - The tree shows a death only if a mark mentions it, since the person may be alive.
 - Children are ordered by the middle of their range of birth years, with the undated ones last.
 - Someone who descends by two lines has a number in each, and their children are under the first.
