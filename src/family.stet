@@ -12,7 +12,8 @@ pub data Statement { fact: Fact, marks: List<Mark> }
 pub type StatementId = index of Family.statements
 
 // Every tag in a statement is someone's, and every wedding in one has a statement of its marriage.
-pub data Family { people: People, statements: List<Statement> }
+// What the doubted marks say is kept apart from the statements, in the order in which it was read.
+pub data Family { people: People, statements: List<Statement>, doubted: Map<Mark, List<Fact>> }
 
 pub fn Family.ids(self) -> List<StatementId> {
   List.filled_by(@statements.size, at => StatementId.at(@statements, at))
@@ -21,7 +22,7 @@ pub fn Family.ids(self) -> List<StatementId> {
 pub data Mistakes { all: List<Mistake> }
 
 // `paragraph` is a story's position and a paragraph's.
-data Remark { phrase: Phrase, mark: Mark, paragraph: (Size, Size) }
+data Remark { phrase: Phrase, mark: Mark, paragraph: (Size, Size), is_doubted: Bool }
 
 // A story may use a tag that a later one introduces. Fails with every mistake that it finds.
 pub fn gather(stories: [Story], about: Margin) -> Family {
@@ -30,13 +31,17 @@ pub fn gather(stories: [Story], about: Margin) -> Family {
   everyone = introduce(remarks, edit mistakes)
   marriages = Marriages.of(remarks)
 
-  var marks_by_fact = Map<Fact, List<Mark>>()
+  var marks_by_fact = Map<Fact, List<Mark>>(), doubted = Map<Mark, List<Fact>>()
   for remark in remarks {
     {
       fact = marriages.fact_in(remark) else continue
       check_tags(fact.people(), everyone)
-      marriages.check_weddings(fact)
-      marks_by_fact.get_or_insert(fact, []).push(remark.mark)
+      marriages.check_weddings(fact, remark)
+      if remark.is_doubted {
+        doubted.get_or_insert(remark.mark, []).push(fact)
+      } else {
+        marks_by_fact.get_or_insert(fact, []).push(remark.mark)
+      }
     } catch unclear {
       mistakes.push(remark.mark.mistake(unclear.reason))
     }
@@ -47,6 +52,7 @@ pub fn gather(stories: [Story], about: Margin) -> Family {
   Family {
     people: everyone,
     statements: marks_by_fact.map((fact, marks) => Statement { fact, marks }),
+    doubted,
   }
 }
 
@@ -79,8 +85,9 @@ fn read_remarks(stories: [Story], about: Margin) -> List<Remark> {
         continue
       }
 
+      is_doubted = phrases.is_doubted(mark.text)
       for phrase in said {
-        remarks.push(Remark { phrase, mark, paragraph: (index, mark.paragraph) })
+        remarks.push(Remark { phrase, mark, paragraph: (index, mark.paragraph), is_doubted })
       }
     }
 
@@ -111,18 +118,39 @@ fn check_tags(tags: [Tag], everyone: People) {
   }
 }
 
-type Marriages { by_person: Map<Tag, List<Couple>>, by_paragraph: Map<(Size, Size), List<Couple>> }
+// Where to look for the marriage that a mark means.
+type Scope = person(Tag) | paragraph((Size, Size)) | couple(Couple)
+
+type Marriages { undoubted: Map<Scope, List<Couple>>, doubted: Map<Scope, List<Couple>> }
 
 fn Marriages.of(remarks: [Remark]) -> Marriages {
-  var found = Marriages { by_person: Map(), by_paragraph: Map() }
+  var found = Marriages { undoubted: Map(), doubted: Map() }
   for remark in remarks {
     :married(couple) = remark.phrase else continue
-    found.by_person.get_or_insert(couple.first, []).push_unique(couple)
-    found.by_person.get_or_insert(couple.second, []).push_unique(couple)
-    found.by_paragraph.get_or_insert(remark.paragraph, []).push_unique(couple)
+    scopes: List<Scope> = [
+      :person(couple.first),
+      :person(couple.second),
+      :paragraph(remark.paragraph),
+      :couple(couple),
+    ]
+    edit by_scope = if remark.is_doubted { found.doubted } else { found.undoubted }
+    for scope in scopes { by_scope.get_or_insert(scope, []).push_unique(couple) }
   }
 
   found
+}
+
+// The marriages that a remark could mean. A doubted one only counts for a doubted remark, and only
+// if there's no other.
+fn Marriages.meant_by(self, remark: Remark, scope: Scope) -> List<Couple> {
+  if @undoubted.get(scope) is some(couples) { return couples }
+  doubted = @doubted.get(scope) else return []
+  if remark.is_doubted { return doubted }
+  place = if scope is :paragraph(_) { " in this paragraph" } else { "" }
+  fail Unclear {
+    reason: "the marriage{place} is doubted. Doubt this mark too, or if they did marry, add "
+      + "\{{doubted[0].first} married {doubted[0].second}}{place}",
+  }
 }
 
 fn Marriages.fact_in(self, remark: Remark) -> Fact? {
@@ -131,17 +159,18 @@ fn Marriages.fact_in(self, remark: Remark) -> Fact? {
     :kin(tie) => :kin(tie)
     :married(couple) => :married(couple)
     :dated(what, when) => {
-      anchor = @event_for(when.anchor, remark.paragraph)
+      anchor = @event_for(when.anchor, remark)
       :dated(Dating { what, offset: when.offset, anchor })
     }
   }
 }
 
-fn Marriages.event_for(self, anchor: Anchor, paragraph: (Size, Size)) -> Event {
+fn Marriages.event_for(self, anchor: Anchor, remark: Remark) -> Event {
   match anchor {
     :event(event) => event
-    :wedding_of(person) => only_wedding(@by_person.get(person) else [], "for {person}")
-    :the_wedding => only_wedding(@by_paragraph.get(paragraph) else [], "in this paragraph")
+    :wedding_of(person) => only_wedding(@meant_by(remark, :person(person)), "for {person}")
+    :the_wedding =>
+      only_wedding(@meant_by(remark, :paragraph(remark.paragraph)), "in this paragraph")
   }
 }
 
@@ -154,9 +183,9 @@ fn only_wedding(couples: [Couple], scope: Str) -> Event {
 }
 
 // A slip in a tag mustn't marry two people.
-fn Marriages.check_weddings(self, fact: Fact) {
+fn Marriages.check_weddings(self, fact: Fact, remark: Remark) {
   :dated(Dating { anchor: :wedding(couple), .. }) = fact else return
-  if not (@by_person.get(couple.first) else []).has(couple) {
+  if @meant_by(remark, :couple(couple)).is_empty() {
     fail Unclear { reason: "no mark says \{{couple.first} married {couple.second}}" }
   }
 }

@@ -76,6 +76,7 @@ table Form             | written: Str {
   at_a_wedding         | "X born after Y's wedding"
   at_a_couples_wedding | "X aged 5 at the wedding of Y and Z"
   at_the_wedding       | "X aged 30 at the wedding"
+  doubted              | "doubted: X married Y"
 }
 
 data DrawnMark { form: Form, first: Who, starts_a_line: Bool }
@@ -434,5 +435,31 @@ test "a conflict is chased no further than its people's spouses" with scenarios 
     )
     expect run_command("conflicts lee.txt")
       == CommandResult { exit_code: 1, stdout: too_young_a_mother }
+  })
+}
+
+fn write_lines(file: Str, lines: [Str]) { write_file(file, lines.join("\n") + "\n") }
+
+test "a mark that relies on a doubted marriage needs mending" with scenarios {
+  with_tool(() => {
+    write_lines("kay.txt", [
+      `{John Kay = john} married {Ann Lee = ann} in 1870 {doubted: john married ann in 1870}.`,
+      `He was 25 {john aged 25 at the wedding}.`,
+    ])
+    expect run_command("tree kay.txt") == CommandResult {
+      exit_code: 2,
+      stderr: `kay.txt:2: {john aged 25 at the wedding}: the marriage in this paragraph is doubted. `
+        + `Doubt this mark too, or if they did marry, add {ann married john} in this paragraph`
+        + "\nfamily-tree: 1 mark needs mending\n",
+    }
+  })
+}
+
+test "a doubted introduction stops every command" with scenarios {
+  with_tool(() => {
+    write_file("a", `{doubted: Ann = ann}`)
+    result = run_command("{each("tree", "years", "why ann", "conflicts", "clean")} a")
+    expect result.exit_code == 2 and result.stdout == ""
+    expect result.stderr.starts_with(`a:1: {doubted: Ann = ann}: an introduction can't be doubted`)
   })
 }

@@ -34,11 +34,27 @@ fn Anchor.people(self) -> List<Tag> {
   }
 }
 
-// One mark may say several things, and each of them can be disputed by itself.
-pub fn read(mark: Str, about: Margin) -> List<Phrase> {
-  if story.name_and_tag(mark) is some((name, tag)) { return [introduction(name, tag)] }
+pub fn is_doubted(mark: Str) -> Bool { doubted_part(mark) is not none }
 
-  var rest = Words.of(mark)
+// What follows "doubted:". It's none for a mark that doesn't begin that way.
+fn doubted_part(mark: Str) -> Str? {
+  (first, after) = mark.cut(':')
+  rest = try after
+  if unicode.name_key(unicode.trim(first)) == "doubted" { rest } else { none }
+}
+
+// One mark may say several things, and each of them can be disputed by itself. A doubted mark says
+// the same as it would without the doubt.
+pub fn read(mark: Str, about: Margin) -> List<Phrase> {
+  if story.name_and_tag(mark) is some((name, tag)) {
+    if is_doubted(mark) {
+      fail Unclear { reason: "an introduction can't be doubted, only what's said of the person" }
+    }
+
+    return [introduction(name, tag)]
+  }
+
+  var rest = Words.of(doubted_part(mark) else mark)
   subject = rest.tag()
   phrases = said_of(subject, edit rest, about)
   if not rest.is_done() { fail rest.expected("the end of the mark") }

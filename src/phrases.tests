@@ -135,3 +135,21 @@ test "a word of the marks' own is as good a tag as any other" {
   expect "{said(form.replace("TAG", tag))}"
     == "{said(form.replace("TAG", "pat"))}".replace("\"pat\"", "\"{tag}\"")
 }
+
+test "a doubted mark is read like any other, in any capitals" {
+  mark = each("doubted: ", "DOUBTED:", "Doubted : ") + "mary married tom in 1920, aged 30"
+  expect is_doubted(mark) and said(mark) == said("mary married tom in 1920, aged 30")
+}
+
+test "a doubted mark still has to be understood, and can't introduce anyone" {
+  rest = each("", "mary bron 1890", "mary born")
+  expect complaint("doubted: {rest}") == complaint(rest)
+  expect complaint("doubted: doubted: mary died") == `expected a person's tag, but found "doubted:"`
+  expect complaint("Doubted: Mary = mary").starts_with("an introduction can't be doubted")
+}
+
+test "only the word and its colon, at the start, doubt a mark" {
+  expect not is_doubted(each("doubted born 1890", "undoubted: mary died", "mary doubted: died"))
+  expect said("doubted mother of ann") == [kin("doubted", :mother, "ann")]
+  expect said("Gran: Mary = doubted") == [Phrase.introduction("doubted", "Gran: Mary")]
+}

@@ -13,6 +13,7 @@ Place is Shown {
 pub data Mistake { place: Place, message: Text }
 
 pub data Mark {
+  position: Size,  // This counts a story's marks, so that two that read the same are still two.
   place: Place,
   text: Text,  // This is what's between the braces, on one line.
   paragraph: Size,
@@ -114,7 +115,7 @@ fn Story.add_marks(edit self, file: Str, paragraph: Paragraph) -> Text {
   all = sentences.split(prose)
   for (place, text, word_end) in found {
     sentence = all[all.partition_point(each => each.end < word_end)].text
-    @marks.push(Mark { place, text, paragraph: paragraph.index, sentence })
+    @marks.push(Mark { position: @marks.size, place, text, paragraph: paragraph.index, sentence })
   }
 
   prose
