@@ -161,6 +161,23 @@ fn head_on(family: Family, network: Network) -> List<List<StatementId>> {
   pairs
 }
 
+// One conflict of kinship or dates that would come of believing `supposed` as well as `trusted`,
+// which has to have none by itself.
+pub fn on_supposing(
+  supposed: [StatementId],
+  trusted: [StatementId],
+  family: Family,
+  network: Network,
+) -> Conflict? {
+  believed = trusted + supposed
+  has_kinship = supposed.any(id => family.statements[id].fact is :kin(_))
+  if has_kinship and kinship.conflicts_among(believed, family).first() is some(conflict) {
+    return conflict
+  }
+
+  conflict_among(believed, network)
+}
+
 // Returns a conflict in which every statement plays a part: without any one, the others could be
 // true.
 fn conflict_among(believed: [StatementId], network: Network) -> Conflict? {

@@ -1,6 +1,8 @@
-import ./family { Family, StatementId }
+import ./facts { Fact }
+import ./family { Family, Statement, StatementId }
 import ./kinship
 import ./story
+import ./years_model { Model }
 
 // The stories are called 1.txt, 2.txt and so on.
 pub fn family_in(texts: [Str]) -> Family {
@@ -64,4 +66,35 @@ pub fn story_of(remarks: [Remark]) -> Text {
   var text = Who.all.map(who => "\{Pat = {who}}").join(", ") + ".\n"
   for at, remark in remarks { text += "Remark number {at} \{{remark.mark()}}.\n" }
   text
+}
+
+// What's between the braces of each mark. A remark may have two.
+pub fn marks_of(remarks: [Remark]) -> List<Text> {
+  remarks.flat_map(remark => remark.mark().split_text("} \{").map(mark => copy mark))
+}
+
+// Each mark has a sentence and a line of its own in 2.txt. An empty one leaves just its sentence.
+pub fn family_with_marks(marks: [Text]) -> Family {
+  lines = List.filled_by(marks.size, at => "Remark number {at} \{{marks[at]}}.".replace(" \{}", ""))
+  family_in([story_of([]), lines.join("\n")])
+}
+
+// Whether these facts have no conflict. The dates go by the plain model, and the kinship by the
+// search of a whole family, which kinship.tests compares with a model of its own.
+pub fn could_all_be_true(facts: [Fact], family: Family) -> Bool {
+  alone = Family {
+    people: family.people,
+    statements: Set.of(facts).map(fact => Statement { fact, marks: [] }),
+    doubted: Map(),
+  }
+
+  kinship.all_conflicts(alone).is_empty() and Model.of(alone, alone.ids()).is_possible()
+}
+
+pub data Telling { remark: Remark, is_doubted: Bool }
+
+pub fn marks_with_doubts(tellings: [Telling]) -> List<Text> {
+  tellings.flat_map(told => {
+    marks_of([told.remark]).map(mark => if told.is_doubted { "doubted: {mark}" } else { mark })
+  })
 }

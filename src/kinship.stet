@@ -12,16 +12,20 @@ spec fn ignores_dates(found: [Conflict]) -> Bool {
   every conflict in found { conflict.trouble is not :years(_, _) }
 }
 
-pub fn ties(family: Family) -> List<StatedTie> {
-  family.ids().filter_map(id => {
+pub fn ties(family: Family) -> List<StatedTie> { ties_among(family.ids(), family) }
+
+fn ties_among(statements: [StatementId], family: Family) -> List<StatedTie> {
+  statements.filter_map(id => {
     :kin(tie) = family.statements[id].fact else return none
     StatedTie { id, tie }
   })
 }
 
 // An ancestor has a higher rank than a descendant, except in a loop, where everyone's is the same.
-pub fn ranks(family: Family) -> Map<Tag, Size> {
-  edges = ties(family)
+pub fn ranks(family: Family) -> Map<Tag, Size> { ranks_from(ties(family), family) }
+
+fn ranks_from(all: [StatedTie], family: Family) -> Map<Tag, Size> {
+  edges = all
     .filter(stated => stated.tie.kinship.is_ancestor)
     .map(stated => (stated.tie.relative, stated.tie.person))
   var found = Map<Tag, Size>()
@@ -192,8 +196,14 @@ fn crowding_out(ones: [StatedTie], others: [StatedTie]) -> List<StatedTie> {
 pub fn all_conflicts(family: Family) -> List<Conflict> {
   claim ignores_dates(result)
 
-  all = ties(family)
-  rank_of = ranks(family)
+  conflicts_among(family.ids(), family)
+}
+
+pub fn conflicts_among(believed: [StatementId], family: Family) -> List<Conflict> {
+  claim ignores_dates(result)
+
+  all = ties_among(believed, family)
+  rank_of = ranks_from(all, family)
   descending = all.filter(stated => stated.tie.kinship.is_ancestor)
   by_descendant = descending.group_by(stated => stated.tie.person)
   by_child =
