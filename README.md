@@ -92,6 +92,23 @@ most 90, and may have died the year before. Twins are born in the same year, bro
 birthdays. It's also taken for granted that a parent is a parent by birth, that brothers and sisters
 share at least one, and that a couple has one wedding. NOTES.md has the finer points.
 
+## Doubting a mark
+To set a mark aside without losing it, begin it with `doubted:`, as in `{doubted: ann aged 39 in 1901}`.
+Every range, side and conflict, and the tree, is then as if you'd deleted it. It still has to be understood
+and use real tags, and `clean` treats it like any other. An introduction can't be doubted.
+
+All that the mark says is set aside, but another mark that says the same still counts. So to doubt only a
+wedding's year, mark the marriage again:
+
+    Aunt May put the wedding in 1870 {doubted: john married ann in 1870} {john married ann}.
+
+Without the second mark the marriage is doubted too, and only a doubted mark may mention that wedding.
+
+`tree`, `years` and `conflicts` end with a numbered block for each doubted mark, and `why` with those about
+the person or their wedding. Each is weighed against the undisputed statements, without the other doubted
+marks. If it can't be true along with them, you're shown one such conflict, which puts nothing in dispute.
+Otherwise you're told "nothing undisputed goes against this", and you might believe it again.
+
 ## What's proved, and what's only tested
 Each mark about dates or kinship is turned into limits, such as "this birth was at least 12 years
 after that one". The proofs begin at those limits, and end before anything is printed. Reading the

@@ -1,23 +1,49 @@
-// Quotes the sentences of each conflict.
-import ./conflicts { Conflict, Disputes, Trouble }
+// Quotes the sentences of each conflict, and of each doubt.
+import ./conflicts { Disputes, Trouble }
+import ./doubts { Doubt }
 import ./family { Family }
+import ./story { Mark }
 import ./wording { indented }
 
+pub const none_found = "No conflicts were found."
+
 pub fn report(family: Family, disputes: Disputes) -> Text {
-  if disputes.conflicts.is_empty() { return "No conflicts were found.\n" }
-  wording.page(blocks(family, disputes))
+  var found = blocks(family, disputes)
+  if found.is_empty() { found.push([none_found]) }
+  wording.page(found + doubt_blocks(family, doubts.weigh(family, disputes)))
 }
 
 // Conflicts are numbered from 1, and every report gives them the same numbers.
 pub fn blocks(family: Family, disputes: Disputes) -> List<List<Text>> {
-  List.filled_by(disputes.conflicts.size, at => block(family, at + 1, disputes.conflicts[at]))
+  List.filled_by(disputes.conflicts.size, at => {
+    conflict = disputes.conflicts[at]
+    marks = conflict.statements.flat_map(id => family.statements[id].marks)
+    block(family, "Conflict {at + 1}", conflict.trouble, marks)
+  })
 }
 
-fn block(family: Family, number: Int, conflict: Conflict) -> List<Text> {
-  var lines: List<Text> = ["Conflict {number}: {headline(family, conflict.trouble)}."]
-  marks = conflict.statements.flat_map(id => family.statements[id].marks)
+// So are doubts, so this has to be given all of them.
+pub fn doubt_blocks(family: Family, weighed: [Doubt]) -> List<List<Text>> {
+  List.filled_by(weighed.size, at => doubt_block(family, "Doubt {at + 1}", weighed[at]))
+}
+
+fn doubt_block(family: Family, label: Str, doubt: Doubt) -> List<Text> {
+  if doubt.objection is some(objection) {
+    return block(
+      family,
+      label,
+      objection.trouble,
+      objection.statements.flat_map(each => each.marks),
+    )
+  }
+
+  ["{label}: nothing undisputed goes against this."] + indented(wording.quotations([doubt.mark]))
+}
+
+fn block(family: Family, label: Str, trouble: Trouble, marks: [Mark]) -> List<Text> {
+  var lines: List<Text> = ["{label}: {headline(family, trouble)}."]
   lines.extend(indented(wording.quotations(marks)))
-  if conflict.trouble is :years(_, assumed) {
+  if trouble is :years(_, assumed) {
     lines.extend(indented(assumed.map(each => wording.assumption(each))))
   }
 

@@ -1,6 +1,7 @@
 // Everything that has been worked out about a family, for the reports to read.
 import ./chains { year_of }
 import ./conflicts { Disputes }
+import ./doubts { Doubt }
 import ./facts { Couple, Event, Span, Tag, any_age }
 import ./family { Family, StatementId }
 import ./network { Network, Reason }
@@ -30,6 +31,7 @@ pub data Marriage { statement: StatementId, couple: Couple, spouse: Tag }
 pub type History {
   pub readonly family: Family,
   pub readonly disputes: Disputes,
+  pub readonly doubts: List<Doubt>,
   network: Network,
   believed: List<StatementId>,
   trusted: Timeline<Reason>,
@@ -53,7 +55,15 @@ pub fn History.of(take family: Family) -> History {
   disputes = conflicts.find(family, network)
   believed = disputes.trusted(family)
   ids = family.ids()
-  var history = History { trusted: network.timeline(believed), family, disputes, network, believed }
+  var history = History {
+    trusted: network.timeline(believed),
+    doubts: doubts.weigh(family, disputes),
+    family,
+    disputes,
+    network,
+    believed,
+  }
+
   for id in ids { history.add_statement(id) }
   history
 }

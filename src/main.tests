@@ -463,3 +463,183 @@ test "a doubted introduction stops every command" with scenarios {
     expect result.stderr.starts_with(`a:1: {doubted: Ann = ann}: an introduction can't be doubted`)
   })
 }
+
+test "tree leaves out doubted years, kinship and deaths, and ends with the doubts" with scenarios {
+  with_tool(() => {
+    write_lines("walsh.txt", [
+      `{Patrick Walsh = pat} was born in 1860 {pat born 1860}.`,
+      `The Bible has his son {John Walsh = john} born in 1894 {john son of pat} {john born 1894}.`,
+      `John's daughter always said 1897 {doubted: john born 1897}.`,
+      `His sister {Kate Walsh = kate} was two years younger {kate daughter of pat} {kate two years younger than john}.`,
+      `Some say that {Ned Walsh = ned} was Patrick's too {doubted: ned son of pat}.`,
+      `One letter has Kate dead by 1950 {doubted: kate died by 1950}.`,
+    ])
+    expect run_command("tree walsh.txt") == CommandResult {
+      stdout: """
+        1 Patrick Walsh, born 1860
+          1.1 John Walsh, born 1894
+              child of Patrick Walsh
+          1.2 Kate Walsh, born 1895 to 1897
+              child of Patrick Walsh
+
+        2 Ned Walsh
+
+        Doubt 1: the dates are out by at least 3 years.
+          walsh.txt:2: "The Bible has his son John Walsh born in 1894."
+            \{john born 1894}
+          walsh.txt:3: "John's daughter always said 1897."
+            \{doubted: john born 1897}
+
+        Doubt 2: nothing undisputed goes against this.
+          walsh.txt:5: "Some say that Ned Walsh was Patrick's too."
+            \{doubted: ned son of pat}
+
+        Doubt 3: nothing undisputed goes against this.
+          walsh.txt:6: "One letter has Kate dead by 1950."
+            \{doubted: kate died by 1950}
+
+        """,
+    }
+  })
+}
+
+test "doubts follow the news of no conflicts, and change no exit code" with scenarios {
+  with_tool(() => {
+    write_lines("lee.txt", [
+      `{Joe Lee = joe} was the son of {Ann Lee = ann} {ann mother of joe}.`,
+      `The village said that his mother was {Bet Lee = bet} {Doubted: bet mother of joe}.`,
+      `One cousin says that Joe was born in 1900 {doubted: joe born 1900}.`,
+      `Another says 1910 {DOUBTED: joe born 1910}.`,
+      `Bet is said to have lived to 130 {doubted: bet died aged 130}.`,
+    ])
+    expect run_command("conflicts lee.txt") == CommandResult {
+      stdout: """
+        No conflicts were found.
+
+        Doubt 1: Joe Lee (joe) is given more than one mother.
+          lee.txt:1: "Joe Lee was the son of Ann Lee."
+            \{ann mother of joe}
+          lee.txt:2: "The village said that his mother was Bet Lee."
+            \{Doubted: bet mother of joe}
+
+        Doubt 2: nothing undisputed goes against this.
+          lee.txt:3: "One cousin says that Joe was born in 1900."
+            \{doubted: joe born 1900}
+
+        Doubt 3: nothing undisputed goes against this.
+          lee.txt:4: "Another says 1910."
+            \{DOUBTED: joe born 1910}
+
+        Doubt 4: the dates are out by at least 10 years.
+          lee.txt:5: "Bet is said to have lived to 130."
+            \{doubted: bet died aged 130}
+          Assuming that nobody lives more than 120 years.
+
+        """,
+    }
+  })
+}
+
+test "a wedding's year can be doubted alone, and a doubted year takes no side" with scenarios {
+  with_tool(() => {
+    write_lines("kay.txt", [
+      `{John Kay = john} married {Ann Lee = ann} {john married ann}.`,
+      `Aunt May put the wedding in 1870 {doubted: john married ann in 1870}.`,
+      `John was born in 1855 {john born 1855}.`,
+      `He was 25 at the wedding {john aged 25 at the wedding}.`,
+      `The Bible has Ann born in 1858 {ann born 1858}.`,
+      `Aunt May said 1858 too, but I don't trust her {doubted: ann born 1858}.`,
+      `Ann's gravestone says 1861 {ann born 1861}.`,
+    ])
+    expect run_command("years kay.txt") == CommandResult {
+      stdout: """
+        John Kay (john)
+          born     1855
+          married  1880 to 1881, to Ann Lee (ann)
+          died     1880 to 1975 (no death is marked)
+
+        Ann Lee (ann)
+          born     1760 to 1869
+                   1858 if kay.txt:5 is right [conflict 1]
+                   1861 if kay.txt:7 is right [conflict 1]
+          married  1880 to 1881, to John Kay (john)
+          died     1880 to 1989 (no death is marked)
+
+        Conflict 1: the dates are out by at least 3 years.
+          kay.txt:5: "The Bible has Ann born in 1858."
+            \{ann born 1858}
+          kay.txt:7: "Ann's gravestone says 1861."
+            \{ann born 1861}
+
+        Doubt 1: the dates are out by at least 10 years.
+          kay.txt:2: "Aunt May put the wedding in 1870."
+            \{doubted: john married ann in 1870}
+          kay.txt:3: "John was born in 1855."
+            \{john born 1855}
+          kay.txt:4: "He was 25 at the wedding."
+            \{john aged 25 at the wedding}
+
+        Doubt 2: nothing undisputed goes against this.
+          kay.txt:6: "Aunt May said 1858 too, but I don't trust her."
+            \{doubted: ann born 1858}
+
+        """,
+    }
+  })
+}
+
+test "why ends with the person's own doubts, under the same numbers" with scenarios {
+  with_tool(() => {
+    write_lines("a.txt", [
+      `{Tom Byrne = tom} was born in 1880 {tom born 1880}.`,
+      `{Sam Byrne = sam} may have been born in 1850 {doubted: sam born 1850}.`,
+    ])
+    write_lines("b.txt", [
+      `They say that Tom had a first wife, {Una Ward = una} {doubted: tom married una}.`,
+      `She would have been twenty {doubted: una aged twenty at the wedding}.`,
+      `The army has him as 30 in 1916 {doubted: tom aged 30 in 1916}.`,
+    ])
+    expect run_command("why tom a.txt b.txt") == CommandResult {
+      stdout: """
+        The birth of Tom Byrne (tom): 1880
+          Not before 1880, because:
+            a.txt:1: "Tom Byrne was born in 1880."
+              \{tom born 1880}
+            => the birth of Tom Byrne (tom): 1880 or later
+          Not after 1880, because:
+            a.txt:1: "Tom Byrne was born in 1880."
+              \{tom born 1880}
+            => the birth of Tom Byrne (tom): 1880 or earlier
+
+        The death of Tom Byrne (tom): 1880 to 2000 (no death is marked)
+          Not before 1880, because:
+            a.txt:1: "Tom Byrne was born in 1880."
+              \{tom born 1880}
+            => the birth of Tom Byrne (tom): 1880 or later
+            Assuming that nobody dies before they are born.
+            => the death of Tom Byrne (tom): 1880 or later
+          Not after 2000, because:
+            a.txt:1: "Tom Byrne was born in 1880."
+              \{tom born 1880}
+            => the birth of Tom Byrne (tom): 1880 or earlier
+            Assuming that nobody lives more than 120 years.
+            => the death of Tom Byrne (tom): 2000 or earlier
+
+        Doubt 2: nothing undisputed goes against this.
+          b.txt:1: "They say that Tom had a first wife, Una Ward."
+            \{doubted: tom married una}
+
+        Doubt 3: nothing undisputed goes against this.
+          b.txt:2: "She would have been twenty."
+            \{doubted: una aged twenty at the wedding}
+
+        Doubt 4: the dates are out by at least 5 years.
+          a.txt:1: "Tom Byrne was born in 1880."
+            \{tom born 1880}
+          b.txt:3: "The army has him as 30 in 1916."
+            \{doubted: tom aged 30 in 1916}
+
+        """,
+    }
+  })
+}

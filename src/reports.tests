@@ -1,8 +1,9 @@
 // Reads the printed reports of drawn stories, and compares what they say with the plain model.
 import random
+import ./conflict_report
 import ./facts { Couple, Dating, Event, Span }
 import ./family { StatementId }
-import ./helpers { Remark, Who, family_in, story_of }
+import ./helpers { Remark, Telling, Who, family_in, family_with_marks, marks_with_doubts, story_of }
 import ./history { History }
 import ./tree_report
 import ./why_report
@@ -290,4 +291,49 @@ test "`why` ends with every conflict that names the person" (remarks: List<Remar
     is_named = marks.any(mark => mark.replace("'s", "").words().has(who.name))
     expect page.contains("\nConflict {at + 1}: ") == is_named
   }
+}
+
+// The last of them is `why`.
+fn every_report(marks: [Text], person: Text) -> List<Text> {
+  history = History.of(family_with_marks(marks))
+  [
+    tree_report.report(history, none),
+    tree_report.report(history, person),
+    years_report.report(history),
+    conflict_report.report(history.family, history.disputes),
+    why_report.report(history, person),
+  ]
+}
+
+test "each report is as if the doubted marks were deleted, and then quotes them" (
+  tellings: List<Telling>,
+  who: Who,
+) {
+  marks = marks_with_doubts(tellings)
+  doubted = List.filled_by(marks.size, at => at).filter(at => marks[at].starts_with("doubted"))
+  deleted =
+    every_report(marks.map(mark => if mark.starts_with("doubted") { "" } else { mark }), who.name)
+  for which, page in every_report(marks, who.name) {
+    parts = page.split_text("\nDoubt ").list()
+    expect parts[0] == deleted[which]
+
+    is_why = which == deleted.size - 1
+    var shown = 0
+    for index, at in doubted {
+      if is_why and not marks[at].replace("'s", "").words().has(who.name) { continue }
+      shown += 1
+      expect parts[shown].starts_with("{index + 1}: ")
+      expect parts[shown].contains("2.txt:{at + 1}: \"Remark number {at}.\"\n    \{{marks[at]}}\n")
+    }
+
+    expect parts.size == 1 + shown
+  }
+}
+
+test "`why` has a doubt about someone else at the person's wedding" {
+  marriage = each(`{a married b}`, `{doubted: a married b}`)
+  mark = `{doubted: c aged 5 at the wedding}`
+  history = History.of(family_in([story_of([]), marriage + mark]))
+  expect Who.all.filter(who => why_report.report(history, who.name).contains(mark))
+    == [Who.a, :b, :c]
 }

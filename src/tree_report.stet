@@ -25,7 +25,8 @@ pub fn report(history: History, top: Tag?) -> Text {
   }
 
   blocks = branches.map(entries => entries.flat_map(entry => tree.lines(entry)))
-  wording.page(blocks + conflict_report.blocks(history.family, history.disputes))
+  conflicts = conflict_report.blocks(history.family, history.disputes)
+  wording.page(blocks + conflicts + conflict_report.doubt_blocks(history.family, history.doubts))
 }
 
 fn Tree.of(history: History) -> Tree {

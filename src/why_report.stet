@@ -9,7 +9,8 @@ import ./wording { indented }
 pub fn report(history: History, person: Str) -> Text {
   weddings = history.marriages(person).map(marriage => Event.wedding(marriage.couple))
   events = [Event.birth(person)] + weddings + [Event.death(person)]
-  wording.page(events.flat_map(event => explain_event(history, event)) + conflicts(history, person))
+  blocks = events.flat_map(event => explain_event(history, event))
+  wording.page(blocks + conflicts(history, person) + doubts(history, person))
 }
 
 fn explain_event(history: History, event: Event) -> List<List<Text>> {
@@ -69,4 +70,14 @@ fn conflicts(history: History, person: Str) -> List<List<Text>> {
   about_them = family.ids().filter(id => family.statements[id].fact.people().has(copy person))
   all = conflict_report.blocks(family, history.disputes)
   history.disputes.positions_with(about_them).map(at => all[at])
+}
+
+fn doubts(history: History, person: Str) -> List<List<Text>> {
+  var blocks = List<List<Text>>()
+  for at, block in conflict_report.doubt_blocks(history.family, history.doubts) {
+    said = history.family.doubted[history.doubts[at].mark]
+    if said.any(fact => fact.people().has(copy person)) { blocks.push(block) }
+  }
+
+  blocks
 }

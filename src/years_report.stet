@@ -6,7 +6,8 @@ import ./wording { indented }
 
 pub fn report(history: History) -> Text {
   people = history.family.people.by_tag.keys().map(person => life(history, person))
-  wording.page(people + conflict_report.blocks(history.family, history.disputes))
+  conflicts = conflict_report.blocks(history.family, history.disputes)
+  wording.page(people + conflicts + conflict_report.doubt_blocks(history.family, history.doubts))
 }
 
 fn life(history: History, person: Str) -> List<Text> {
