@@ -9,6 +9,9 @@ import ./words { Unclear }
 // A fact, and every mark that says it.
 pub data Statement { fact: Fact, marks: List<Mark> }
 
+// Whether doubting this mark would take the statement away.
+pub fn Statement.is_only_in(self, mark: Mark) -> Bool { @marks.all(other => other == mark) }
+
 pub type StatementId = index of Family.statements
 
 // Every tag in a statement is someone's, and every wedding in one has a statement of its marriage.

@@ -1,0 +1,72 @@
+// Groups conflicts into disputes, and finds the marks that would settle one by being doubted. It
+// sets none of them aside.
+import graph
+import ./conflicts { Conflict, Disputes }
+import ./family { Family, StatementId }
+import ./network { Network }
+import ./story { Mark }
+
+// Conflicts that share a mark, directly or through other conflicts.
+pub data Dispute { conflicts: List<Conflict> }
+
+pub fn Dispute.statements(self) -> List<StatementId> {
+  Set.of(@conflicts.flat_map(conflict => conflict.statements)).keys().sorted()
+}
+
+// They're in order of their first conflict.
+pub fn group(family: Family, disputes: Disputes) -> List<Dispute> {
+  var linked = graph.UnionFind.new(), first_with = Map<Mark, Size>()
+  for at, conflict in disputes.conflicts {
+    for mark in marks_in(conflict.statements, family) {
+      _ = linked.union(at, first_with.get_or_insert(mark, at))
+    }
+  }
+
+  var groups = Map<Size, List<Conflict>>()
+  for at, conflict in disputes.conflicts {
+    groups.get_or_insert(linked.find(at), []).push(conflict)
+  }
+
+  groups.map((_, together) => Dispute { conflicts: together })
+}
+
+// The marks without which the rest of the dispute would have no conflict, even along with all
+// that's trusted.
+pub fn Dispute.suspects(
+  self,
+  trusted: [StatementId],
+  family: Family,
+  network: Network,
+) -> List<Mark> {
+  statements = @statements()
+  marks_in(statements, family).filter(mark => {
+    if not @conflicts.all(
+      conflict => conflict.statements.any(id => family.statements[id].is_only_in(mark))
+    ) {
+      return false
+    }
+
+    rest = left_without(mark, statements, family)
+    conflicts.on_supposing(rest, left_without(mark, trusted, family), family, network) is none
+  })
+}
+
+// The marks that are in the most of its conflicts, with all ties.
+pub fn Dispute.most_involved(self, family: Family) -> List<Mark> {
+  var counts = Map<Mark, Int>()
+  for conflict in @conflicts {
+    for mark in marks_in(conflict.statements, family) { counts.increment(mark) }
+  }
+
+  most = counts.values().max()
+  marks_in(@statements(), family).filter(mark => counts[mark] == most)
+}
+
+// A mark that says several of these is given once.
+fn marks_in(statements: [StatementId], family: Family) -> List<Mark> {
+  Set.of(statements.flat_map(id => family.statements[id].marks)).keys()
+}
+
+fn left_without(mark: Mark, statements: [StatementId], family: Family) -> List<StatementId> {
+  statements.filter(id => not family.statements[id].is_only_in(mark))
+}
