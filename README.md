@@ -16,10 +16,11 @@ Build it with `stet release -o out/family-tree`. Give it text files in UTF-8, or
     out/family-tree years example              # every birth, marriage and death, and everyone's tag
     out/family-tree why gran example           # the sentences behind one person's years
     out/family-tree conflicts example          # the sentences that can't all be true
+    out/family-tree suspects example           # the marks that would settle a dispute if doubted
     out/family-tree clean example              # the stories without their marks
 
-It exits with 2 if a file can't be read or a mark needs mending, and `conflicts` exits with 1 if it
-finds any. The first command prints:
+It exits with 2 if a file can't be read or a mark needs mending, and `conflicts` and `suspects` exit with 1
+if there's a conflict. The first command prints:
 
     1 Patrick Walsh, born 1859 to 1860, died 1931
       married 1885: Bridget Kelly, born 1861 to 1868
@@ -108,6 +109,19 @@ Without the second mark the marriage is doubted too, and only a doubted mark may
 the person or their wedding. Each is weighed against the undisputed statements, without the other doubted
 marks. If it can't be true along with them, you're shown one such conflict, which puts nothing in dispute.
 Otherwise you're told "nothing undisputed goes against this", and you might believe it again.
+
+## Finding the mark to doubt
+One wrong mark can cause many conflicts. `suspects` treats conflicts that share a mark, directly or through
+other conflicts, as one *dispute*. A mark is a *suspect* if, without it, there'd be no conflict among the
+rest of its dispute and all that's undisputed.
+
+    Dispute 1 [conflicts 1, 2, 3] would be settled by doubting any one mark below.
+      kay.txt:3: "The 1901 census has her as 39."
+        {ann aged 39 in 1901}
+
+If a dispute has no suspect, you're shown the marks that are in the most of its conflicts. Either way, no
+account wins until you doubt a mark. Each dispute is weighed without the others, so settling one may reveal
+a new conflict.
 
 ## What's proved, and what's only tested
 Each mark about dates or kinship is turned into limits, such as "this birth was at least 12 years

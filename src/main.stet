@@ -12,6 +12,7 @@ import ./history { History }
 import ./network { Network }
 import ./numbers { Margin }
 import ./story { Story }
+import ./suspects_report
 import ./tree_report
 import ./why_report
 import ./years_report
@@ -27,6 +28,7 @@ type Command =
   | years(stories: Files)              // list the possible years of each birth, marriage and death
   | why(tag: Text, stories: Files)     // trace one person's years to the sentences behind them
   | conflicts(stories: Files)          // quote the sentences that can't all be true
+  | suspects(stories: Files)           // find the marks that would settle a dispute if doubted
   | clean(stories: Files)              // print the stories without their marks
 
 data TreeOptions {
@@ -134,6 +136,13 @@ fn run(options: Options) -> u8 {
       found = read_family(files, options.about)
       disputes = conflicts.find(found, Network.of(found))
       print(conflict_report.report(found, disputes))
+      if not disputes.conflicts.is_empty() { return 1 }
+    }
+    :suspects(files) => {
+      found = read_family(files, options.about)
+      network = Network.of(found)
+      disputes = conflicts.find(found, network)
+      print(suspects_report.report(found, network, disputes))
       if not disputes.conflicts.is_empty() { return 1 }
     }
     :clean(files) => {

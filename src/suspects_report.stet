@@ -1,0 +1,29 @@
+// Quotes the marks that are most worth doubting in each dispute.
+import ./conflict_report
+import ./conflicts { Disputes }
+import ./family { Family }
+import ./network { Network }
+import ./suspects
+import ./wording { indented }
+
+pub fn report(family: Family, network: Network, disputes: Disputes) -> Text {
+  if disputes.conflicts.is_empty() { return "{conflict_report.none_found}\n" }
+  trusted = disputes.trusted(family)
+  var blocks = List<List<Text>>()
+  for at, dispute in suspects.group(family, disputes) {
+    found = dispute.suspects(trusted, family, network)
+    (verdict, marks) = if found.is_empty() {
+      (
+        "needs more than one doubt. The marks below are in the most conflicts",
+        dispute.most_involved(family),
+      )
+    } else {
+      ("would be settled by doubting any one mark below", found)
+    }
+
+    heading = "Dispute {at + 1}{wording.dispute(disputes, dispute.statements())} {verdict}."
+    blocks.push([heading] + indented(wording.quotations(marks)))
+  }
+
+  wording.page(blocks)
+}
