@@ -5,7 +5,7 @@ import ./doubts { Doubt }
 import ./facts { Couple, Event, Span, Tag, any_age }
 import ./family { Family, StatementId }
 import ./network { Network, Reason }
-import ./timeline { Bound, Timeline }
+import ./timeline { Baseline, Bound, Timeline }
 
 // An event's years, with the reasons for each end.
 pub data Range { earliest: Bound<Reason>?, latest: Bound<Reason>? }
@@ -34,12 +34,14 @@ pub type History {
   pub readonly doubts: List<Doubt>,
   network: Network,
   believed: List<StatementId>,
+  baseline: Baseline<Reason>,
   trusted: Timeline<Reason>,
   accounts_by_event: Map<Event, List<Account>> = Map(),
   marriages_by_person: Map<Tag, List<Marriage>> = Map(),
   marked_events: Set<Event> = Set(),
 }
   claim every id in @believed { not @disputes.disputed.has(id) }
+  claim @network.supports(@baseline.limits, @believed)
   claim @network.supports(@trusted.limits, @believed)
   claim every _, accounts in @accounts_by_event {
     every account in accounts { account.stands_alone(@disputes) }
@@ -54,14 +56,16 @@ pub fn History.of(take family: Family) -> History {
   network = Network.of(family)
   disputes = conflicts.find(family, network)
   believed = disputes.trusted(family)
+  baseline = network.baseline(believed)
   ids = family.ids()
   var history = History {
-    trusted: network.timeline(believed),
+    trusted: baseline.timeline_with([]),
     doubts: doubts.weigh(family, disputes),
     family,
     disputes,
     network,
     believed,
+    baseline,
   }
 
   for id in ids { history.add_statement(id) }
@@ -104,7 +108,7 @@ fn History.is_in_dispute_about(self, id: StatementId, event: Event) -> Bool {
 
 fn History.add_accounts(edit self, id: StatementId, events: [Event]) {
   if @network.judge([id]) is :impossible(_) { return }
-  supposed = @network.timeline(@believed + [id])
+  supposed = @baseline.timeline_with(@network.limits_of(id))
   for event in events {
     range = range_in(supposed, @network.number(event))
     if range.years() == @range(event).years() and not @puts_in_doubt(id, event) { continue }

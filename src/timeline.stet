@@ -1,6 +1,7 @@
 // Finds the earliest and latest year that a list of limits allows for each event, or else some
 // limits that contradict each other. This is Bellman and Ford's search for shortest paths.
 import ./chains { Chain, Limit, obeys, year_of }
+import ./paths { Arrival, Arrivals, Paths }
 
 // The other events' years are counted from this one.
 pub const year_zero = 0
@@ -91,32 +92,55 @@ pub fn Timeline.of<Reason: Copy>(
 ) -> Timeline<Reason> {
   claim result.limits == old limits
 
-  mirrored = limits.map(limit => Limit { ..limit, from: limit.to, to: limit.from })
   Timeline {
-    earliest_by: shortest_trail(event_count, mirrored),
-    latest_by: shortest_trail(event_count, limits),
+    earliest_by: trail_of(paths.search(only_year_zero(event_count), mirrored(limits))),
+    latest_by: trail_of(paths.search(only_year_zero(event_count), limits)),
     limits,
   }
 }
 
-fn shortest_trail<Reason>(event_count: Size, limits: [Limit<Reason>]) -> Trail {
-  var distance: List<Int?> = List.filled(event_count, none)
-  var trail: Trail = List.filled(event_count, none)
-  distance[year_zero] = 0
-  for _ in 0..event_count {
-    var has_changed = false
-    for position, limit in limits {
-      reach = (distance[limit.from] else continue) + limit.most
-      if distance[limit.to] is some(known) and known <= reach { continue }
-      distance[limit.to] = reach
-      trail[limit.to] = position
-      has_changed = true
-    }
+fn mirrored<Reason: Copy>(limits: [Limit<Reason>]) -> List<Limit<Reason>> {
+  limits.map(limit => Limit { ..limit, from: limit.to, to: limit.from })
+}
 
-    if not has_changed { return trail }
+fn only_year_zero(event_count: Size) -> Arrivals {
+  var starts: Arrivals = List.filled(event_count, none)
+  starts[year_zero] = Arrival { distance: 0 }
+  starts
+}
+
+fn trail_of(arrivals: Arrivals) -> Trail { arrivals.map(each => Size.of((try each).position)) }
+
+// Limits that have been searched once, so that it's quick to try adding each of many others.
+pub type Baseline<Reason> {
+  pub readonly limits: List<Limit<Reason>>,
+  earliest: Paths,
+  latest: Paths,
+}
+
+// The limits have to be ones that `judge` finds possible.
+pub fn Baseline.of<Reason: Copy>(
+  event_count: Size,
+  take limits: List<Limit<Reason>>,
+) -> Baseline<Reason> {
+  claim result.limits == old limits
+
+  Baseline {
+    earliest: Paths.of(only_year_zero(event_count), mirrored(limits)),
+    latest: Paths.of(only_year_zero(event_count), limits),
+    limits,
   }
+}
 
-  panic("the limits don't contradict each other")
+// This is the same as `Timeline.of` all the limits, which have to be possible together.
+pub fn Baseline.timeline_with<Reason: Copy>(self, more: [Limit<Reason>]) -> Timeline<Reason> {
+  claim result.limits == @limits + more
+
+  (some(earliest), some(latest)) = (
+    @earliest.resumed(mirrored(more), year_zero),
+    @latest.resumed(more, year_zero),
+  ) else panic("the limits don't contradict each other")
+  Timeline { limits: @limits + more, earliest_by: trail_of(earliest), latest_by: trail_of(latest) }
 }
 
 // This is none if nothing stops the event from being as early as you like.

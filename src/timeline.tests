@@ -73,3 +73,23 @@ test "a bound cites its limits from the calendar onward" {
     and bound.year == 1925
     and bound.because.map(link => link.reason) == ['c', 'a']
 }
+
+// These are so short that many paths tie.
+type Short = Int where -2 <= it <= 2
+data Close { from: Event, to: Event, most: Short }
+
+fn numbered_close(drawn: [Close]) -> List<Limit<Int>> {
+  numbered(drawn.map(each => Drawn { from: each.from, to: each.to, most: i8(each.most) }))
+}
+
+test "adding limits to a baseline cites just what a search of them all would" (drawn: List<Close>) {
+  var limits = List<Limit<Int>>()
+  for limit in numbered_close(drawn) {
+    if not is_contradictory(limits + [limit]) { limits.push(limit) }
+  }
+
+  for split in 0..=limits.size {
+    expect Baseline.of(event_count, limits[..split]).timeline_with(limits[split..])
+      == Timeline.of(event_count, limits)
+  }
+}
