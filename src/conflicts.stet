@@ -85,7 +85,10 @@ pub fn find(family: Family, network: Network) -> Disputes {
   }
 
   // What follows only disputes more, so years that fit these will still fit.
-  spec consistent = disputes.trusted(family)
+  consistent = disputes.trusted(family)
+  if disputes.conflicts.is_empty() { return disputes }
+  leeway = network.leeway(consistent)
+  by_person = statements_by_person(family)
 
   var checked = 0, heard = Set<StatementId>()
   while checked < disputes.conflicts.size {
@@ -96,13 +99,14 @@ pub fn find(family: Family, network: Network) -> Disputes {
 
     // If three accounts differ, the third mustn't win just because the first two are in dispute.
     for id in conflict.statements {
-      if heard.add(id) { disputes.add_rivals([id], family.ids(), network) }
+      if not heard.add(id) or leeway.surely_allows(network.limits_of(id)) { continue }
+      disputes.add_rivals([id], family.ids(), network)
     }
 
     // Nor must an account win just because another that says much the same was quoted first. Going
     // beyond these people would let one wrong year put whole generations in dispute.
     if conflict.trouble is not :years(_, _) or conflict.statements.size <= 2 { continue }
-    nearby = about_the_same_people(conflict.statements, family)
+    nearby = about_the_same_people(conflict.statements, family, by_person)
     for id in conflict.statements {
       disputes.add_rivals(conflict.statements.filter(other => other != id), nearby, network)
     }
@@ -126,17 +130,35 @@ fn Disputes.add_rivals(edit self, side: [StatementId], others: [StatementId], ne
   }
 }
 
-// The statements that name nobody but the people in these ones, and their spouses.
-fn about_the_same_people(statements: [StatementId], family: Family) -> List<StatementId> {
-  named = Set.of(statements.flat_map(id => family.statements[id].fact.people()))
-  var people = copy named
-  for statement in family.statements {
-    :married(couple) = statement.fact else continue
-    if named.has(couple.first) { people.add(couple.second) }
-    if named.has(couple.second) { people.add(couple.first) }
+type StatementsByPerson = Map<Tag, List<StatementId>>
+
+fn statements_by_person(family: Family) -> StatementsByPerson {
+  var found: StatementsByPerson = Map()
+  for id: StatementId, statement in family.statements {
+    for person in statement.fact.people() { found.get_or_insert(person, []).push(id) }
   }
 
-  family.ids().filter(id => family.statements[id].fact.people().all(person => people.has(person)))
+  found
+}
+
+// The statements that name nobody but the people in these ones, and their spouses.
+fn about_the_same_people(
+  statements: [StatementId],
+  family: Family,
+  by_person: StatementsByPerson,
+) -> List<StatementId> {
+  named = Set.of(statements.flat_map(id => family.statements[id].fact.people()))
+  var people = copy named
+  for id in named.keys().flat_map(person => by_person[person]) {
+    if family.statements[id].fact is :married(couple) {
+      people.extend([couple.first, couple.second])
+    }
+  }
+
+  Set.of(people.keys().flat_map(person => by_person[person]))
+    .keys()
+    .filter(id => family.statements[id].fact.people().all(person => people.has(person)))
+    .sorted()
 }
 
 // Pairs that disagree about the same two events, such as two years for one birth. They're the

@@ -3,7 +3,7 @@ import ./chains { obeys }
 import ./facts { Event, Span }
 import ./family { Family, StatementId }
 import ./rules { Assumption, Gap }
-import ./timeline { Baseline, Timeline, Verdict }
+import ./timeline { Baseline, Leeway, Timeline, Verdict }
 
 // A limit comes from a statement, from an assumption, or from the two together.
 pub data Reason { statement: StatementId?, assumption: Assumption? }
@@ -129,4 +129,9 @@ pub fn Network.baseline(self, believed: [StatementId]) -> Baseline<Reason> {
   claim @supports(result.limits, believed)
 
   Baseline.of(@events.size, @limits_if(believed))
+}
+
+// The statements have to be ones that can all be true.
+pub fn Network.leeway(self, believed: [StatementId]) -> Leeway {
+  Leeway.of(@events.size, @limits_if(believed))
 }

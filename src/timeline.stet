@@ -143,6 +143,23 @@ pub fn Baseline.timeline_with<Reason: Copy>(self, more: [Limit<Reason>]) -> Time
   Timeline { limits: @limits + more, earliest_by: trail_of(earliest), latest_by: trail_of(latest) }
 }
 
+// A quick way to tell that some more limits fit with these, which saves asking `judge`.
+pub type Leeway { latest: Paths }
+
+// The limits have to be ones that `judge` finds possible.
+pub fn Leeway.of<Reason>(event_count: Size, limits: [Limit<Reason>]) -> Leeway {
+  // Every event starts with a year, or a contradiction among undated ones would be missed. Any
+  // would do, but a late one leaves room to move them without moving year zero.
+  var starts: Arrivals = List.filled(event_count, Arrival { distance: 1_000_000 })
+  starts[year_zero] = Arrival { distance: 0 }
+  Leeway { latest: Paths.of(starts, limits) }
+}
+
+// If this is false, only `judge` can say.
+pub fn Leeway.surely_allows<Reason>(self, more: [Limit<Reason>]) -> Bool {
+  @latest.resumed(more, year_zero) is not none
+}
+
 // This is none if nothing stops the event from being as early as you like.
 pub fn Timeline.earliest<Reason: Copy>(self, event: Size) -> Bound<Reason>? {
   // The limits that are cited were given, and they alone rule out every earlier year.

@@ -93,3 +93,12 @@ test "adding limits to a baseline cites just what a search of them all would" (d
       == Timeline.of(event_count, limits)
   }
 }
+
+test "leeway allows just the limits that bring no contradiction" (drawn: List<Close>) {
+  limits = numbered_close(drawn)
+  for split in 0..=limits.size {
+    if is_contradictory(limits[..split]) { break }
+    expect Leeway.of(event_count, limits[..split]).surely_allows(limits[split..])
+      != is_contradictory(limits)
+  }
+}
