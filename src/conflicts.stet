@@ -211,6 +211,7 @@ fn conflict_among(believed: [StatementId], network: Network) -> Conflict? {
   for suspect in copy conflict.statements {
     if not conflict.statements.has(suspect) { continue }
     others = conflict.statements.filter(id => id != suspect)
+    if network.surely_allows(others) { continue }
     if network.judge(others) is :impossible(fewer) { conflict = conflict_in(fewer) }
   }
 

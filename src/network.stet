@@ -15,6 +15,7 @@ pub type Network {
   numbers: Map<Event, Size>,
   standing: List<Limit>,
   by_statement: List<List<Limit>>,
+  standing_leeway: Leeway? = none,  // This is set once every event has its number.
 }
   // Each limit names the statement that it's kept under, so a citation can be believed.
   claim every limit in @standing { limit.reason.statement is none }
@@ -60,6 +61,7 @@ pub fn Network.of(family: Family) -> Network {
     network.by_statement.push(limits)
   }
 
+  network.standing_leeway = network.leeway([])
   network
 }
 
@@ -134,4 +136,11 @@ pub fn Network.baseline(self, believed: [StatementId]) -> Baseline<Reason> {
 // The statements have to be ones that can all be true.
 pub fn Network.leeway(self, believed: [StatementId]) -> Leeway {
   Leeway.of(@events.size, @limits_if(believed))
+}
+
+// This is far quicker than `judge` for a few statements of a large family. If it's false, only
+// `judge` can say.
+pub fn Network.surely_allows(self, believed: [StatementId]) -> Bool {
+  @standing_leeway is some(leeway)
+    and leeway.surely_allows(believed.flat_map(id => copy @limits_of(id)))
 }
