@@ -37,9 +37,7 @@ expect_lines() { test "$(grep -c "$2" out)" = "$1"; }
 
 expect_doubts() {
   expect_lines 25 '^Doubt .*: the dates are out by at least 5 years'
-
-  # Where a disputed mother breaks the loop, the dates still go against it.
-  expect_lines 25 '^Doubt .*: this would make someone their own ancestor\|^Doubt .* [0-9][0-9][0-9]* years'
+  expect_lines 25 '^Doubt .*: this would make someone their own ancestor'
   expect_lines 50 '^Doubt .*: nothing undisputed goes against this'
 }
 
