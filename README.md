@@ -138,6 +138,10 @@ Proved:
 - The numbered list follows only stated ties from parent to child. No line of them comes back to where
   it began, and nobody is listed under themselves. The "child of" and "grandchild of" lines below a
   name are only tested.
+- No statement comes from a doubted mark, and no other mark is set aside. Each one that's set aside gets a
+  doubt. Recognizing `doubted:`, and that no mark is dropped on the way, are only tested.
+- Without a suspect, there are years that obey the limits of the rest of its dispute and of all that's
+  undisputed. That no conflict of kinship is left, and that no suspect is missed, are only tested.
 
 Checked on every call, by a check that's proved:
 - The limits that are cited for an earliest or latest year are enough to rule out every year beyond it.
@@ -157,6 +161,10 @@ Only tested, on drawn stories as well as examples:
 - A disputed mark that gives calendar years for a birth, marriage or death is shown as a side, even where
   the undisputed statements agree with it, unless it's impossible by itself.
 - Everyone appears in the tree, and so does every tie that isn't in a loop.
+- Each report is just as if the doubted marks were deleted, and then quotes them. A doubt shows a conflict
+  just when its mark can't be true along with the undisputed statements, and that conflict is real.
+- Disputes, their suspects and the marks in the most conflicts are those of a plain model. If one wrong
+  date, age or tie is added to a true story and causes a conflict, it's a suspect.
 - A clean copy loses nothing but the marks and the space around them, and runs no words together. `clean`
   warns of just the marks that are first to use a tag that isn't introduced.
 

@@ -191,6 +191,9 @@ pub fn on_supposing(
   family: Family,
   network: Network,
 ) -> Conflict? {
+  claim if result is none { network.is_possible(trusted + supposed) }
+  claim if result is some(conflict) { conflict.is_real(network) }
+
   believed = trusted + supposed
   has_kinship = supposed.any(id => family.statements[id].fact is :kin(_))
   if has_kinship and kinship.conflicts_among(believed, family).first() is some(conflict) {

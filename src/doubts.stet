@@ -11,13 +11,18 @@ pub data Doubt { mark: Mark, objection: Objection? }
 
 // There's one for each doubted mark, in the order read.
 pub fn weigh(family: Family, disputes: Disputes) -> List<Doubt> {
+  // No doubted mark is lost.
+  claim every mark, _ in family.doubted {
+    any doubt in result { doubt.mark == mark }
+  }
+
   if family.doubted.is_empty() { return [] }
   trusted = disputes.trusted(family)
   var supposing = copy family
   added = state_doubted_facts(edit supposing, trusted)
   network = Network.of(supposing)
-  added.map((mark, supposed) => {
-    objection = conflicts.on_supposing(supposed, trusted, supposing, network).map(conflict => {
+  family.doubted.map((mark, _) => {
+    objection = conflicts.on_supposing(added[mark], trusted, supposing, network).map(conflict => {
       statements = conflict.statements
         .map(id => supposing.statements[id])
         .sorted_by(each => (each.marks[0].place.file[..], each.marks[0].position))

@@ -25,10 +25,23 @@ pub fn Family.ids(self) -> List<StatementId> {
 pub data Mistakes { all: List<Mistake> }
 
 // `paragraph` is a story's position and a paragraph's.
-data Remark { phrase: Phrase, mark: Mark, paragraph: (Size, Size), is_doubted: Bool }
+data Remark { phrase: Phrase, mark: Mark, paragraph: (Size, Size) }
+
+fn Remark.is_doubted(self) -> Bool { phrases.is_doubted(@mark.text) }
 
 // A story may use a tag that a later one introduces. Fails with every mistake that it finds.
 pub fn gather(stories: [Story], about: Margin) -> Family {
+  // No statement comes from a doubted mark, and no other mark is set aside.
+  claim if succeeds {
+    every statement in result.statements {
+      every mark in statement.marks { not phrases.is_doubted(mark.text) }
+    }
+  }
+
+  claim if succeeds {
+    every mark, _ in result.doubted { phrases.is_doubted(mark.text) }
+  }
+
   remarks = read_remarks(stories, about)
   var mistakes = List<Mistake>()
   everyone = introduce(remarks, edit mistakes)
@@ -40,7 +53,7 @@ pub fn gather(stories: [Story], about: Margin) -> Family {
       fact = marriages.fact_in(remark) else continue
       check_tags(fact.people(), everyone)
       marriages.check_weddings(fact, remark)
-      if remark.is_doubted {
+      if remark.is_doubted() {
         doubted.get_or_insert(remark.mark, []).push(fact)
       } else {
         marks_by_fact.get_or_insert(fact, []).push(remark.mark)
@@ -88,9 +101,8 @@ fn read_remarks(stories: [Story], about: Margin) -> List<Remark> {
         continue
       }
 
-      is_doubted = phrases.is_doubted(mark.text)
       for phrase in said {
-        remarks.push(Remark { phrase, mark, paragraph: (index, mark.paragraph), is_doubted })
+        remarks.push(Remark { phrase, mark, paragraph: (index, mark.paragraph) })
       }
     }
 
@@ -136,7 +148,7 @@ fn Marriages.of(remarks: [Remark]) -> Marriages {
       :paragraph(remark.paragraph),
       :couple(couple),
     ]
-    edit by_scope = if remark.is_doubted { found.doubted } else { found.undoubted }
+    edit by_scope = if remark.is_doubted() { found.doubted } else { found.undoubted }
     for scope in scopes { by_scope.get_or_insert(scope, []).push_unique(couple) }
   }
 
@@ -148,7 +160,7 @@ fn Marriages.of(remarks: [Remark]) -> Marriages {
 fn Marriages.meant_by(self, remark: Remark, scope: Scope) -> List<Couple> {
   if @undoubted.get(scope) is some(couples) { return couples }
   doubted = @doubted.get(scope) else return []
-  if remark.is_doubted { return doubted }
+  if remark.is_doubted() { return doubted }
   place = if scope is :paragraph(_) { " in this paragraph" } else { "" }
   fail Unclear {
     reason: "the marriage{place} is doubted. Doubt this mark too, or if they did marry, add "

@@ -38,6 +38,13 @@ pub fn Dispute.suspects(
   family: Family,
   network: Network,
 ) -> List<Mark> {
+  // Without any one of them, some years fit all that's left.
+  claim every mark in result {
+    network.is_possible(
+      left_without(mark, trusted, family) + left_without(mark, @statements(), family)
+    )
+  }
+
   statements = @statements()
   marks_in(statements, family).filter(mark => {
     if not @conflicts.all(
@@ -68,5 +75,10 @@ fn marks_in(statements: [StatementId], family: Family) -> List<Mark> {
 }
 
 fn left_without(mark: Mark, statements: [StatementId], family: Family) -> List<StatementId> {
+  // Whatever another mark says still counts.
+  claim every id in statements {
+    result.has(id) == any other in family.statements[id].marks { other != mark }
+  }
+
   statements.filter(id => not family.statements[id].is_only_in(mark))
 }
