@@ -37,9 +37,9 @@ test "being in each conflict of kinship isn't enough" {
 }
 
 test "what a suspect alone says goes with it, even the part that's undisputed" {
-  marks =
-    `{a married b in 1900} {c born in the same year as the wedding} {c born 1950} {a died 1940}`
-  expect suspects_in(marks)[0].contains("a married b in 1900")
+  marks = `{a married b in 1900} {c born in the same year as the wedding} {c born 1950}`
+  expect suspects_in(marks + `{a died before d's birth} {d born 1940}`)
+    == ["a married b in 1900; c born in the same year as the wedding; c born 1950"]
 }
 
 // The model: the ticket's words, tried on every mark. A mark is known by its line.
