@@ -47,12 +47,7 @@ pub fn Dispute.suspects(
 
   statements = @statements()
   marks_in(statements, family).filter(mark => {
-    if not @conflicts.all(
-      conflict => conflict.statements.any(id => family.statements[id].is_only_in(mark))
-    ) {
-      return false
-    }
-
+    if not @conflicts.all(conflict => depends_on(conflict, mark, family)) { return false }
     rest = left_without(mark, statements, family)
     conflicts.on_supposing(rest, left_without(mark, trusted, family), family, network) is none
   })
@@ -72,6 +67,11 @@ pub fn Dispute.most_involved(self, family: Family) -> List<Mark> {
 // A mark that says several of these is given once.
 fn marks_in(statements: [StatementId], family: Family) -> List<Mark> {
   Set.of(statements.flat_map(id => family.statements[id].marks)).keys()
+}
+
+// A conflict that keeps all its statements without the mark would remain, so it needs no search.
+fn depends_on(conflict: Conflict, mark: Mark, family: Family) -> Bool {
+  conflict.statements.any(id => family.statements[id].is_only_in(mark))
 }
 
 fn left_without(mark: Mark, statements: [StatementId], family: Family) -> List<StatementId> {
