@@ -1,9 +1,12 @@
 # Notes
 
 ## Open questions
-- **Should `suspects` say when doubting a suspect would leave another mark to mend?** It names
-  `{john married ann in 1870}` if the rest fits without it, even where `{john aged 25 at the wedding}`
-  relies on that marriage. Only the run after doubting it says to add `{john married ann}`.
+- **Is it right that `clean --to` won't replace a file that has marks in it?** You asked that a file under
+  a copy's name be replaced, but rule 7 says that your stories are never changed. So it refuses to replace
+  a story that it was given, or any other file with marks, as after the slip `clean copies --to stories`.
+- **Should `clean stories --to stories/copies` pass over `stories/copies` when it reads?** It works once.
+  After that the copies are among the stories, so the next run refuses to replace them. Passing over the
+  folder could leave out a real story that's kept there.
 
 ## Rules that must always hold
 1. Two people are never merged just because they share a name.
@@ -20,6 +23,8 @@
 8. A doubted mark is always still quoted, and otherwise has no more effect than if I'd deleted it.
 9. Only I set a mark aside. Until I do, no account wins, however many agree with it.
 10. If every mark but one is true and there's a conflict, `suspects` names that one.
+11. A saved copy is exactly what `clean` prints for that story alone.
+12. When `clean --to` exits with 0, every story has a copy of its own.
 
 ## Other rules
 - Dates are calendar years, written with four digits. "The 1900s" is refused, as it may be a century.
@@ -56,6 +61,13 @@
   marks that use them. "First" goes by the order in which it prints the stories.
 - A folder stands for the .txt and .md files in it and below it, apart from hidden ones. A link with
   such a name has to stay inside the folder. Any other link isn't followed, and gets a warning.
+- If a copy would replace a story, `clean --to` writes and makes nothing, and exits with 2. A story is
+  any file that it was given, by whatever path or link, or any other in UTF-8 with a mark that's understood.
+  A mark doesn't count if the new copy has it too, from doubled braces.
+- `clean --to` stops at the first copy that can't be written. The ones before it stay, and are listed.
+- FOLDER may be a link, but no copy is written to or through a link inside it.
+- On a disk that takes `Farm.txt` and `farm.txt` for one name, the second copy can't be written. That's
+  only found out once the first is saved.
 - Not every combination of statements that conflicts is listed, so mending one conflict may reveal
   another. No single disputed statement contradicts the undisputed ones' years, unless it's impossible
   by itself. Whichever statement in a conflict over dates is the wrong one, the rest of that conflict
@@ -80,6 +92,7 @@
 - Conflicts that share a mark are one dispute, even if they're over different things that it says.
 - Doubting a mark takes away only what no other mark says. So a mark that's written twice is two marks,
   even in one sentence, and neither is a suspect.
+- `suspects` doesn't say when doubting a suspect would leave another mark to mend. The next run does.
 - The tree shows a death only if a mark mentions it, since the person may be alive.
 - Children are ordered by the middle of their range of birth years, with the undated ones last.
 - Someone who descends by two lines has a number in each, and their children are under the first.
