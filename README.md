@@ -18,6 +18,7 @@ Build it with `stet release -o out/family-tree`. Give it text files in UTF-8, or
     out/family-tree conflicts example          # the sentences that can't all be true
     out/family-tree suspects example           # the marks that would settle a dispute if doubted
     out/family-tree clean example              # the stories without their marks
+    out/family-tree clean example --to copies  # the same, each saved as a file of its own
 
 It exits with 2 if a file can't be read or a mark needs mending, and `conflicts` and `suspects` exit with 1
 if there's a conflict. The first command prints:
@@ -123,6 +124,22 @@ If a dispute has no suspect, you're shown the marks that are in the most of its 
 account wins until you doubt a mark. Each dispute is weighed without the others, so settling one may reveal
 a new conflict.
 
+## Saving the clean copies
+`clean --to FOLDER` saves each story's clean copy as a file of its own, and lists them:
+
+    $ out/family-tree clean stories --to copies
+    Wrote copies/byrne.md
+    Wrote copies/walsh/farm.txt
+
+A story that you name keeps its file name, and one that's found in a folder keeps its path below that
+folder. Folders are made as needed. A file that's already there under a copy's name is replaced, so you can
+run it again after each edit, and other files are left alone. Keep FOLDER outside your folder of stories,
+or the next run will read the copies as stories.
+
+It writes nothing, and exits with 2, if a story can't be read, a mark needs mending, two copies would have
+the same path, or a copy would replace one of the stories. If a copy can't be written, it says which and
+why, and stops there with 2.
+
 ## What's proved, and what's only tested
 Each mark about dates or kinship is turned into limits, such as "this birth was at least 12 years
 after that one". The proofs begin at those limits, and end before anything is printed. Reading the
@@ -168,4 +185,4 @@ Only tested, on drawn stories as well as examples:
 - A clean copy loses nothing but the marks and the space around them, and runs no words together. `clean`
   warns of just the marks that are first to use a tag that isn't introduced.
 
-The program can't write any file: package.stet only lets it read what the command line names.
+package.stet only lets the program read what the command line names, and write in the folder after `--to`.

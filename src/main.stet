@@ -1,4 +1,5 @@
-// Reads the command line and the story files, and prints a report. Only this module uses ports.
+// Reads the command line and the story files, and prints a report or saves clean copies.
+// Only this module uses ports.
 import cli
 import io
 import printf
@@ -6,6 +7,7 @@ import system
 import unicode
 import ./conflict_report
 import ./conflicts
+import ./copies
 import ./facts { Tag }
 import ./family { Family, Mistakes }
 import ./history { History }
@@ -25,33 +27,46 @@ data Options {
 
 type Command =
   | tree(stories: Files, TreeOptions)  // print a numbered list of descendants
-  | years(stories: Files)              // list the possible years of each birth, marriage and death
-  | why(tag: Text, stories: Files)     // trace one person's years to the sentences behind them
-  | conflicts(stories: Files)          // quote the sentences that can't all be true
-  | suspects(stories: Files)           // find the marks that would settle a dispute if doubted
-  | clean(stories: Files)              // print the stories without their marks
+  | years(stories: Files)  // list the possible years of each birth, marriage and death
+  | why(tag: Text, stories: Files)  // trace one person's years to the sentences behind them
+  | conflicts(stories: Files)  // quote the sentences that can't all be true
+  | suspects(stories: Files)  // find the marks that would settle a dispute if doubted
+  | clean(stories: Files, CleanOptions)  // print the stories without their marks
 
 data TreeOptions {
   from: Text?,  // list only the descendants of the person with this tag
+}
+
+data CleanOptions {
+  to: cli.File?,  // save each story's copy as a file in this folder, and don't print it
 }
 
 type Files = List<cli.File> where it.size > 0
 
 Options is cli.Cli { about as "--about YEARS", command as "COMMAND" }
 TreeOptions is cli.Cli { from as "--from TAG" }
+CleanOptions is cli.Cli { to as "--to FOLDER" }
 
 data Refusal { message: Text }
 
+// `name` is a story's path below the folder that it was found in, or else its file name.
+data Source { path: Path, name: Text }
+
 // A folder stands for the .txt and .md files in it and below it, apart from hidden ones.
-fn story_paths(file: cli.File) -> List<Path> {
+fn sources_in(file: cli.File) -> List<Source> {
   path = file.path()
-  if io.stat(path)?.kind != :folder { return [path] }
-  var found = List<Path>()
+  if io.stat(path)?.kind != :folder {
+    return [
+      Source { path, name: path.display().split('/').last() else panic("a split has a part") },
+    ]
+  }
+
+  var found = List<Source>()
   for entry in io.walk(path, enter: below => not is_hidden(below)) {
     name = entry.name.lower_ascii()
     if entry.stat.kind == :folder or is_hidden(name) { continue }
     if name.ends_with(".txt") or name.ends_with(".md") {
-      found.push(entry.path)
+      found.push(Source { path: entry.path, name: entry.name })
     } else if entry.stat.kind == :link {
       // It may lead to a folder of stories, but package.stet doesn't let the program look.
       link = entry.path.display()
@@ -65,10 +80,12 @@ fn story_paths(file: cli.File) -> List<Path> {
 
 fn is_hidden(path: Str) -> Bool { path.starts_with(".") or path.contains("/.") }
 
-// A file that's named twice is read once, or everyone in it would be introduced twice.
-fn read_stories(paths: [Path]) -> List<Story> {
-  var stories = List<Story>(), paths_by_text = Map<Text, List<Path>>()
-  for path in paths {
+// A file that's named twice is read once, or everyone in it would be introduced twice. Returns
+// the sources that were read, and the story in each.
+fn read_stories(sources: [Source]) -> (List<Source>, List<Story>) {
+  var kept = List<Source>(), stories = List<Story>(), paths_by_text = Map<Text, List<Path>>()
+  for source in sources {
+    path = source.path
     text = io.read_text(path) catch io.Error { reason: :not_utf8, .. } {
       fail Refusal { message: "{path} isn't plain text in UTF-8. Save it again in that form" }
     }
@@ -76,16 +93,18 @@ fn read_stories(paths: [Path]) -> List<Story> {
     edit alike = paths_by_text.get_or_insert(text, [])
     if alike.any(other => io.is_same_file(path, other)) { continue }
     alike.push(path)
+    kept.push(source)
     stories.push(story.read(printf.replace_control_chars(path.display()), text))
   }
 
-  stories
+  (kept, stories)
 }
 
 // The order of the command line makes no difference to a family.
 fn read_family(files: Files, about: Margin) -> Family {
-  paths = files.flat_map(file => story_paths(file)).sorted_by(path => path.display())
-  found = family.gather(read_stories(paths), about)
+  sources = files.flat_map(file => sources_in(file)).sorted_by(source => source.path.display())
+  (_, stories) = read_stories(sources)
+  found = family.gather(stories, about)
   if found.people.by_tag.is_empty() {
     fail Refusal { message: "nobody is marked yet. Introduce someone with \{Mary Walsh = mary}" }
   }
@@ -113,10 +132,56 @@ fn check_for_prose(stories: [Story], about: Margin) {
   }
 }
 
-fn clean_copies(stories: [Story]) -> Text {
-  stories
-    .map(each => if each.clean.ends_with("\n") { each.clean } else { each.clean + "\n" })
-    .join("\n")
+fn copy_path(folder: cli.File, source: Source) -> Text {
+  printf.replace_control_chars(copies.shown_path(folder.text(), source.name))
+}
+
+fn unwritable(folder: cli.File, source: Source, reason: Str) -> Refusal {
+  Refusal { message: "{copy_path(folder, source)} can't be written: {reason}" }
+}
+
+fn check_names_differ(folder: cli.File, sources: [Source]) {
+  (one, other) = copies.find_clash(sources.map(source => source.name)) else return
+  fail Refusal {
+    message: "{sources[one].path} and {sources[other].path} would both be copied to "
+      + "{copy_path(folder, sources[other])}. Rename one, or save them in different folders",
+  }
+}
+
+// This tells files apart, however their paths are spelled. It's none if nothing is there.
+fn identity(path: Path) -> (Int, Int)? { io.stat(path).map(stat => (stat.device, stat.inode)) }
+
+fn check_no_story_is_replaced(folder: cli.File, sources: [Source]) {
+  given = Set.of(sources.filter_map(source => identity(source.path)))
+  for source in sources {
+    path = folder.path().inside(source.name) else panic("a story's name is a relative path")
+    is_story = (identity(path) is some(file) and given.has(file)) catch error {
+      fail unwritable(folder, source, error.unquoted())
+    }
+
+    if is_story {
+      fail unwritable(folder, source, "it's one of your stories. Choose another folder")
+    }
+  }
+}
+
+// An `io.Folder` follows no link, so a copy can't land anywhere but under its own name.
+fn save_copy(folder: Path, name: Str, text: Str) {
+  top = io.Folder.open_or_create(folder)
+  if name.cut_last('/') is (below, some(_)) { top.make_folders(below) }
+  top.save(name, text)
+}
+
+fn save_copies(folder: cli.File, sources: [Source], stories: [Story]) {
+  check_names_differ(folder, sources)
+  check_no_story_is_replaced(folder, sources)
+  for at, source in sources {
+    save_copy(folder.path(), source.name, copies.text_of(stories[at])) catch error {
+      fail unwritable(folder, source, error.unquoted())
+    }
+
+    print("Wrote {copy_path(folder, source)}\n")
+  }
 }
 
 fn run(options: Options) -> u8 {
@@ -145,10 +210,13 @@ fn run(options: Options) -> u8 {
       print(suspects_report.report(found, network, disputes))
       if not disputes.conflicts.is_empty() { return 1 }
     }
-    :clean(files) => {
-      stories = read_stories(files.flat_map(file => story_paths(file)))
+    :clean(files, clean) => {
+      (sources, stories) = read_stories(files.flat_map(file => sources_in(file)))
       check_for_prose(stories, options.about)
-      print(clean_copies(stories))
+      match clean.to {
+        some(folder) => save_copies(folder, sources, stories)
+        none => print(copies.printed(stories))
+      }
     }
   }
 

@@ -1,5 +1,5 @@
 // These tests run the real main on a simulated machine.
-import server/scenarios { CommandResult, run_command, write_file }
+import server/scenarios { CommandResult, main_host, read_file, run_command, write_file }
 import ./helpers { Who }
 
 fn with_tool(scene: fn()) { scenarios.run(main, autostart: false, scene) }
@@ -732,5 +732,136 @@ test "suspects takes --about, and finds nothing once a suspect is doubted" with 
     expect run_command("suspects a") == settled
     expect run_command("conflicts a").stdout.contains("Doubt 1: the dates are out by at least 2")
     expect run_command("conflicts --about 5 a").stdout.contains("Doubt 1: nothing undisputed")
+  })
+}
+
+fn wrote(paths: [Str]) -> Text { paths.map(path => "Wrote {path}\n").join("") }
+
+// Every file with its contents, and every folder.
+fn all_on_disk() -> (Map<Text, List<u8>>, Map<Text, Bool>) {
+  main_host().edit_disk(disk => (disk.files, disk.folders))
+}
+
+fn run_changing_nothing(arguments: Str) -> CommandResult {
+  before = all_on_disk()
+  result = run_command(arguments)
+  expect all_on_disk() == before
+  result
+}
+
+test "--to saves a folder's stories under their paths below it" with scenarios {
+  with_tool(() => {
+    write_lines("stories/byrne.md", [
+      `Gran married {Tom Byrne = tom} in 1920 {gran married tom in 1920}.`,
+    ])
+    write_file("stories/photo.jpg", "not a story\n")
+    write_file(
+      "stories/walsh/farm.txt",
+      "The farm\n\n\{Mary Walsh = gran} was born there \{gran born 1890}.\n"
+        + `One letter says 1893 {doubted: gran born 1893}.`,
+    )
+    expect run_command("clean stories --to family/copies")
+      == CommandResult { stdout: wrote(["family/copies/byrne.md", "family/copies/walsh/farm.txt"]) }
+
+    expect read_file("family/copies/byrne.md") == "Gran married Tom Byrne in 1920.\n"
+    expect read_file("family/copies/walsh/farm.txt")
+      == "The farm\n\nMary Walsh was born there.\nOne letter says 1893.\n"
+    expect read_file("family/copies/photo.jpg") is none
+  })
+}
+
+test "--to saves a named story once under its file name, and replaces only that" with scenarios {
+  with_tool(() => {
+    write_lines("drafts/wedding.txt", [
+      `{Ann Lee = ann} married John in 1880 {ann married john in 1880}.`,
+    ])
+    write_lines("drafts/old/farm.txt", [
+      `{John Kay = john} took the farm in 1879 {john alive in 1879}.`,
+    ])
+    write_lines("out/farm.txt", [
+      "John Kay took the farm in 1897, and this line is a good deal longer than the new one.",
+    ])
+    write_lines("out/letter.txt", ["Dear all, here are the stories."])
+    expect run_command("clean drafts/wedding.txt drafts/old/farm.txt drafts/wedding.txt --to out/")
+      == CommandResult { stdout: wrote(["out/wedding.txt", "out/farm.txt"]) }
+    expect run_command("clean out").stdout
+      == "John Kay took the farm in 1879.\n\n"
+        + "Dear all, here are the stories.\n\nAnn Lee married John in 1880.\n"
+  })
+}
+
+test "--to is shown as it was typed, with no doubled slash" with scenarios {
+  with_tool(() => {
+    write_file("a.txt", "Once.")
+    (typed, shown) = each(("./out", "./out"), ("out///", "out"), ("a//b/", "a/b"), ("/", ""))
+    expect run_command("clean a.txt --to {typed}")
+      == CommandResult { stdout: "Wrote {shown}/a.txt\n" }
+    expect read_file("{shown}/a.txt") == "Once.\n"
+  })
+}
+
+test "--to warns of unknown tags" with scenarios {
+  with_tool(() => {
+    write_lines("war.txt", [`George fell on the Somme {george died 1916}.`])
+    expect run_command("clean war.txt --to out") == CommandResult {
+      stdout: "Wrote out/war.txt\n",
+      stderr: left_out("war.txt:1", `{george died 1916}`),
+    }
+  })
+}
+
+test "nothing is saved if two copies would have the same path" with scenarios {
+  with_tool(() => {
+    write_lines("kay/early.txt", [`{John Kay = john} was born in 1855 {john born 1855}.`])
+    write_lines("kay/notes.txt", ["John was a smith."])
+    write_lines("lee/notes.txt", [`{Ann Lee = ann} was a weaver.`])
+    expect run_changing_nothing("clean kay lee --to out") == refusal(
+      "kay/notes.txt and lee/notes.txt would both be copied to out/notes.txt. "
+        + "Rename one, or save them in different folders"
+    )
+  })
+}
+
+test "nothing is saved if a story can't be read, or a mark needs mending" with scenarios {
+  with_tool(() => {
+    write_lines("a.txt", [`{Ann Lee = ann} was born in 1858 {ann born 1858}.`])
+    write_lines("b.txt", [`She died young {ann dyed 1880}.`])
+    write_lines("out/a.txt", ["Ann Lee was born in 1859."])
+    folder = each("out", "new")
+    result = run_changing_nothing("clean a.txt b.txt --to {folder}")
+    expect result.exit_code == 2 and result.stdout == ""
+    expect result.stderr.ends_with("family-tree: 1 mark needs mending\n")
+    expect run_changing_nothing("clean a.txt x.txt --to {folder}")
+      == refusal("x.txt: no such file or folder")
+  })
+}
+
+test "a copy that can't be written is named, after those that were" with scenarios {
+  with_tool(() => {
+    for name in ["s/a.txt", "s/b/c.txt", "s/d.txt", "out/b"] { write_file(name, "Once.") }
+    expect run_command("clean s --to out") == CommandResult {
+      ..refusal("out/b/c.txt can't be written: out/b: it isn't a folder"),
+      stdout: "Wrote out/a.txt\n",
+    }
+
+    expect run_changing_nothing("clean s --to out/b")
+      == refusal("out/b/a.txt can't be written: out/b: it isn't a folder")
+  })
+}
+
+fn would_replace_story(path: Str) -> CommandResult {
+  refusal("{path} can't be written: it's one of your stories. Choose another folder")
+}
+
+test "a copy never replaces a story that was given, its own or another" with scenarios {
+  with_tool(() => {
+    for name in ["a.txt", "b.txt", "s/a.txt", "s/old/a.txt"] { write_file(name, "Once.") }
+    (arguments, path) = each(
+      ("s --to s", "s/a.txt"),
+      ("s/a.txt --to ./s/old/..", "./s/old/../a.txt"),
+      ("b.txt --to .", "./b.txt"),
+      ("b.txt s --to s/old", "s/old/a.txt"),
+    )
+    expect run_changing_nothing("clean {arguments}") == would_replace_story(path)
   })
 }
