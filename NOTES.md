@@ -62,7 +62,7 @@
 - A folder stands for the .txt and .md files in it and below it, apart from hidden ones. A link with
   such a name has to stay inside the folder. Any other link isn't followed, and gets a warning.
 - If a copy would replace a story, `clean --to` writes and makes nothing, and exits with 2. A story is
-  any file that it was given, by whatever path or link, or any other in UTF-8 with a mark that's understood.
+  any file that it was given, by whatever path or link, or any other with a mark that's understood.
   A mark doesn't count if the new copy has it too, from doubled braces.
 - `clean --to` stops at the first copy that can't be written. The ones before it stay, and are listed.
 - FOLDER may be a link, but no copy is written to or through a link inside it.

@@ -137,8 +137,8 @@ run it again after each edit, and other files are left alone. Keep FOLDER outsid
 or the next run will read the copies as stories.
 
 It writes nothing, and exits with 2, if a story can't be read, a mark needs mending, two copies would have
-the same path, or a copy would replace one of the stories. If a copy can't be written, it says which and
-why, and stops there with 2.
+the same path, or a copy would replace a story. That's any file that it was given, or any other that has
+marks in it. If a copy can't be written, it says which and why, and stops there with 2.
 
 ## What's proved, and what's only tested
 Each mark about dates or kinship is turned into limits, such as "this birth was at least 12 years

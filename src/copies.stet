@@ -1,4 +1,6 @@
 // Works out the clean copies of the stories, to print or to save.
+import ./numbers { Margin }
+import ./phrases
 import ./story { Story }
 
 // What `clean` prints for this story alone.
@@ -17,6 +19,16 @@ pub fn find_clash(names: [Text]) -> (Size, Size)? {
   }
 
   none
+}
+
+// Whether replacing a file's text with this copy would lose a mark. An earlier copy has none to
+// lose, unless doubled braces read as one, and then the new copy has it too.
+pub fn would_lose_a_mark(existing: Str, new_copy: Str, about: Margin) -> Bool {
+  kept = Set.of(story.read("", new_copy).marks.map(mark => mark.text))
+  story.read("", existing).marks.any(mark => {
+    _ = phrases.read(mark.text, about) catch _ { return false }
+    not kept.has(mark.text)
+  })
 }
 
 // A copy's path as the writer is shown it. It begins with the folder as she typed it.

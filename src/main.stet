@@ -148,19 +148,27 @@ fn check_names_differ(folder: cli.File, sources: [Source]) {
   }
 }
 
-// This tells files apart, however their paths are spelled. It's none if nothing is there.
-fn identity(path: Path) -> (Int, Int)? { io.stat(path).map(stat => (stat.device, stat.inode)) }
+// This tells files apart, however their paths are spelled.
+fn identity(stat: io.Stat) -> (Int, Int) { (stat.device, stat.inode) }
 
-fn check_no_story_is_replaced(folder: cli.File, sources: [Source]) {
-  given = Set.of(sources.filter_map(source => identity(source.path)))
-  for source in sources {
+// A file with marks is a story even if it wasn't given, as in `clean copies --to stories`.
+fn check_no_story_is_replaced(folder: cli.File, sources: [Source], texts: [Text], about: Margin) {
+  given = Set.of(sources.filter_map(source => io.stat(source.path)).map(stat => identity(stat)))
+  for at, source in sources {
     path = folder.path().inside(source.name) else panic("a story's name is a relative path")
-    is_story = (identity(path) is some(file) and given.has(file)) catch error {
-      fail unwritable(folder, source, error.unquoted())
-    }
+    {
+      there = io.stat(path) else continue
+      if given.has(identity(there)) {
+        fail unwritable(folder, source, "it's one of your stories. Choose another folder")
+      }
 
-    if is_story {
-      fail unwritable(folder, source, "it's one of your stories. Choose another folder")
+      if there.kind != :file { continue }
+      if copies.would_lose_a_mark(io.read(path).utf8_lossy(), texts[at], about) {
+        reason = "it has marks, so it may be one of your stories. Move it, or choose another folder"
+        fail unwritable(folder, source, reason)
+      }
+    } catch io.Error(error) {
+      fail unwritable(folder, source, error.unquoted())
     }
   }
 }
@@ -172,11 +180,12 @@ fn save_copy(folder: Path, name: Str, text: Str) {
   top.save(name, text)
 }
 
-fn save_copies(folder: cli.File, sources: [Source], stories: [Story]) {
+fn save_copies(folder: cli.File, sources: [Source], stories: [Story], about: Margin) {
+  texts = stories.map(told => copies.text_of(told))
   check_names_differ(folder, sources)
-  check_no_story_is_replaced(folder, sources)
+  check_no_story_is_replaced(folder, sources, texts, about)
   for at, source in sources {
-    save_copy(folder.path(), source.name, copies.text_of(stories[at])) catch error {
+    save_copy(folder.path(), source.name, texts[at]) catch error {
       fail unwritable(folder, source, error.unquoted())
     }
 
@@ -214,7 +223,7 @@ fn run(options: Options) -> u8 {
       (sources, stories) = read_stories(files.flat_map(file => sources_in(file)))
       check_for_prose(stories, options.about)
       match clean.to {
-        some(folder) => save_copies(folder, sources, stories)
+        some(folder) => save_copies(folder, sources, stories, options.about)
         none => print(copies.printed(stories))
       }
     }

@@ -865,3 +865,26 @@ test "a copy never replaces a story that was given, its own or another" with sce
     expect run_changing_nothing("clean {arguments}") == would_replace_story(path)
   })
 }
+
+test "a copy never replaces a file with marks, though it wasn't given" with scenarios {
+  with_tool(() => {
+    for name in ["copies/a.txt", "copies/b.txt"] { write_file(name, "Ann died.") }
+    write_file("stories/b.txt", each(`{Ann = ann} died.`, `Ann died {1 of 3} {doubted: ann died}.`))
+    expect run_changing_nothing("clean copies --to stories") == refusal(
+      "stories/b.txt can't be written: it has marks, so it may be one of your stories. "
+        + "Move it, or choose another folder"
+    )
+  })
+}
+
+test "real braces in a copy, or a file that isn't text, don't stop the next run" with scenarios {
+  with_tool(() => {
+    write_file("out/a.txt", [0xd0, 0xcf, 0x11])
+    for part in 1..=2 {
+      write_file("a.txt", "Part \{\{{part} of 3}}. Tom came \{\{he was the son of a farmer}}.")
+      expect run_command("clean a.txt --to out") == CommandResult { stdout: "Wrote out/a.txt\n" }
+      expect read_file("out/a.txt")
+        == "Part \{{part} of 3}. Tom came \{he was the son of a farmer}.\n"
+    }
+  })
+}
