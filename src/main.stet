@@ -132,19 +132,23 @@ fn check_for_prose(stories: [Story], about: Margin) {
   }
 }
 
-fn copy_path(folder: cli.File, source: Source) -> Text {
+fn copy_path(folder: cli.File, source: Source) -> Path {
+  folder.path().inside(source.name) else panic("a story's name is a relative path")
+}
+
+fn shown_path(folder: cli.File, source: Source) -> Text {
   printf.replace_control_chars(copies.shown_path(folder.text(), source.name))
 }
 
 fn unwritable(folder: cli.File, source: Source, reason: Str) -> Refusal {
-  Refusal { message: "{copy_path(folder, source)} can't be written: {reason}" }
+  Refusal { message: "{shown_path(folder, source)} can't be written: {reason}" }
 }
 
 fn check_names_differ(folder: cli.File, sources: [Source]) {
   (one, other) = copies.find_clash(sources.map(source => source.name)) else return
   fail Refusal {
     message: "{sources[one].path} and {sources[other].path} would both be copied to "
-      + "{copy_path(folder, sources[other])}. Rename one, or save them in different folders",
+      + "{shown_path(folder, sources[other])}. Rename one, or save them in different folders",
   }
 }
 
@@ -155,7 +159,7 @@ fn identity(stat: io.Stat) -> (Int, Int) { (stat.device, stat.inode) }
 fn check_no_story_is_replaced(folder: cli.File, sources: [Source], texts: [Text], about: Margin) {
   given = Set.of(sources.filter_map(source => io.stat(source.path)).map(stat => identity(stat)))
   for at, source in sources {
-    path = folder.path().inside(source.name) else panic("a story's name is a relative path")
+    path = copy_path(folder, source)
     {
       there = io.stat(path) else continue
       if given.has(identity(there)) {
@@ -184,12 +188,27 @@ fn save_copies(folder: cli.File, sources: [Source], stories: [Story], about: Mar
   texts = stories.map(told => copies.text_of(told))
   check_names_differ(folder, sources)
   check_no_story_is_replaced(folder, sources, texts, about)
+
+  var saved = Map<(Int, Int), Source>()
   for at, source in sources {
-    save_copy(folder.path(), source.name, texts[at]) catch error {
+    path = copy_path(folder, source)
+    {
+      // Some disks take two names for one, such as Farm.txt and farm.txt. The earlier copy is
+      // looked at again, since another run may have replaced it and reused its identity.
+      if io.stat(path) is some(there)
+          and saved.get(identity(there)) is some(earlier)
+          and io.is_same_file(path, copy_path(folder, earlier)) {
+        reason = "the copies of {earlier.path} and {source.path} would be one file. Rename one"
+        fail unwritable(folder, source, reason)
+      }
+
+      save_copy(folder.path(), source.name, texts[at])
+      if io.stat(path) is some(stat) { saved[identity(stat)] = source }
+    } catch io.Error(error) {
       fail unwritable(folder, source, error.unquoted())
     }
 
-    print("Wrote {copy_path(folder, source)}\n")
+    print("Wrote {shown_path(folder, source)}\n")
   }
 }
 

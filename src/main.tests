@@ -888,3 +888,39 @@ test "real braces in a copy, or a file that isn't text, don't stop the next run"
     }
   })
 }
+
+test "names that differ only in case get a copy each, or else it's said" with scenarios {
+  with_tool(() => {
+    ignores_case = each(false, true)
+    main_host().edit_disk(disk => disk.ignores_case = ignores_case)
+    write_file("kay/Farm.txt", "Kay's.")
+    write_file("lee/farm.txt", "Lee's.")
+    result = run_command("clean kay lee --to out")
+    expect read_file("out/Farm.txt") == "Kay's.\n"
+    if ignores_case {
+      reason = "the copies of kay/Farm.txt and lee/farm.txt would be one file. Rename one"
+      expect result == CommandResult {
+        ..refusal("out/farm.txt can't be written: {reason}"),
+        stdout: "Wrote out/Farm.txt\n",
+      }
+    } else {
+      expect result == CommandResult { stdout: wrote(["out/Farm.txt", "out/farm.txt"]) }
+      expect read_file("out/farm.txt") == "Lee's.\n"
+    }
+  })
+}
+
+test "two runs can save the same copies at once" with scenarios {
+  with_tool(() => {
+    for name in ["s/a.txt", "s/b/c.txt"] { write_file(name, "This is {name}.") }
+    scenarios.check_concurrent("clean s --to out", "clean s --to out")
+  })
+}
+
+test "a copy is the old one or the new one, whatever fails as it's saved" with scenarios {
+  with_tool(() => {
+    write_file("s/b/a.txt", `{Ann = ann} was born in 1858 {ann born 1858}.`)
+    write_file("out/b/a.txt", "Ann was born in 1859.\n")
+    scenarios.check_all_or_nothing("clean s --to out", reads: ["clean out", "years s"])
+  })
+}
