@@ -924,3 +924,79 @@ test "a copy is the old one or the new one, whatever fails as it's saved" with s
     scenarios.check_all_or_nothing("clean s --to out", reads: ["clean out", "years s"])
   })
 }
+
+// Places for stories, whose copies' names may meet each other's and the stories' own.
+table Spot | path: Str {
+  top      | "a.txt"
+  first    | "s/a.txt"
+  second   | "s/b.md"
+  deep     | "s/t/a.txt"
+  beside   | "t/c.txt"
+}
+
+table Given | path: Str {
+  top       | "a.txt"
+  first     | "s/a.txt"
+  deep      | "s/t/a.txt"
+  outer     | "s"
+  inner     | "s/t"
+  beside    | "t"
+}
+
+table Wording | written: Str {
+  plain       | "Once."
+  empty       | ""
+  marked      | "\u{feff}\{Ann = ann} was born \{ann born 1890}.\r\n\r\n"
+  only_marks  | "\{tom died}\n"
+  braces      | `Zoë wrote {{1 of 3}}.`
+}
+
+// Each story that's given, and the name of its copy, by the ticket's words.
+fn copy_names(given: [Given]) -> Map<Text, Text> {
+  var names = Map<Text, Text>()
+  for argument in given {
+    for spot in Spot.all {
+      if names.has(spot.path) { continue }
+      if spot.path == argument.path { names[spot.path] = spot.path.split('/').last() else "" }
+      if spot.path.strip_prefix("{argument.path}/") is some(below) { names[spot.path] = below }
+    }
+  }
+
+  names
+}
+
+test "each story's file holds what clean prints for it alone, and nothing else changes" (
+  first: Given,
+  more: List<Given>,
+  wordings: [Wording; 5],
+) with scenarios {
+  with_tool(() => {
+    for at, spot in Spot.all { write_file(spot.path, wordings[at].written) }
+    given = [first] + more
+    stories = given.map(argument => argument.path).join(" ")
+    names = copy_names(given)
+    folder = each("out/new", "s", "t")
+    command = "clean {stories} --to {folder}"
+    paths = names.map((_, name) => "{folder}/{name}")
+    is_over_a_story = Spot.all.any(spot => {
+      paths.has(spot.path)
+        and (names.has(spot.path) or wordings[Int(spot)] is :marked | :only_marks)
+    })
+
+    if is_over_a_story or Set.of(paths).size < paths.size {
+      result = run_changing_nothing(command)
+      expect result.exit_code == 2 and result.stdout == ""
+      return
+    }
+
+    var expected = all_on_disk().0
+    for path, name in names {
+      expected["{folder}/{name}"] = run_command("clean {path}").stdout.into_bytes()
+    }
+
+    warnings = run_command("clean {stories}").stderr
+    expect run_command(command)
+      == CommandResult { stdout: paths.map(path => "Wrote {path}\n").join(""), stderr: warnings }
+    expect all_on_disk().0 == expected
+  })
+}

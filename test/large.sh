@@ -31,6 +31,15 @@ grep -q 'Then came Pat Walsh' why
 test ! -s warnings
 test "$(grep -c '^Then came Pat Walsh, in about [0-9]*\.$' clean)" = 4999
 
+# The second run replaces the first one's copies.
+for run in 1 2; do
+  "$PROGRAM" clean stories --to copies > wrote
+  test "$(grep -c '^Wrote copies/[0-9]*\.txt$' wrote)" = 50
+done
+for story in stories/*; do
+  "$PROGRAM" clean "$story" 2> warnings | cmp - "copies/${story#stories/}"
+done
+
 # Every conflict is down to one of the five slips, and each of them is found.
 code=0
 "$PROGRAM" conflicts stories > conflicts || code=$?

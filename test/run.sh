@@ -54,3 +54,34 @@ printf '{mary born 1899}\n' > more/b.txt
 ln -s ../more stories/linked
 expect_exit 0 "$PROGRAM" conflicts stories
 expect_text err 'stories/linked is a link'
+
+# No link leads a copy onto a story, or onto another copy.
+rm -r stories more
+mkdir -p stories/sub kept
+echo 'First.' > stories/a.txt
+echo 'Second.' > stories/sub/a.txt
+ln -s stories same
+expect_exit 2 "$PROGRAM" clean stories --to same
+expect_text err "same/a.txt can't be written: it's one of your stories"
+
+# The arguments are a link's name and its target.
+expect_link_refused() {
+  rm -rf copies
+  mkdir copies
+  ln -s "$2" "copies/$1"
+  expect_exit 2 "$PROGRAM" clean stories --to copies
+  grep -q "copies/$1.* can't be written" err
+  test "$(cat stories/a.txt stories/sub/a.txt)" = "$(printf 'First.\nSecond.')"
+}
+
+expect_link_refused a.txt ../stories/sub/a.txt
+expect_link_refused a.txt sub/a.txt
+expect_link_refused sub ../stories
+expect_link_refused sub .
+
+ln -s kept elsewhere
+expect_exit 0 "$PROGRAM" clean stories --to elsewhere
+cmp stories/sub/a.txt kept/sub/a.txt
+
+expect_exit 2 "$PROGRAM" clean stories missing --to new/copies
+test ! -e new
