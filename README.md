@@ -159,6 +159,10 @@ Proved:
   doubt. Recognizing `doubted:`, and that no mark is dropped on the way, are only tested.
 - Without a suspect, there are years that obey the limits of the rest of its dispute and of all that's
   undisputed. That no conflict of kinship is left, and that no suspect is missed, are only tested.
+- Only `clean --to` writes anything, and only once the stories are read, their marks are checked, the copies'
+  names differ and the check that no story would be replaced has passed. What that check finds is only tested.
+- If saving the copies succeeds, each story's own clean text was handed over to be saved, under a name that no
+  other's has. Choosing the names, and what then reaches the disk, are only tested.
 
 Checked on every call, by a check that's proved:
 - The limits that are cited for an earliest or latest year are enough to rule out every year beyond it.
@@ -184,5 +188,7 @@ Only tested, on drawn stories as well as examples:
   date, age or tie is added to a true story and causes a conflict, it's a suspect.
 - A clean copy loses nothing but the marks and the space around them, and runs no words together. `clean`
   warns of just the marks that are first to use a tag that isn't introduced.
+- Each saved copy is just what `clean` prints for that story alone, at the path described above, and no story
+  or other file changes.
 
 package.stet only lets the program read what the command line names, and write in the folder after `--to`.

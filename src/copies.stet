@@ -12,8 +12,18 @@ pub fn printed(stories: [Story]) -> Text { stories.map(told => text_of(told)).jo
 
 // The positions of the first name that's repeated, and of its repeat.
 pub fn find_clash(names: [Text]) -> (Size, Size)? {
+  claim if result is some((one, other)) { one < other < names.size and names[one] == names[other] }
+  claim if result is none {
+    every other in 0..names.size {
+      every one in 0..other { names[one] != names[other] }
+    }
+  }
+
   var positions = Map<Text, Size>()
   for at, name in names {
+    invariant every before in 0..at { positions.get(names[before]) == before }
+    invariant every seen, before in positions { before < at and names[before] == seen }
+
     if positions.get(name) is some(earlier) { return (earlier, at) }
     positions[name] = at
   }

@@ -145,6 +145,10 @@ fn unwritable(folder: cli.File, source: Source, reason: Str) -> Refusal {
 }
 
 fn check_names_differ(folder: cli.File, sources: [Source]) {
+  claim succeeds == every other in 0..sources.size {
+    every one in 0..other { sources[one].name != sources[other].name }
+  }
+
   (one, other) = copies.find_clash(sources.map(source => source.name)) else return
   fail Refusal {
     message: "{sources[one].path} and {sources[other].path} would both be copied to "
@@ -185,6 +189,19 @@ fn save_copy(folder: Path, name: Str, text: Str) {
 }
 
 fn save_copies(folder: cli.File, sources: [Source], stories: [Story], about: Margin) {
+  // If it succeeds, each story's own text was saved, under a name that no other story's has.
+  claim if succeeds {
+    every at in 0..sources.size {
+      save_copy(name: sources[at].name, text: copies.text_of(stories[at])) returned _
+    }
+  }
+
+  claim if succeeds {
+    every other in 0..sources.size {
+      every one in 0..other { sources[one].name != sources[other].name }
+    }
+  }
+
   texts = stories.map(told => copies.text_of(told))
   check_names_differ(folder, sources)
   check_no_story_is_replaced(folder, sources, texts, about)
@@ -213,6 +230,16 @@ fn save_copies(folder: cli.File, sources: [Source], stories: [Story], about: Mar
 }
 
 fn run(options: Options) -> u8 {
+  // Only `clean --to` writes, and only once every check has passed.
+  claim never uses files except [files.read, save_copy]
+  claim before save_copy(_, _, _) {
+    options.command is :clean(_, CleanOptions { to: some(_) })
+      and read_stories returned _
+      and check_for_prose returned _
+      and check_names_differ returned _
+      and check_no_story_is_replaced returned _
+  }
+
   match options.command {
     :tree(files, tree) => {
       found = read_family(files, options.about)
