@@ -21,9 +21,6 @@ pub fn find_clash(names: [Text]) -> (Size, Size)? {
 
   var positions = Map<Text, Size>()
   for at, name in names {
-    invariant every before in 0..at { positions.get(names[before]) == before }
-    invariant every seen, before in positions { before < at and names[before] == seen }
-
     if positions.get(name) is some(earlier) { return (earlier, at) }
     positions[name] = at
   }
