@@ -1,0 +1,83 @@
+# Reviews
+
+## 2027-01-07, at 406cf70
+
+### What was tried
+- `clean --to` with odd file names and spellings of folders, folders inside each other, links, pipes, things
+  in a copy's way, swapped arguments, and three runs at once on 2,000 stories.
+- Odd marks, prose and Markdown beside marks, and the gaps that README.md and NOTES.md name.
+- 20,000 drawn stories against a separate model of the dates. Ranges, conflicts over dates, doubts and
+  suspects all agreed, and nothing panicked.
+- Families of up to 3,000 people. The slowest, with 10,868 conflicts, took 8 seconds.
+
+### Bugs, worst first
+1. **A story is overwritten if all its marks need mending.**
+
+       mkdir stories; echo 'Mary grew up on the farm.' > stories/farm.txt
+       family-tree clean stories --to copies
+       echo 'She was born in March 1890 {mary born in March 1890}.' >> stories/farm.txt
+       family-tree clean copies --to stories
+
+   It should write nothing and exit with 2. Rule 7 says that stories are never changed, and README.md that
+   a file "that has marks in it" isn't replaced. `clean stories` itself says "1 mark needs mending".
+   It printed `Wrote stories/farm.txt` and exited with 0, and the new sentence was gone for good.
+   (One line of NOTES.md counts only marks that are understood. README.md and the open question don't.)
+
+2. **A grandfather who died aged five is no conflict.**
+
+       {Tom = tom} was the grandfather of {Joe = joe} {tom grandfather of joe}.
+       Tom died at five {tom died aged five}.
+
+   Both sentences should be quoted, by rule 4: README.md takes for granted that nobody has a child before
+   12. It's the slip of using the tag of a namesake who died young. `conflicts` printed "No conflicts were
+   found." and exited with 0. It does find the conflict once Joe's parent is marked too.
+
+3. **A woman who is marked as a mother can have a daughter after her death.**
+
+       {Ann = ann} had {Joe = joe} {ann mother of joe}, and died in 1899 {ann died 1899}.
+       Her daughter {Mary = mary} {mary daughter of ann} was born in 1900 {mary born 1900}.
+
+   This should be a conflict, by rule 4. A mother can't also be a father, so Ann is Mary's mother, and a
+   mother is "at most 60 at a birth, and alive". It printed "No conflicts were found.", as it did with Ann
+   80 at the birth. NOTES.md excuses an inferred clash of kinship, but this one is over dates.
+
+4. **A quotation can lose the part of its sentence that matters.**
+
+       {Ann = ann} was born in 1870 at the home of Maj. Walsh {ann born 1870}.
+       "It was 1880!" Tom said {ann born 1880}.
+
+   SPEC.md says that the sentences are quoted. `conflicts` quoted just "Walsh." and "Tom said.".
+
+5. **A clean copy can run two words together.** `{Ann = ann} always said {ann born 1890}’twas 1890.`
+   should keep the space after "said", as README.md says that it "runs no words together". `clean`
+   printed `Ann always said’twas 1890.`
+
+6. **Someone who only married in can get a number.**
+
+       {Ann = ann} had {Joe = joe} {ann mother of joe}.
+       {Tom = tom} married her sister {Bet = bet} {bet sister of ann} {tom married bet}.
+
+   NOTES.md says that Tom is shown beside Bet with no number, as he is if she's introduced first. `tree`
+   gave him a branch of his own, `2 Tom`, before `3 Bet`.
+
+### For the owner to decide
+Each of these was seen. They look deliberate, but could hurt.
+- **A story with no marks yet is overwritten** by the slip `clean copies --to stories`, with exit 0. It
+  looks like an old copy. Should a file that's replaced be kept somewhere?
+- **A link to a story can leave its copy out of date.** Add a link stories/latest.txt to walsh/farm.txt, and
+  `clean stories --to copies` writes only copies/latest.txt, as for a story that's given twice.
+  copies/walsh/farm.txt keeps its old text, with no warning.
+- **`clean . --to copies` works only once.** The second run calls copies/a.txt "one of your stories". This
+  is NOTES.md's second open question, and it's the natural thing to type in the folder of stories.
+- **An old copy can be taken for a story.** Save a story with `{{x = y}}` in it, change that to
+  `{{x = z}}`, and the next run writes nothing until the old copy is removed.
+- **A tie that fits no side of two disputes is believed.** Ann, born 1890 or 1891, stays the mother of Joe,
+  born 1895 or 1896. README.md says so, but it happens within one life too: born 1890 or 1892, and died
+  1930 or 1931, she keeps an unquoted `{ann died aged 70}`.
+- **The order of the marks can decide whether a year looks certain.** Take `{ann married abe in 1920 aged 30}`,
+  `{joe born 1895}`, `{bet born 1890}`, `{bet twin of ann}` and `{ann mother of joe}`. In 60 of their 120
+  orders, this one included, the tree says "Ann, born 1890" with no "perhaps", though she'd be a mother at five.
+- **Some impossible kinship isn't reported:** five grandparents, different mothers for two twins of one
+  person, and a sister born 20 years after both of her brother's parents died.
+- **A story in a folder is passed over in silence** if its name ends in .text or .markdown, or has no ending.
+  It gets no copy, and `conflicts` finds none though it contradicts the others.
