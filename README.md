@@ -142,29 +142,31 @@ marks in it. If a copy can't be written, it says which and why, and stops there 
 
 ## What's proved, and what's only tested
 Each mark about dates or kinship is turned into limits, such as "this birth was at least 12 years
-after that one". The proofs begin at those limits, and end before anything is printed. Reading the
-marks, turning them into limits and wording the reports are only tested.
+after that one". The proofs about years go by those limits. Finding the stories, reading the marks,
+turning them into limits and wording the reports are only tested. REVIEWS.md lists the known faults.
 
 Proved:
 - A new tag always makes a new person, whatever the name, and a tag that's taken is refused.
 - Every statement in a conflict is disputed, and none is disputed without being in a conflict.
-- The undisputed statements fit together: there are years that obey all their limits. So if the dates
-  can't all be true, at least one conflict is reported. It may not be the only one.
+- The undisputed statements fit together: there are years that obey all their limits. So if no years
+  obey all the marks' limits, at least one conflict is reported. The limits miss some things that can't be
+  true, such as a grandfather who died aged five.
 - A range rests on no disputed statement. The years for one side of a dispute rest on no disputed
   statement but that side's own.
 - The numbered list follows only stated ties from parent to child. No line of them comes back to where
-  it began, and nobody is listed under themselves. The "child of" and "grandchild of" lines below a
-  name are only tested.
-- No statement comes from a doubted mark, and no other mark is set aside. Each one that's set aside gets a
-  doubt. Recognizing `doubted:`, and that no mark is dropped on the way, are only tested.
-- Without a suspect, there are years that obey the limits of the rest of its dispute and of all that's
-  undisputed. That no conflict of kinship is left, and that no suspect is missed, are only tested.
-- Only `clean --to` writes anything, and only once the stories are read, their marks are checked, the copies'
-  names differ and the check that no story would be replaced has passed. What that check finds is only tested.
-- If saving the copies succeeds, each story's own clean text was handed over to be saved, under a name that no
-  other's has. Choosing the names, and what then reaches the disk, are only tested.
+  it began, and nobody is listed under themselves. The numbers, and the "child of" and "grandchild of"
+  lines below a name, are only tested.
+- A doubted mark is never believed, and no other mark is set aside. Each one that's set aside is in the list
+  of doubts. Recognizing `doubted:`, and that no mark is dropped on the way, are only tested.
+- Take away any one suspect, and the dates in the rest of its dispute fit with all that's undisputed. That no
+  conflict of kinship is left, and that no suspect is missed, are only tested.
+- Only `clean --to` writes anything, and only after it has checked the marks, the copies' names and the files
+  that it would replace. That your stories are never changed is only tested, and has a gap: a story that it
+  wasn't given is replaced like an old copy, unless it has a mark that's understood.
+- If `clean --to` succeeds, it has asked for a copy of each story that it read to be saved, each under a
+  different name. That each has the right name and text, and reaches the disk, is only tested.
 
-Checked on every call, by a check that's proved:
+Checked on every call, by a proved check that stops the program if it fails:
 - The limits that are cited for an earliest or latest year are enough to rule out every year beyond it.
   So a range leaves out no year that the undisputed statements' limits allow.
 - No years could fit all the statements in a conflict over dates, given what's taken for granted.
@@ -188,7 +190,7 @@ Only tested, on drawn stories as well as examples:
   date, age or tie is added to a true story and causes a conflict, it's a suspect.
 - A clean copy loses nothing but the marks and the space around them, and runs no words together. `clean`
   warns of just the marks that are first to use a tag that isn't introduced.
-- Each saved copy is just what `clean` prints for that story alone, at the path described above, and no story
-  or other file changes.
+- Each saved copy is just what `clean` prints for that story alone, at the path described above, and no file
+  at any other path changes.
 
 package.stet only lets the program read what the command line names, and write in the folder after `--to`.
