@@ -81,3 +81,80 @@ Each of these was seen. They look deliberate, but could hurt.
   person, and a sister born 20 years after both of her brother's parents died.
 - **A story in a folder is passed over in silence** if its name ends in .text or .markdown, or has no ending.
   It gets no copy, and `conflicts` finds none though it contradicts the others.
+
+## 2027-01-07, at 870e57f
+The code hasn't changed since the review above, so its bugs are still open. This one looks elsewhere.
+
+### What was tried
+- Pairs of marks that contradict each other within one calendar year, which a model in years can't see.
+- 10,000 drawn families with dates to the day, told in most of the wordings that README.md lists. None was
+  called a conflict, and each range for a birth or death held the true year. A wrong mark was then added to
+  each. In the 6,916 where that made a conflict it was a suspect, and doubting any suspect ended the conflict.
+- Marks with two times in them, the order of children, future years, other line endings and encodings.
+- The command line's options, a full output, a copy cut short by a limit on file size, and copies that are
+  private or hard links. The old copy survived the failed write, and private copies stayed private.
+- 3,000 people with a loop, a namesake's tag or 1,000 doubts, or all on one line; 300 guests' ages at one
+  wedding; and a paragraph of 10 MB. The slowest took 2 seconds.
+
+### Bugs, worst first
+1. **Two ages for one death or wedding are no conflict if they're a year apart, and make a year certain.**
+
+       {Ann = ann} died in 1930 {ann died 1930}.
+       Her stone says that she was 70 {ann died aged 70}.
+       The certificate says 71 {ann died aged 71}.
+
+   She had one age when she died, so the last two sentences should be quoted (rule 4), and her birth
+   shouldn't look certain (rule 5). It's 1859 or 1860 if the stone is right, and 1858 or 1859 if not.
+   `conflicts` printed "No conflicts were found." and exited with 0, and `tree` printed
+   `1 Ann, born 1859, died 1930`. It's the same for 30 and 31 `at the wedding`, and for `died aged under five`
+   with `died aged five`. `{doubted: ann died aged 71}` gets "nothing undisputed goes against this".
+   (Ages of 30 and 31 `in 1920` can both be true, since a birthday may come between them.)
+
+2. **Opposite accounts of which came first are no conflict, and make a year certain.**
+
+       {Ann = ann} was born in 1890 {ann born 1890}.
+       She was older than {Bet = bet} {ann older than bet}.
+       May says that Bet was the elder {bet older than ann}.
+
+   NOTES.md lets "older than" mean the same year, but each can't be older than the other in any year. The
+   last two sentences should be quoted (rule 4). `conflicts` found none, and `tree` printed
+   `2 Bet, born 1890`, which neither account says. These were no conflict either:
+   - `{ann died before tom's death}` and `{ann died after tom's death}`, which gave her Tom's year of death.
+   - `{ann a year older than bet}` and `{ann a year younger than bet}`.
+   - `{ann married tom in 1920}` and `{tom died before the wedding}`.
+   - `{ann mother of joe}` and `{ann died a year before joe's birth}`, though a mother is alive at a birth.
+
+3. **A story that was saved in UTF-16 is overwritten, though its marks are sound.** This is another way
+   into the first review's bug 1, so try it when that's mended.
+
+       mkdir stories; echo '{Ann = ann} was born in 1890 {ann born 1890}.' > stories/farm.txt
+       family-tree clean stories --to copies
+       { cat stories/farm.txt; echo 'She died in 1950 {ann died 1950}.'; } | iconv -t UTF-16 > new
+       mv new stories/farm.txt
+       family-tree clean copies --to stories
+
+   It should write nothing and exit with 2, by rule 7, and since README.md says that a file that "has marks
+   in it" isn't replaced. It printed `Wrote stories/farm.txt` and exited with 0. The marks and the new
+   sentence were gone.
+
+4. **A clean copy can split a word.** `It was {Tom = tom} {tom born 1890}'s farm.` should become
+   `It was Tom's farm.`, as it does with a curly apostrophe. `clean` printed `It was Tom 's farm.`
+
+### For the owner to decide
+Each of these was seen. They may be deliberate, but could hurt.
+- **A year after an event dates the mark's subject, not that event.**
+  `{ann married sam after tom's death in 1890}` puts the wedding in 1890, and Tom's death in "1890 or
+  earlier", with no warning. With `{ann married sam in 1895}` it's a conflict. README.md doesn't say that a
+  mark can give two times. Should this one need mending?
+- **A younger child can be numbered before an older one.** With `{ann mother of joe and mary}`,
+  `{joe three years younger than mary}` and no years, Joe is 1.1 and Mary is 1.2. So they are with
+  `{ann born 1860}` and `{mary older than joe}`. NOTES.md orders children only by their ranges.
+- **`clean --to` saves copies while other commands say that a mark needs mending,** if the fault is a tag
+  that's introduced twice, or "the wedding" with no marriage in its paragraph. The copies are right, but
+  README.md says that nothing is written.
+- **Years that are still to come are accepted.** The slip `{bet born 2890}` gets no warning, and
+  `{ann born 1990} {ann died}` gives "died 1990 to 2110".
+- **`tree --from` stops at a missing generation.** With `{ann grandmother of joe} {joe father of mary}`,
+  `--from ann` says "grandparent of Joe", and leaves out Mary.
+- **A table with no full stops is one sentence.** Each conflict over one of its rows quotes all of it, on one
+  line.
