@@ -866,14 +866,48 @@ test "a copy never replaces a story that was given, its own or another" with sce
   })
 }
 
+fn may_be_a_story(path: Str, sign: Str) -> CommandResult {
+  refusal(
+    "{path} can't be written: {sign}, so it may be one of your stories. "
+      + "Move it, or choose another folder"
+  )
+}
+
 test "a copy never replaces a file with marks, though it wasn't given" with scenarios {
   with_tool(() => {
     for name in ["copies/a.txt", "copies/b.txt"] { write_file(name, "Ann died.") }
     write_file("stories/b.txt", each(`{Ann = ann} died.`, `Ann died {1 of 3} {doubted: ann died}.`))
-    expect run_changing_nothing("clean copies --to stories") == refusal(
-      "stories/b.txt can't be written: it has marks, so it may be one of your stories. "
-        + "Move it, or choose another folder"
-    )
+    expect run_changing_nothing("clean copies --to stories")
+      == may_be_a_story("stories/b.txt", "it has marks")
+  })
+}
+
+test "a copy never replaces a story whose only mark needs mending" with scenarios {
+  with_tool(() => {
+    write_lines("copies/byrne.txt", ["Tom Byrne came from Cork."])
+    write_lines("copies/farm.txt", ["Mary grew up on the farm."])
+    write_lines("stories/farm.txt", [
+      "Mary grew up on the farm.",
+      `She was born in March 1890 {mary born in March 1890}.`,
+    ])
+    expect run_changing_nothing("clean copies --to stories")
+      == may_be_a_story("stories/farm.txt", "it has marks")
+  })
+}
+
+// The text has to be ASCII.
+fn in_utf16(text: Str) -> List<u8> {
+  var encoded: List<u8> = [0xff, 0xfe]
+  for byte in text.bytes { encoded.extend([byte, 0]) }
+  encoded
+}
+
+test "a copy never replaces a story in UTF-16" with scenarios {
+  with_tool(() => {
+    write_file("copies/farm.txt", "Ann was born.")
+    write_file("stories/farm.txt", in_utf16(`{Ann = ann} was born {ann born 1890}.`))
+    expect run_changing_nothing("clean copies --to stories")
+      == may_be_a_story("stories/farm.txt", "it isn't in UTF-8")
   })
 }
 
