@@ -911,6 +911,53 @@ test "a copy never replaces a story in UTF-16" with scenarios {
   })
 }
 
+// Each kind of thing that a writer may leave in or beside braces.
+table Braced    | written: Str {
+  introduction  | `{Ann = ann} came.`
+  understood    | `She was born {ann born 1890}.`
+  doubted       | `{doubted: ann died}`
+  unclear       | `It was spring {ann born in March}.`
+  empty         | `Nobody knows {}.`
+  unclosed      | `Tom left {tom died 1900.`
+  also_unclosed | `So did Joe {joe died`
+  unopened      | `Bet stayed bet alive in 1901}.`
+  also_unopened | `How we laughed :-}`
+  alone         | `{`
+}
+
+type Encoding = utf8 | utf16 | latin1
+
+fn paragraphs_of(pieces: [Braced]) -> Text { pieces.map(piece => "{piece.written}\n\n").join("") }
+
+test "a file is replaced just when it's in UTF-8, and the new copy has all of its braces" (
+  drawn: List<Braced>,
+  extra: Braced?,
+) with scenarios {
+  with_tool(() => {
+    in_both = Set.of(drawn).keys()
+    new_copy = "Zoe's new words.\n\nMore.\n\n" + paragraphs_of(in_both.reversed())
+    write_file("a.txt", new_copy.replace("\{", "\{\{").replace("}", "}}"))
+
+    var pieces = copy in_both
+    if extra is some(piece) { pieces.push_unique(piece) }
+    text = "Zoe's old words.\n\n" + paragraphs_of(pieces)
+    encoding = each(Encoding.all)
+    write_file("out/a.txt", match encoding {
+      :utf8 => copy text.bytes
+      :utf16 => in_utf16(text)
+      :latin1 => text.bytes.replace("Zoe", ['Z', 'o', 0xeb])
+    })
+
+    if encoding == :utf8 and pieces == in_both {
+      expect run_command("clean a.txt --to out") == CommandResult { stdout: "Wrote out/a.txt\n" }
+      expect read_file("out/a.txt") == new_copy
+    } else {
+      sign = if encoding == :utf8 { "it has marks" } else { "it isn't in UTF-8" }
+      expect run_changing_nothing("clean a.txt --to out") == may_be_a_story("out/a.txt", sign)
+    }
+  })
+}
+
 test "real braces in a copy, or a file that isn't text, don't stop the next run" with scenarios {
   with_tool(() => {
     write_file("out/a.txt", [0xd0, 0xcf, 0x11])
