@@ -1,9 +1,6 @@
 # Notes
 
 ## Open questions
-- **Is it right that `clean --to` won't replace a file that has marks in it?** You asked that a file under
-  a copy's name be replaced, but rule 7 says that your stories are never changed. So it refuses to replace
-  a story that it was given, or any other file with marks, as after the slip `clean copies --to stories`.
 - **Should `clean stories --to stories/copies` pass over `stories/copies` when it reads?** It works once.
   After that the copies are among the stories, so the next run refuses to replace them. Passing over the
   folder could leave out a real story that's kept there.
@@ -25,6 +22,7 @@
 10. If every mark but one is true and there's a conflict, `suspects` names that one.
 11. A saved copy is exactly what `clean` prints for that story alone.
 12. When `clean --to` exits with 0, every story has a copy of its own.
+13. A story with marks is never replaced, whether or not they're understood.
 
 ## Other rules
 - Dates are calendar years, written with four digits. "The 1900s" is refused, as it may be a century.
@@ -61,9 +59,9 @@
   marks that use them. "First" goes by the order in which it prints the stories.
 - A folder stands for the .txt and .md files in it and below it, apart from hidden ones. A link with
   such a name has to stay inside the folder. Any other link isn't followed, and gets a warning.
-- If a copy would replace a story, `clean --to` writes and makes nothing, and exits with 2. A story is
-  any file that it was given, by whatever path or link, or any other with a mark that's understood.
-  A mark doesn't count if the new copy has it too, from doubled braces.
+- `clean --to` knows a story that it was given by whatever path or link leads to it.
+- A lone brace in a file that's to be replaced is the new copy's too if that has the same brace with the
+  same word before it or after it, and has at least as many lone braces.
 - `clean --to` stops at the first copy that can't be written. The ones before it stay, and are listed.
 - FOLDER may be a link, but no copy is written to or through a link inside it.
 - On a disk that takes `Farm.txt` and `farm.txt` for one name, the second copy can't be written. That's

@@ -137,8 +137,14 @@ run it again after each edit, and other files are left alone. Keep FOLDER outsid
 or the next run will read the copies as stories.
 
 It writes nothing, and exits with 2, if a story can't be read, a mark needs mending, two copies would have
-the same path, or a copy would replace a story. That's any file that it was given, or any other that has
-marks in it. If a copy can't be written, it says which and why, and stops there with 2.
+the same path, or a copy would replace a story. That's any file that it was given, any that isn't in UTF-8,
+and any with a mark, even a lone brace or another mark that needs mending. What the new copy has too, from
+doubled braces, doesn't count. So if you change or remove such braces, delete the old copy.
+
+There's a limit: **a story with no braces passes for an old copy,** and is replaced unless it was given. So
+does one whose braces are all doubled.
+
+If a copy can't be written, it says which and why, and stops there with 2.
 
 ## What's proved, and what's only tested
 Each mark about dates or kinship is turned into limits, such as "this birth was at least 12 years
@@ -161,8 +167,8 @@ Proved:
 - Take away any one suspect, and the dates in the rest of its dispute fit with all that's undisputed. That no
   conflict of kinship is left, and that no suspect is missed, are only tested.
 - Only `clean --to` writes anything, and only after it has checked the marks, the copies' names and the files
-  that it would replace. That your stories are never changed is only tested, and has a gap: a story that it
-  wasn't given is replaced like an old copy, unless it has a mark that's understood.
+  that it would replace. That those checks know a story from an old copy is only tested, and has the limit
+  given above.
 - If `clean --to` succeeds, it has asked for a copy of each story that it read to be saved, each under a
   different name. That each has the right name and text, and reaches the disk, is only tested.
 

@@ -94,7 +94,7 @@ pub fn marks_about_strangers(stories: [Story], about: Margin) -> List<Mark> {
 fn read_remarks(stories: [Story], about: Margin) -> List<Remark> {
   var remarks = List<Remark>(), mistakes = List<Mistake>()
   for index, told in stories {
-    var in_story = told.mistakes
+    var in_story = told.mistakes()
     for mark in told.marks {
       said = phrases.read(mark.text, about) catch unclear {
         in_story.push(mark.mistake(unclear.reason))

@@ -159,8 +159,8 @@ fn check_names_differ(folder: cli.File, sources: [Source]) {
 // This tells files apart, however their paths are spelled.
 fn identity(stat: io.Stat) -> (Int, Int) { (stat.device, stat.inode) }
 
-// A file with marks is a story even if it wasn't given, as in `clean copies --to stories`.
-fn check_no_story_is_replaced(folder: cli.File, sources: [Source], texts: [Text], about: Margin) {
+// A file may be a story even if it wasn't given, as in `clean copies --to stories`.
+fn check_no_story_is_replaced(folder: cli.File, sources: [Source], texts: [Text]) {
   given = Set.of(sources.filter_map(source => io.stat(source.path)).map(stat => identity(stat)))
   for at, source in sources {
     path = copy_path(folder, source)
@@ -171,10 +171,15 @@ fn check_no_story_is_replaced(folder: cli.File, sources: [Source], texts: [Text]
       }
 
       if there.kind != :file { continue }
-      if copies.would_lose_a_mark(io.read(path).utf8_lossy(), texts[at], about) {
-        reason = "it has marks, so it may be one of your stories. Move it, or choose another folder"
-        fail unwritable(folder, source, reason)
+      contents = io.read(path)
+      sign = match contents.utf8() {
+        none => "it isn't in UTF-8"
+        some(text) if copies.would_lose_a_mark(text, texts[at]) => "it has marks"
+        some(_) => continue
       }
+
+      reason = "{sign}, so it may be one of your stories. Move it, or choose another folder"
+      fail unwritable(folder, source, reason)
     } catch io.Error(error) {
       fail unwritable(folder, source, error.unquoted())
     }
@@ -188,7 +193,7 @@ fn save_copy(folder: Path, name: Str, text: Str) {
   top.save(name, text)
 }
 
-fn save_copies(folder: cli.File, sources: [Source], stories: [Story], about: Margin) {
+fn save_copies(folder: cli.File, sources: [Source], stories: [Story]) {
   // If it succeeds, each story's own text was saved, under a name that no other story's has.
   claim if succeeds {
     every at in 0..sources.size {
@@ -204,7 +209,7 @@ fn save_copies(folder: cli.File, sources: [Source], stories: [Story], about: Mar
 
   texts = stories.map(told => copies.text_of(told))
   check_names_differ(folder, sources)
-  check_no_story_is_replaced(folder, sources, texts, about)
+  check_no_story_is_replaced(folder, sources, texts)
 
   var saved = Map<(Int, Int), Source>()
   for at, source in sources {
@@ -269,7 +274,7 @@ fn run(options: Options) -> u8 {
       (sources, stories) = read_stories(files.flat_map(file => sources_in(file)))
       check_for_prose(stories, options.about)
       match clean.to {
-        some(folder) => save_copies(folder, sources, stories, options.about)
+        some(folder) => save_copies(folder, sources, stories)
         none => print(copies.printed(stories))
       }
     }

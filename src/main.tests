@@ -958,14 +958,13 @@ test "a file is replaced just when it's in UTF-8, and the new copy has all of it
   })
 }
 
-test "real braces in a copy, or a file that isn't text, don't stop the next run" with scenarios {
+test "real braces in a copy don't stop the next run" with scenarios {
   with_tool(() => {
-    write_file("out/a.txt", [0xd0, 0xcf, 0x11])
-    for part in 1..=2 {
-      write_file("a.txt", "Part \{\{{part} of 3}}. Tom came \{\{he was the son of a farmer}}.")
+    for name in ["Tom", "Joe"] {
+      write_file("a.txt", "Part \{\{1 of 3}}. {name} came \{\{he was the son of a farmer}}.")
       expect run_command("clean a.txt --to out") == CommandResult { stdout: "Wrote out/a.txt\n" }
       expect read_file("out/a.txt")
-        == "Part \{{part} of 3}. Tom came \{he was the son of a farmer}.\n"
+        == "Part \{1 of 3}. {name} came \{he was the son of a farmer}.\n"
     }
   })
 }

@@ -26,7 +26,34 @@ pub fn Mark.mistake(self, reason: Str) -> Mistake {
   Mistake { place: @place, message: "{@written()}: {reason}" }
 }
 
-pub data Story { clean: Text = "", marks: List<Mark> = [], mistakes: List<Mistake> = [] }
+// A brace with no partner, and the nearest word on each side of it, if its paragraph has one.
+pub data LoneBrace { place: Place, is_opening: Bool, word_before: Text, word_after: Text }
+
+fn LoneBrace.between(before: Str, after: Str, is_opening: Bool, place: Place) -> LoneBrace {
+  (to_word, _) = unicode.split_suffix_where(before, c => not is_in_word(c))
+  (_, from_word) = unicode.split_prefix_where(after, c => not is_in_word(c))
+  LoneBrace {
+    place,
+    is_opening,
+    word_before: unicode.split_suffix_where(to_word, is_in_word).1,
+    word_after: unicode.split_prefix_where(from_word, is_in_word).0,
+  }
+}
+
+fn is_in_word(c: Char) -> Bool { unicode.is_letter(c) or c.is_digit() }
+
+pub data Story { clean: Text = "", marks: List<Mark> = [], lone_braces: List<LoneBrace> = [] }
+
+pub fn Story.mistakes(self) -> List<Mistake> {
+  @lone_braces.map(brace => Mistake {
+    place: brace.place,
+    message: if brace.is_opening {
+      "this \{ has no } after it"
+    } else {
+      "this } has no \{ before it"
+    },
+  })
+}
 
 // `gap` is the blank lines that follow `text`.
 data Paragraph { index: Size, first_line: Int, text: Text = "", gap: Text = "" }
@@ -77,7 +104,7 @@ fn paragraphs(text: Str) -> List<Paragraph> {
 const braces = ascii_set("\{}")
 const spaces = ascii_set(" \t")
 
-// Adds the paragraph's marks and mistakes to the story, and returns its prose.
+// Adds the paragraph's marks and lone braces to the story, and returns its prose.
 fn Story.add_marks(edit self, file: Str, paragraph: Paragraph) -> Text {
   var prose = "", rest = paragraph.text[..], line = paragraph.first_line
   var found = List<(Place, Text, Size)>()
@@ -90,8 +117,8 @@ fn Story.add_marks(edit self, file: Str, paragraph: Paragraph) -> Text {
       prose += rest[..1]
       rest = rest[2..]
     } else if rest.starts_with("}") {
-      @mistakes.push(Mistake { place, message: "this } has no \{ before it" })
       rest = rest[1..]
+      @lone_braces.push(LoneBrace.between(prose, rest, is_opening: false, place))
     } else if rest[1..].find_in(braces) is some(size) and rest[1 + size] == '}' {
       text = unicode.words(rest[1..1 + size]).join(" ")
       var after = rest[size + 2..]
@@ -104,8 +131,8 @@ fn Story.add_marks(edit self, file: Str, paragraph: Paragraph) -> Text {
       rest = after
       found.push((place, text, prose.trim_end().size))
     } else {
-      @mistakes.push(Mistake { place, message: "this \{ has no } after it" })
       rest = rest[1..]
+      @lone_braces.push(LoneBrace.between(prose, rest, is_opening: true, place))
     }
   }
 

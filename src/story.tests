@@ -44,7 +44,7 @@ test "a mark is quoted with the sentence that it's in, or that it follows" {
 
 test "every stray brace is reported, and an open one doesn't swallow what follows" {
   story = read("a", "One \{x\n\nTwo} \{y \{z}")
-  expect story.mistakes.map(mistake => "{mistake.place} {mistake.message}") == [
+  expect story.mistakes().map(mistake => "{mistake.place} {mistake.message}") == [
     `a:1 this { has no } after it`,
     `a:3 this } has no { before it`,
     `a:3 this { has no } after it`,
