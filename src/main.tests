@@ -969,6 +969,20 @@ test "real braces in a copy don't stop the next run" with scenarios {
   })
 }
 
+fn among_the_stories(path: Str, given: Str) -> CommandResult {
+  refusal(
+    "{path} can't be written: it would be read as a story in the folder \"{given}\". "
+      + "Choose a folder outside the stories"
+  )
+}
+
+test "a copy isn't saved among the stories, even the first time" with scenarios {
+  with_tool(() => {
+    write_lines("lee.txt", [`{Ann = ann} was born in 1890 {ann born 1890}.`])
+    expect run_changing_nothing("clean . --to copies") == among_the_stories("copies/lee.txt", ".")
+  })
+}
+
 test "names that differ only in case get a copy each, or else it's said" with scenarios {
   with_tool(() => {
     ignores_case = each(false, true)
