@@ -983,6 +983,54 @@ test "a copy isn't saved among the stories, even the first time" with scenarios 
   })
 }
 
+// Folders for the copies of those in top/s, as they're typed, and where that is.
+table Target   | typed: Str            | path: Str {
+  beside       | "top/s2"              | "top/s2"
+  above        | "top"                 | "top"
+  old          | "top/s/old"           | "top/s/old"
+  new          | "./top//s/new/./er/." | "top/s/new/er"
+  out_again    | "top/s/old/../../out" | "top/out"
+  in_again     | "top/s/.kept/../new"  | "top/s/new"
+  hidden       | "top/s/.kept/new"     | "top/s/.kept/new"
+  newly_hidden | "top/s/old/.new/er"   | "top/s/old/.new/er"
+}
+
+// Stories in top/s or named one by one, and their copies' names.
+table Placed  | path: Str      | copy_name: Str {
+  found       | "top/s/a.txt"  | "a.txt"
+  found_below | "top/s/s/b.MD" | "s/b.MD"
+  named       | "c.txt"        | "c.txt"
+}
+
+test "copies are refused just when a given folder would then have more stories" (
+  target: Target,
+  placed: Placed,
+) with scenarios {
+  with_tool(() => {
+    for path in [placed.path, "t/t.txt", "top/s/old/o.txt", "top/s/.kept/k.txt"] {
+      write_file(path, "Once.")
+    }
+
+    found = run_command("clean t top/s")
+    before = all_on_disk()
+    result = run_command("clean t top/s {placed.path} --to {target.typed}")
+    if result.exit_code == 0 {
+      expect run_command("clean t top/s") == found
+      return
+    }
+
+    expect result.exit_code == 2 and result.stdout == "" and all_on_disk() == before
+    for name in ["t.txt", "old/o.txt", placed.copy_name] {
+      write_file("{target.path}/{name}", "Once.")
+      if run_command("clean t top/s") == found { continue }
+      expect result == among_the_stories(copies.shown_path(target.typed, name), "top/s")
+      return
+    }
+
+    panic("no copy would have been found, but it said: {result.stderr}")
+  })
+}
+
 test "names that differ only in case get a copy each, or else it's said" with scenarios {
   with_tool(() => {
     ignores_case = each(false, true)
