@@ -1,9 +1,7 @@
 # Notes
 
 ## Open questions
-- **Should `clean stories --to stories/copies` pass over `stories/copies` when it reads?** It works once.
-  After that the copies are among the stories, so the next run refuses to replace them. Passing over the
-  folder could leave out a real story that's kept there.
+None.
 
 ## Rules that must always hold
 1. Two people are never merged just because they share a name.

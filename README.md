@@ -133,8 +133,8 @@ a new conflict.
 
 A story that you name keeps its file name, and one that's found in a folder keeps its path below that
 folder. Folders are made as needed. A file that's already there under a copy's name is replaced, so you can
-run it again after each edit, and other files are left alone. Keep FOLDER outside your folder of stories,
-or the next run will read the copies as stories.
+run it again after each edit, and other files are left alone. Keep FOLDER outside your folder of stories:
+if a folder that you gave would find a copy as a story, nothing is written or made, and it exits with 2.
 
 It writes nothing, and exits with 2, if a story can't be read, a mark needs mending, two copies would have
 the same path, or a copy would replace a story. That's any file that it was given, any that isn't in UTF-8,

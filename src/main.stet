@@ -63,9 +63,8 @@ fn sources_in(file: cli.File) -> List<Source> {
 
   var found = List<Source>()
   for entry in io.walk(path, enter: below => not is_hidden(below)) {
-    name = entry.name.lower_ascii()
-    if entry.stat.kind == :folder or is_hidden(name) { continue }
-    if name.ends_with(".txt") or name.ends_with(".md") {
+    if entry.stat.kind == :folder or is_hidden(entry.name) { continue }
+    if has_story_ending(entry.name) {
       found.push(Source { path: entry.path, name: entry.name })
     } else if entry.stat.kind == :link {
       // It may lead to a folder of stories, but package.stet doesn't let the program look.
@@ -79,6 +78,11 @@ fn sources_in(file: cli.File) -> List<Source> {
 }
 
 fn is_hidden(path: Str) -> Bool { path.starts_with(".") or path.contains("/.") }
+
+fn has_story_ending(path: Str) -> Bool {
+  lower = path.lower_ascii()
+  lower.ends_with(".txt") or lower.ends_with(".md")
+}
 
 // A file that's named twice is read once, or everyone in it would be introduced twice. Returns
 // the sources that were read, and the story in each.
@@ -167,7 +171,11 @@ fn check_no_story_is_replaced(folder: cli.File, sources: [Source], texts: [Text]
     {
       there = io.stat(path) else continue
       if given.has(identity(there)) {
-        fail unwritable(folder, source, "it's one of your stories. Choose another folder")
+        fail unwritable(
+          folder,
+          source,
+          "it's one of your stories. Choose another folder, outside the stories",
+        )
       }
 
       if there.kind != :file { continue }
@@ -186,6 +194,50 @@ fn check_no_story_is_replaced(folder: cli.File, sources: [Source], texts: [Text]
   }
 }
 
+// A folder's absolute path, with its links resolved and a slash at the end.
+fn real_folder(path: Path) -> Text { io.real_path(path).trim_suffix("/") + "/" }
+
+// The same for a folder that may be still to make. That's none unless it will be within `given`,
+// since package.stet allows no look at any other folder above it.
+fn real_folder_when_made(folder: cli.File, given: Path) -> Text? {
+  // `io.is_within` refuses a "." below a folder that's missing.
+  parts = folder.setting().split_settings("/").filter(part => part != "" and part != ".")
+  for count in reverse 0..=parts.size {
+    var start: system.Setting = if folder.text().starts_with("/") { "/" } else { "." }
+    for part in parts[..count] { start = start.join_path(part) }
+
+    // If `start` is a link, only the folder that it leads to may be looked at.
+    if io.exists("{start}/.") {
+      return real_folder("{start}/.") + parts[count..].map(part => "{part}/").join("")
+    }
+
+    if not io.is_within("{start}", given) { return none }
+  }
+
+  none
+}
+
+// Otherwise the next command would read the copies as stories.
+fn check_outside_the_stories(folder: cli.File, sources: [Source], files: [cli.File]) {
+  for given in files {
+    if io.stat(given.path())?.kind != :folder { continue }
+    top = real_folder(given.path())
+    when_made = real_folder_when_made(folder, given.path()) catch error {
+      fail unwritable(folder, sources[0], error.unquoted())
+    }
+
+    target = when_made else continue
+    for source in sources {
+      path = target + source.name
+      below = path.strip_prefix(top) else continue
+      if is_hidden(below) or not has_story_ending(below) { continue }
+      reason = "it would be read as a story in the folder \"{given.text()}\". "
+        + "Choose a folder outside the stories"
+      fail unwritable(folder, source, reason)
+    }
+  }
+}
+
 // An `io.Folder` follows no link, so a copy can't land anywhere but under its own name.
 fn save_copy(folder: Path, name: Str, text: Str) {
   top = io.Folder.open_or_create(folder)
@@ -193,7 +245,7 @@ fn save_copy(folder: Path, name: Str, text: Str) {
   top.save(name, text)
 }
 
-fn save_copies(folder: cli.File, sources: [Source], stories: [Story]) {
+fn save_copies(folder: cli.File, files: [cli.File], sources: [Source], stories: [Story]) {
   // If it succeeds, each story's own text was saved, under a name that no other story's has.
   claim if succeeds {
     every at in 0..sources.size {
@@ -210,6 +262,7 @@ fn save_copies(folder: cli.File, sources: [Source], stories: [Story]) {
   texts = stories.map(told => copies.text_of(told))
   check_names_differ(folder, sources)
   check_no_story_is_replaced(folder, sources, texts)
+  check_outside_the_stories(folder, sources, files)
 
   var saved = Map<(Int, Int), Source>()
   for at, source in sources {
@@ -243,6 +296,7 @@ fn run(options: Options) -> u8 {
       and check_for_prose returned _
       and check_names_differ returned _
       and check_no_story_is_replaced returned _
+      and check_outside_the_stories returned _
   }
 
   match options.command {
@@ -274,7 +328,7 @@ fn run(options: Options) -> u8 {
       (sources, stories) = read_stories(files.flat_map(file => sources_in(file)))
       check_for_prose(stories, options.about)
       match clean.to {
-        some(folder) => save_copies(folder, sources, stories)
+        some(folder) => save_copies(folder, files, sources, stories)
         none => print(copies.printed(stories))
       }
     }

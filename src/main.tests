@@ -850,7 +850,9 @@ test "a copy that can't be written is named, after those that were" with scenari
 }
 
 fn would_replace_story(path: Str) -> CommandResult {
-  refusal("{path} can't be written: it's one of your stories. Choose another folder")
+  refusal(
+    "{path} can't be written: it's one of your stories. Choose another folder, outside the stories"
+  )
 }
 
 test "a copy never replaces a story that was given, its own or another" with scenarios {
@@ -985,7 +987,7 @@ test "a copy isn't saved among the stories, even the first time" with scenarios 
 
 // Folders for the copies of those in top/s, as they're typed, and where that is.
 table Target   | typed: Str            | path: Str {
-  beside       | "top/s2"              | "top/s2"
+  beside       | "top/s2/./new/."      | "top/s2/new"
   above        | "top"                 | "top"
   old          | "top/s/old"           | "top/s/old"
   new          | "./top//s/new/./er/." | "top/s/new/er"
@@ -1125,7 +1127,8 @@ test "each story's file holds what clean prints for it alone, and nothing else c
         and (names.has(spot.path) or wordings[Int(spot)] is :marked | :only_marks)
     })
 
-    if is_over_a_story or Set.of(paths).size < paths.size {
+    is_among_stories = paths.any(path => given.any(each => path.starts_with("{each.path}/")))
+    if is_over_a_story or is_among_stories or Set.of(paths).size < paths.size {
       result = run_changing_nothing(command)
       expect result.exit_code == 2 and result.stdout == ""
       return

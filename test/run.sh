@@ -85,3 +85,17 @@ cmp stories/sub/a.txt kept/sub/a.txt
 
 expect_exit 2 "$PROGRAM" clean stories missing --to new/copies
 test ! -e new
+
+# No link leads a copy in among the stories. One that leads out of them is as good as any folder.
+for folder in same/new "$PWD/stories/new/" stories/sub/../new; do
+  expect_exit 2 "$PROGRAM" clean stories --to "$folder"
+  expect_text err 'Choose a folder outside the stories'
+  expect_exit 2 "$PROGRAM" clean same --to "$folder"
+  expect_text err 'Choose a folder outside the stories'
+  test ! -e stories/new
+done
+
+expect_exit 0 "$PROGRAM" clean stories --to same/.hidden/copies
+test ! -s err
+ln -s ../kept stories/away
+expect_exit 0 "$PROGRAM" clean stories --to stories/away
