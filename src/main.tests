@@ -455,6 +455,18 @@ test "a mark that relies on a doubted marriage needs mending" with scenarios {
   })
 }
 
+test "a year straight after an event needs mending" with scenarios {
+  with_tool(() => {
+    mark = `{ann married sam after tom's death in 1890}`
+    write_file("lee.txt", `{Ann = ann} married {Sam = sam} after {Tom = tom} died in 1890 ` + mark)
+    expect run_command("years lee.txt") == CommandResult {
+      exit_code: 2,
+      stderr: "lee.txt:1: {mark}: a year straight after an event could date either that event or "
+        + "what the mark is about, so use separate marks\nfamily-tree: 1 mark needs mending\n",
+    }
+  })
+}
+
 test "a doubted introduction stops every command" with scenarios {
   with_tool(() => {
     write_file("a", `{doubted: Ann = ann}`)
