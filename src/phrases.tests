@@ -100,6 +100,43 @@ test "a date that isn't understood says what was expected" {
   expect complaint("mary bron 1890").starts_with("expected born, died, married")
 }
 
+const calendar_times: List<Text> = [
+  "1890",
+  "in 1890",
+  "about 1890",
+  "in about 1890",
+  "before 1890",
+  "after 1890",
+  "by 1890",
+  "between 1890 and 1895",
+  "1890 to 1895",
+  "in the 1890s",
+]
+
+const events: List<Text> = [
+  "tom's birth",
+  "the death of tom",
+  "tom's wedding",
+  "the wedding",
+  "the wedding of tom and ann",
+]
+
+const ways_to_an_event: List<Text> = ["at", "before", "two years after", "in the same year as"]
+
+test "no calendar time is understood straight after an event" {
+  start = each("mary born", "doubted: mary died", "mary married sam", "mary aged 5", "mary alive")
+  expect complaint("{start} {each(ways_to_an_event)} {each(events)}, {each(calendar_times)}")
+    .ends_with("use separate marks")
+}
+
+test "any other two times in a mark both date its subject" {
+  start = each("mary born", "mary died")
+  first = "{each(ways_to_an_event)} {each(events)}"
+  time = each(calendar_times)
+  parts: List<Text> = each([time, first], [first, "aged 0", time], [first, "before joe's birth"])
+  expect said("{start} {parts.join(" ")}") == parts.flat_map(part => said("{start} {part}"))
+}
+
 const vocabulary: List<Text> = [
   "mary", "tom's", "born", "died", "married", "aged", "alive", "son", "of", "and", "about",
   "between", "to", "in", "at", "before", "after", "under", "years", "older", "than", "wedding",
