@@ -82,7 +82,9 @@ tags, such as `{tom died}`, is taken for one, and left out with no warning.
   or `in the 1890s`. It can also be `at`, `before`, `after`, `two years before`,
   `about ten years after` or `in the same year as` an event.
 - **An event** is `tom's birth`, `tom's death`, `mary's wedding`, `the wedding of mary and sam`, or
-  just `the wedding` if its marriage is marked in the same paragraph.
+  just `the wedding` if its marriage is marked in the same paragraph. A calendar time straight after an
+  event could date either, so `{ann married sam after tom's death in 1890}` needs mending. Use separate
+  marks, or write `{ann married sam in 1895 after tom's death}`.
 - **An age** or a number of years is `32`, `thirty-two`, `about thirty`, `25 to 35`, `over 80` or
   `under five`. An age of `over 80` is 80 or more, and one of `under five` is four or less.
 - **"About"** allows three years either way. `--about 5` makes that five.

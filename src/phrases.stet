@@ -146,7 +146,25 @@ fn comparison(subject: Tag, edit rest: Words, about: Margin) -> Phrase {
   :dated(:happened(:birth(subject)), When { offset, anchor: :event(:birth(rest.tag())) })
 }
 
+// In "married sam after tom's death in 1890", the year could be the wedding's or the death's.
 fn when(edit rest: Words, about: Margin) -> When {
+  found = one_time(edit rest, about)
+  if found.anchor != :event(:year_zero) and starts_with_calendar_time(rest, about) {
+    fail Unclear {
+      reason: "a year straight after an event could date either that event or what the mark is "
+        + "about, so use separate marks",
+    }
+  }
+
+  found
+}
+
+fn starts_with_calendar_time(take rest: Words, about: Margin) -> Bool {
+  next = one_time(edit rest, about) catch _ { return false }
+  next.anchor == :event(:year_zero)
+}
+
+fn one_time(edit rest: Words, about: Margin) -> When {
   if rest.accept("at") {
     return When { offset: Span.exactly(0), anchor: anchor(edit rest) }
   }
