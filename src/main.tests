@@ -467,6 +467,21 @@ test "a year straight after an event needs mending" with scenarios {
   })
 }
 
+test "a mark with two unknown tags gets two complaints, and is counted once" with scenarios {
+  with_tool(() => {
+    write_lines("lee.txt", [`{Ann = ann} had two children {ann mother of x and y}.`])
+    complaints = ["x", "y"].map(tag => {
+      "lee.txt:1: \{ann mother of x and y}: nobody has the tag {tag}. "
+        + "Introduce them with \{Their Name = {tag}}\n"
+    })
+
+    expect run_command("tree lee.txt") == CommandResult {
+      exit_code: 2,
+      stderr: complaints.join("") + "family-tree: 1 mark needs mending\n",
+    }
+  })
+}
+
 test "a doubted introduction stops every command" with scenarios {
   with_tool(() => {
     write_file("a", `{doubted: Ann = ann}`)
