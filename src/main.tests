@@ -482,6 +482,30 @@ test "a mark with two unknown tags gets two complaints, and is counted once" wit
   })
 }
 
+// Marks that need mending. Those that aren't understood are reported first, and alone.
+table Faulty | written: Str                        | is_understood: Bool {
+  stranger   | `{x died}`                          | true
+  strangers  | `{ann mother of x, y and x}`        | true
+  two_faults | `{ann married x after y's wedding}` | true
+  taken_tag  | `{Ann = ann}`                       | true
+  unclear    | `{ann dyed}`                        | false
+  lone_brace | `}`                                 | false
+}
+
+test "the count is of the marks that need mending, whatever is said of each" (
+  first: Faulty,
+  more: List<Faulty>,
+) with scenarios {
+  with_tool(() => {
+    marks = [first] + more
+    write_file("a", `{Ann = ann}`)
+    for file in ["b", "c"] { write_file(file, marks.map(mark => mark.written).join(" ")) }
+    unclear = marks.count(mark => not mark.is_understood)
+    count = 2 * (if unclear > 0 { unclear } else { marks.size })
+    expect run_command("tree a b c").stderr.ends_with("family-tree: {count} marks need mending\n")
+  })
+}
+
 test "a doubted introduction stops every command" with scenarios {
   with_tool(() => {
     write_file("a", `{doubted: Ann = ann}`)
