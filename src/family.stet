@@ -24,6 +24,12 @@ pub fn Family.ids(self) -> List<StatementId> {
 
 pub data Mistakes { all: List<Mistake> }
 
+// One mark may have several mistakes. A lone brace counts as a mark.
+pub fn Mistakes.mark_count(self) -> Int {
+  marks = Set.of(@all.filter_map(mistake => (mistake.place, try mistake.mark)))
+  marks.size + @all.count(mistake => mistake.mark is none)
+}
+
 // `paragraph` is a story's position and a paragraph's.
 data Remark { phrase: Phrase, mark: Mark, paragraph: (Size, Size) }
 

@@ -349,7 +349,7 @@ fn main() -> u8 {
       Refusal(refusal) => complain(refusal.message)
       Mistakes(mistakes) => {
         for mistake in mistakes.all { io.print_error("{mistake.place}: {mistake.message}") }
-        complain("{mistakes.all.size.with_noun("mark needs", "marks need")} mending")
+        complain("{mistakes.mark_count().with_noun("mark needs", "marks need")} mending")
       }
     }
   }

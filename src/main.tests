@@ -502,7 +502,8 @@ test "the count is of the marks that need mending, whatever is said of each" (
     for file in ["b", "c"] { write_file(file, marks.map(mark => mark.written).join(" ")) }
     unclear = marks.count(mark => not mark.is_understood)
     count = 2 * (if unclear > 0 { unclear } else { marks.size })
-    expect run_command("tree a b c").stderr.ends_with("family-tree: {count} marks need mending\n")
+    expect run_command("tree a b c").stderr
+      .ends_with("family-tree: {count.with_commas()} marks need mending\n")
   })
 }
 

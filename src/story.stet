@@ -9,8 +9,9 @@ Place is Shown {
   fn text(self) -> Text { "{@file}:{@line}" }
 }
 
-// Something that the writer has to mend before the stories can be read.
-pub data Mistake { place: Place, message: Text }
+// Something that the writer has to mend before the stories can be read. `mark` is the position of
+// the mark that it's in, and is none for a lone brace.
+pub data Mistake { place: Place, message: Text, mark: Size? = none }
 
 pub data Mark {
   position: Size,  // This counts a story's marks, so that two that read the same are still two.
@@ -23,7 +24,7 @@ pub data Mark {
 pub fn Mark.written(self) -> Text { "\{{printf.replace_control_chars(@text)}}" }
 
 pub fn Mark.mistake(self, reason: Str) -> Mistake {
-  Mistake { place: @place, message: "{@written()}: {reason}" }
+  Mistake { place: @place, message: "{@written()}: {reason}", mark: @position }
 }
 
 // A brace with no partner, and the nearest word on each side of it, if its paragraph has one.
