@@ -787,6 +787,27 @@ test "suspects takes --about, and finds nothing once a suspect is doubted" with 
   })
 }
 
+test "a grandfather can't have died aged five" with scenarios {
+  with_tool(() => {
+    write_lines("lee.txt", [
+      `{Tom = tom} was the grandfather of {Joe = joe} {tom grandfather of joe}.`,
+      `Tom died at five {tom died aged five}.`,
+    ])
+    expect run_command("conflicts lee.txt") == CommandResult {
+      exit_code: 1,
+      stdout: """
+        Conflict 1: the dates are out by at least 5 years.
+          lee.txt:1: "Tom was the grandfather of Joe."
+            \{tom grandfather of joe}
+          lee.txt:2: "Tom died at five."
+            \{tom died aged five}
+          Assuming that a grandparent lived long enough to have the grandchild's parent.
+
+        """,
+    }
+  })
+}
+
 fn wrote(paths: [Str]) -> Text { paths.map(path => "Wrote {path}\n").join("") }
 
 // Every file with its contents, and every folder.
