@@ -1,9 +1,9 @@
 import ./facts { Couple }
 import ./helpers { family_in }
 
-// What these marks about a and b allow for an event, as in "1890..1895", or else "impossible".
+// What these marks about a, b and c allow for an event, as in "1890..1895", or else "impossible".
 fn allowed(marks: Str, event: Event) -> Text {
-  family = family_in([`{A = a} {B = b}`, marks])
+  family = family_in([`{A = a} {B = b} {C = c}`, marks])
   network = Network.of(family)
   if network.judge(family.ids()) is :impossible(_) { return "impossible" }
   years = network.timeline(family.ids())
@@ -42,6 +42,14 @@ test "kinship limits a birth" {
   expect allowed(life + `{a grandson of b}`, :birth("a")) == "1884..2040"
   expect allowed(life + `{a sister of b}`, :birth("a")) == "1810..1910"
   expect allowed(life + `{a twin of b}`, :birth("a")) == "1860..1860"
+}
+
+test "a grandparent's years are limited just as if the parent between were marked" {
+  known = each(`{b born 1860}`, `{b died 1900}`, `{a born 1950}`, `{a died 1950}`)
+    + each("", `{b died aged 9}`, `{b died aged 10}`, `{a born 1991}`, `{a born 1992}`)
+  event = each(Event.birth("a"), Event.death("a"), Event.birth("b"), Event.death("b"))
+  expect allowed(known + `{a grandchild of b}`, event)
+    == allowed(known + `{a child of c} {c child of b}`, event)
 }
 
 type Year = Int where 1890 <= it <= 1900

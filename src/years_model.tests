@@ -49,7 +49,7 @@ fn Model.believe(edit self, id: StatementId, fact: Fact) {
 table ages(kinship: Kinship) -> (Int, Int, Int?) {
   :mother            => (12, 60, 0)
   :father or :parent => (12, 90, 1)
-  :grandparent       => (24, 180, none)
+  :grandparent       => (24, 180, 91)
   :sibling           => (-50, 50, none)
   :twin              => (0, 0, none)
 }
@@ -58,6 +58,9 @@ fn Model.believe_tie(edit self, tie: Tie) {
   (least, most, after_death) = ages(tie.kinship)
   @limit(:of(:birth(tie.relative)), :of(:birth(tie.person)), least, most)
   @limit(:of(:death(tie.relative)), :of(:birth(tie.person)), none, after_death)
+  if tie.kinship == :grandparent {
+    @limit(:of(:birth(tie.relative)), :of(:death(tie.relative)), 11, none)
+  }
 }
 
 fn Model.limit(edit self, from: Time, to: Time, least: Int?, most: Int?) {
