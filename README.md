@@ -92,7 +92,8 @@ tags, such as `{tom died}`, is taken for one, and left out with no warning.
 A few things are taken for granted about dates, and quoted wherever they're used. Nobody lives past 120,
 or marries or has a child before 12. A mother is at most 60 at a birth, and alive. Any other parent is at
 most 90, and may have died the year before. Twins are born in the same year, brothers and sisters within
-50 years, and a grandparent 24 to 180 years before. These limits go by calendar years and ignore
+50 years, and a grandparent 24 to 180 years before. A grandparent dies at least 11 years after their own
+birth, and at most 91 before the grandchild's. These limits go by calendar years and ignore
 birthdays. It's also taken for granted that a parent is a parent by birth, that brothers and sisters
 share at least one, and that a couple has one wedding. NOTES.md has the finer points.
 
@@ -158,7 +159,7 @@ Proved:
 - Every statement in a conflict is disputed, and none is disputed without being in a conflict.
 - The undisputed statements fit together: there are years that obey all their limits. So if no years
   obey all the marks' limits, at least one conflict is reported. The limits miss some things that can't be
-  true, such as a grandfather who died aged five.
+  true, as listed above and in REVIEWS.md.
 - A range rests on no disputed statement. The years for one side of a dispute rest on no disputed
   statement but that side's own.
 - The numbered list follows only stated ties from parent to child. No line of them comes back to where

@@ -39,7 +39,7 @@ test "kinship limits a birth" {
   expect allowed(life + each(`{b father of a}`, `{a child of b}`), :birth("a")) == "1872..1901"
   expect allowed(`{b born 1860} {b mother of a}`, :birth("a")) == "1872..1920"
   expect allowed(`{b born 1860} {b father of a}`, :birth("a")) == "1872..1950"
-  expect allowed(life + `{a grandson of b}`, :birth("a")) == "1884..2040"
+  expect allowed(life + `{a grandson of b}`, :birth("a")) == "1884..1991"
   expect allowed(life + `{a sister of b}`, :birth("a")) == "1810..1910"
   expect allowed(life + `{a twin of b}`, :birth("a")) == "1860..1860"
 }

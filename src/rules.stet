@@ -11,6 +11,7 @@ pub table Assumption | text: Str {
   mother_alive       | "a mother is alive at her child's birth"
   parent_alive       | "a child is born no later than the year after a parent dies"
   grandparent_age    | "a grandparent is 24 to 180 years older than their grandchild"
+  grandparent_alive  | "a grandparent lived long enough to have the grandchild's parent"
   sibling_gap        | "brothers and sisters are born at most 50 years apart"
   twin_year          | "twins are born in the same year"
   youngest_spouse    | "nobody marries less than 12 years after their birth"
@@ -58,7 +59,11 @@ fn gaps_in_tie(tie: Tie) -> List<Gap> {
       assumed(:oldest_mother, born, birth, Span { most: 60 }),
       assumed(:mother_alive, died, birth, Span { most: 0 }),
     ]
-    :grandparent => [assumed(:grandparent_age, born, birth, Span { least: 24, most: 180 })]
+    :grandparent => [
+      assumed(:grandparent_age, born, birth, Span { least: 24, most: 180 }),
+      assumed(:grandparent_alive, born, died, Span { least: 11 }),
+      assumed(:grandparent_alive, died, birth, Span { most: 91 }),
+    ]
     :sibling => [assumed(:sibling_gap, born, birth, Span { least: -50, most: 50 })]
     :twin => [assumed(:twin_year, born, birth, Span.exactly(0))]
   }
