@@ -808,6 +808,31 @@ test "a grandfather can't have died aged five" with scenarios {
   })
 }
 
+test "two ages at one death conflict, but two in one year needn't" with scenarios {
+  with_tool(() => {
+    write_lines("lee.txt", [
+      `{Ann = ann} died in 1930 {ann died 1930}.`,
+      `Her stone says that she was 70 {ann died aged 70}.`,
+      `The certificate says 71 {ann died aged 71}.`,
+      `{Bet = bet} turned 31 in 1920 {bet aged 30 in 1920} {bet aged 31 in 1920}.`,
+    ])
+    expect run_command("tree lee.txt") == CommandResult {
+      stdout: """
+        1 Ann, born perhaps 1859 to 1860 or perhaps 1858 to 1859 [conflict 1], died 1930
+
+        2 Bet, born 1889
+
+        Conflict 1: Ann (ann) is given two ages at one event.
+          lee.txt:2: "Her stone says that she was 70."
+            \{ann died aged 70}
+          lee.txt:3: "The certificate says 71."
+            \{ann died aged 71}
+
+        """,
+    }
+  })
+}
+
 fn wrote(paths: [Str]) -> Text { paths.map(path => "Wrote {path}\n").join("") }
 
 // Every file with its contents, and every folder.
