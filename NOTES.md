@@ -21,6 +21,7 @@ None.
 11. A saved copy is exactly what `clean` prints for that story alone.
 12. When `clean --to` exits with 0, every story has a copy of its own.
 13. A story with marks is never replaced, whether or not they're understood.
+14. Two ages at one event are shown as a conflict, and never make a year look certain.
 
 ## Other rules
 - Dates are calendar years, written with four digits. "The 1900s" is refused, as it may be a century.

@@ -41,6 +41,11 @@ if there's a conflict. The first command prints:
       example/2-the-wedding.txt:11: "She always said that her father was born in 1897."
         {john born 1897}
 
+Marks can also conflict within one year. If their years alone conflict, they're only listed as above.
+- Someone has one age at one birth, wedding or death, so ages for it that have no number in common are a
+  conflict: "Ann (ann) is given two ages at one event". Ages a year apart `in 1920`, or
+  `in the same year as` an event, can both be true.
+
 The statements in a conflict are *disputed*: all of them are kept, and none is believed over another.
 The ranges come from the undisputed statements, and `years` adds what each disputed one would make of
 its event. A disputed calendar date, or age at one, is shown as a side, with "perhaps" in the tree, even

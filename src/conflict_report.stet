@@ -53,6 +53,7 @@ fn block(family: Family, label: Str, trouble: Trouble, marks: [Mark]) -> List<Te
 fn headline(family: Family, trouble: Trouble) -> Text {
   match trouble {
     :years(out_by, _) => "the dates are out by at least {out_by.with_noun("year", "years")}"
+    :two_ages(person) => "{wording.person(family.people, person)} is given two ages at one event"
     :own_ancestor => "this would make someone their own ancestor"
     :more_than_one(role, child) =>
       "{wording.person(family.people, child)} is given more than one {role}"

@@ -1,5 +1,6 @@
 // Finds the statements that can't all be true. None of them is dropped, and none is preferred: they
 // are all disputed, and the years are worked out from the rest.
+import ./ages
 import ./facts { Kinship, Tag }
 import ./family { Family, StatementId }
 import ./kinship
@@ -8,6 +9,7 @@ import ./rules { Assumption }
 
 pub type Trouble =
   | years(out_by: Int, assumed: List<Assumption>)
+  | two_ages(person: Tag)
   | own_ancestor
   | more_than_one(role: Kinship, child: Tag)
   | too_many_parents(child: Tag)
@@ -78,6 +80,10 @@ pub fn find(family: Family, network: Network) -> Disputes {
   for conflict in kinship.all_conflicts(family) { disputes.add(conflict) }
   for pair in head_on(family, network) {
     disputes.add(conflict_among(pair, network) else panic("opposite limits contradict each other"))
+  }
+
+  for conflict in ages.conflicts_among(family.ids(), family) {
+    if network.judge(conflict.statements) is :possible(_) { disputes.add(conflict) }
   }
 
   while conflict_among(disputes.trusted(family), network) is some(conflict) {
@@ -200,7 +206,9 @@ pub fn on_supposing(
     return conflict
   }
 
-  conflict_among(believed, network)
+  if conflict_among(believed, network) is some(conflict) { return conflict }
+  if ages.at_events(supposed, family).is_empty() { return none }
+  ages.conflicts_among(believed, family).first()
 }
 
 // Returns a conflict in which every statement plays a part: without any one, the others could be

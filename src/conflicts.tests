@@ -70,9 +70,9 @@ test "a plain model agrees about which dates conflict" (remarks: List<Remark>) {
   disputes = find(family, Network.of(family))
   expect Model.of(family, disputes.trusted(family)).is_possible()
   for conflict in disputes.conflicts.filter(each => each.trouble is :years(_, _)) {
-    expect not Model.of(family, conflict.statements).is_possible()
+    expect not Model.of(family, conflict.statements).years_fit()
     for id in conflict.statements {
-      expect Model.of(family, conflict.statements.filter(other => other != id)).is_possible()
+      expect Model.of(family, conflict.statements.filter(other => other != id)).years_fit()
     }
   }
 }
@@ -89,4 +89,14 @@ test "a conflict isn't chased on to a spouse's other spouse" {
   marriages = each(`{a married c} {c married d}`, `{c married d} {a married c}`)
   years = ` {a two years older than d} {a born 1890} {a mother of b} {b born 1895} {d born 1892}`
   expect conflicts_in(marriages + years) == ["a born 1890; a mother of b; b born 1895"]
+}
+
+test "each age that clashes with another is quoted, and one that fits them all isn't" {
+  expect conflicts_in(`{a died aged 70} {a died aged 71} {a died aged 72} {a died aged about 70}`)
+    == [
+      "a died aged 70; a died aged 72",
+      "a died aged 70; a died aged 71",
+      "a died aged 71; a died aged 72",
+    ]
+  expect conflicts_in(`{a died aged 120} {a died aged 121}`) == ["a died aged 121"]
 }

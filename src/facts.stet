@@ -41,8 +41,11 @@ pub type Occurrence = happened(Event) | aged(person: Tag, age: Span)
 // The age of someone who is only said to be alive.
 pub const any_age = Span { least: 0 }
 
+// What a mark says of a time and an event, beyond their calendar years.
+pub type Order = unstated | at
+
 // `what` was so `offset` calendar years after `anchor`.
-pub data Dating { what: Occurrence, offset: Span, anchor: Event }
+pub data Dating { what: Occurrence, offset: Span, anchor: Event, order: Order = :unstated }
 
 pub type Fact = kin(Tie) | married(Couple) | dated(Dating)
 

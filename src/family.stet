@@ -181,7 +181,7 @@ fn Marriages.fact_in(self, remark: Remark) -> Fact? {
     :married(couple) => :married(couple)
     :dated(what, when) => {
       anchor = @event_for(when.anchor, remark)
-      :dated(Dating { what, offset: when.offset, anchor })
+      :dated(Dating { what, offset: when.offset, anchor, order: when.order })
     }
   }
 }

@@ -1,7 +1,7 @@
 // Reads what a mark says. README.md lists the forms.
 import printf
 import unicode
-import ./facts { Couple, Event, Kinship, Occurrence, Span, Tag, Tie, any_age }
+import ./facts { Couple, Event, Kinship, Occurrence, Order, Span, Tag, Tie, any_age }
 import ./numbers { Margin }
 import ./story
 import ./words { Unclear, Words }
@@ -12,7 +12,7 @@ pub type Phrase =
   | married(Couple)
   | dated(what: Occurrence, when: When)
 
-pub data When { offset: Span, anchor: Anchor }
+pub data When { offset: Span, anchor: Anchor, order: Order = :unstated }
 
 // "Mary's wedding" and "the wedding" can only be identified once every mark has been read.
 pub type Anchor = event(Event) | wedding_of(Tag) | the_wedding
@@ -117,10 +117,13 @@ fn dates(subject: Tag, event: Event, edit rest: Words, about: Margin) -> List<Ph
   var found = List<Phrase>()
   while found.is_empty() or not rest.is_done() {
     if rest.accept("aged") {
-      at_event = When { offset: Span.exactly(0), anchor: :event(event) }
+      at_event = When { offset: Span.exactly(0), anchor: :event(event), order: :at }
       found.push(:dated(aged(subject, edit rest, about), at_event))
     } else {
-      found.push(:dated(:happened(event), when(edit rest, about)))
+      // Someone who "died at joe's birth" may have died a little before it, or a little after.
+      var time = when(edit rest, about)
+      if time.order == :at { time.order = :unstated }
+      found.push(:dated(:happened(event), time))
     }
   }
 
@@ -166,7 +169,7 @@ fn starts_with_calendar_time(take rest: Words, about: Margin) -> Bool {
 
 fn one_time(edit rest: Words, about: Margin) -> When {
   if rest.accept("at") {
-    return When { offset: Span.exactly(0), anchor: anchor(edit rest) }
+    return When { offset: Span.exactly(0), anchor: anchor(edit rest), order: :at }
   }
 
   if rest.accept("by") { return in_years(Span { most: numbers.year(edit rest) }) }

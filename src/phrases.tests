@@ -66,13 +66,13 @@ test "an event can be dated by another" {
 }
 
 test "aged about thirty at the wedding" {
-  at_the_wedding = When { offset: Span.exactly(0), anchor: :the_wedding }
+  at_the_wedding = When { offset: Span.exactly(0), anchor: :the_wedding, order: :at }
   expect said("mary aged about thirty at the wedding")
     == [Phrase.dated(:aged("mary", Span { least: 27, most: 33 }), at_the_wedding)]
 }
 
 test "an age that's over a number includes it, and one that's under it doesn't" {
-  at_death = When { offset: Span.exactly(0), anchor: :event(:death("mary")) }
+  at_death = When { offset: Span.exactly(0), anchor: :event(:death("mary")), order: :at }
   expect said("mary died aged over 70")
     == [Phrase.dated(:aged("mary", Span { least: 70 }), at_death)]
   expect said("mary died aged under five")

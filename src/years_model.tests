@@ -7,7 +7,12 @@ import ./family { Family, StatementId }
 type Time = of(Event) | then(StatementId)
 
 // For each pair of times, the most years by which the second can follow the first.
-pub type Model { numbers: Map<Time, Size> = Map(), most: List<List<Int?>> = [] }
+// `ages` has those that a person could still have been at an event.
+pub type Model {
+  numbers: Map<Time, Size> = Map(),
+  most: List<List<Int?>> = [],
+  ages: Map<(Text, Event), List<Int>> = Map(),
+}
 
 pub fn Model.of(family: Family, believed: [StatementId]) -> Model {
   var model = Model {}
@@ -21,7 +26,11 @@ pub fn Model.of(family: Family, believed: [StatementId]) -> Model {
   model
 }
 
-pub fn Model.is_possible(self) -> Bool { @numbers.all((_, at) => @most[at][at] == 0) }
+pub fn Model.is_possible(self) -> Bool {
+  @years_fit() and @ages.all((_, left) => not left.is_empty())
+}
+
+pub fn Model.years_fit(self) -> Bool { @numbers.all((_, at) => @most[at][at] == 0) }
 
 pub fn Model.years(self, event: Event) -> Span {
   at = @numbers.get(:of(event)) else return Span {}
@@ -35,12 +44,16 @@ fn Model.believe(edit self, id: StatementId, fact: Fact) {
       @limit(:of(:birth(spouse)), :of(:wedding(couple)), 12, none)
       @limit(:of(:wedding(couple)), :of(:death(spouse)), 0, none)
     }
-    :dated(Dating { what: :happened(event), offset, anchor }) =>
+    :dated(Dating { what: :happened(event), offset, anchor, .. }) =>
       @limit(:of(anchor), :of(event), offset.least, offset.most)
-    :dated(Dating { what: :aged(person, age), offset, anchor }) => {
+    :dated(Dating { what: :aged(person, age), offset, anchor, order }) => {
       @limit(:of(anchor), :then(id), offset.least, offset.most)
       @limit(:of(:birth(person)), :then(id), age.least, age.most.map(most => most + 1))
       @limit(:then(id), :of(:death(person)), 0, none)
+      if order == :at {
+        @ages.get_or_insert((person, anchor), List.filled_by(121, years => years))
+          .retain(years => (age.least else years) <= years <= (age.most else years))
+      }
     }
   }
 }
@@ -88,7 +101,7 @@ fn Model.tighten(edit self, from: Size, to: Size, years: Int) {
 fn Model.close(edit self) {
   count = @most.size
   for through in 0..count {
-    if not @is_possible() { return }
+    if not @years_fit() { return }
     for from in 0..count {
       first = @most[from][through] else continue
       for to in 0..count {

@@ -1,0 +1,32 @@
+// Finds two ages for one person at one event. Ages that are a year apart can share a year of birth,
+// so the years alone don't show that they clash.
+import ./conflicts { Conflict }
+import ./facts { Dating, Event, Span, Tag }
+import ./family { Family, StatementId }
+
+pub data StatedAge { id: StatementId, person: Tag, event: Event, age: Span }
+
+pub fn at_events(statements: [StatementId], family: Family) -> List<StatedAge> {
+  statements.filter_map(id => {
+    :dated(Dating { what: :aged(person, age), order: :at, anchor, .. }) =
+      family.statements[id].fact else return none
+    StatedAge { id, person, event: anchor, age }
+  })
+}
+
+// Every pair that has no number in common, even if its years conflict too.
+pub fn conflicts_among(believed: [StatementId], family: Family) -> List<Conflict> {
+  claim every conflict in result { conflict.trouble is :two_ages(_) }
+
+  var found = List<Conflict>()
+  for _, told in at_events(believed, family).group_by(stated => (stated.person, stated.event)) {
+    for at, one in told {
+      for other in told[at + 1..] {
+        if one.age.overlaps(other.age) { continue }
+        found.push(Conflict { trouble: :two_ages(one.person), statements: [one.id, other.id] })
+      }
+    }
+  }
+
+  found
+}
