@@ -833,6 +833,74 @@ test "two ages at one death conflict, but two in one year needn't" with scenario
   })
 }
 
+test "opposite accounts of who was older make no year certain" with scenarios {
+  with_tool(() => {
+    write_lines("lee.txt", [
+      `{Ann = ann} was born in 1890 {ann born 1890}.`,
+      `She was older than {Bet = bet} {ann older than bet}.`,
+      `May says that Bet was the elder {bet older than ann}.`,
+    ])
+    expect run_command("tree lee.txt").stdout == """
+      1 Ann, born 1890
+
+      2 Bet, born perhaps 1890 or later or perhaps 1890 or earlier [conflict 1]
+
+      Conflict 1: these can't all have happened in this order.
+        lee.txt:2: "She was older than Bet."
+          \{ann older than bet}
+        lee.txt:3: "May says that Bet was the elder."
+          \{bet older than ann}
+
+      """
+  })
+}
+
+test "each mark in an impossible order is a suspect, and a twin may be the elder" with scenarios {
+  with_tool(() => {
+    write_lines("lee.txt", [
+      `{Ann = ann} was born in 1890 {ann born 1890}.`,
+      `She was older than {Bet = bet} {ann older than bet}.`,
+      `{Cat = cat} was a year younger than Bet {cat a year younger than bet}.`,
+      `May says that Cat came before Ann {cat born before ann's birth}.`,
+      `Ann was the elder twin of {Dot = dot} {ann twin of dot} {ann older than dot}.`,
+    ])
+    expect run_command("suspects lee.txt") == CommandResult {
+      exit_code: 1,
+      stdout: """
+        Dispute 1 [conflict 1] would be settled by doubting any one mark below.
+          lee.txt:2: "She was older than Bet."
+            \{ann older than bet}
+          lee.txt:3: "Cat was a year younger than Bet."
+            \{cat a year younger than bet}
+          lee.txt:4: "May says that Cat came before Ann."
+            \{cat born before ann's birth}
+
+        """,
+    }
+  })
+}
+
+test "a groom can't have died before the wedding" with scenarios {
+  with_tool(() => {
+    write_lines("lee.txt", [
+      `{Ann = ann} married {Tom = tom} in 1920 {ann married tom in 1920}.`,
+      `May says that he died before the wedding {tom died before the wedding}.`,
+    ])
+    expect run_command("conflicts lee.txt") == CommandResult {
+      exit_code: 1,
+      stdout: """
+        Conflict 1: these can't all have happened in this order.
+          lee.txt:1: "Ann married Tom in 1920."
+            \{ann married tom in 1920}
+          lee.txt:2: "May says that he died before the wedding."
+            \{tom died before the wedding}
+          Assuming that nobody marries after their death.
+
+        """,
+    }
+  })
+}
+
 fn wrote(paths: [Str]) -> Text { paths.map(path => "Wrote {path}\n").join("") }
 
 // Every file with its contents, and every folder.
