@@ -1,6 +1,7 @@
 // Draws marks that can contradict each other within one calendar year, and reads the reports.
 // What's expected comes from the marks' words, and not from the facts that the program makes of
 // them.
+import random
 import ./conflict_report
 import ./conflicts
 import ./helpers { family_with_marks }
@@ -8,13 +9,13 @@ import ./history { History }
 import ./network { Network }
 import ./suspects_report
 
-// The first line of each conflict and doubt.
-fn headlines(marks: [Text]) -> List<Text> {
+fn report_on(marks: [Text]) -> List<Text> {
   history = History.of(family_with_marks(marks))
-  conflict_report.report(history.family, history.disputes)
-    .lines()
-    .filter(line => line.starts_with("Conflict") or line.starts_with("Doubt"))
-    .map(line => copy line)
+  conflict_report.report(history.family, history.disputes).lines().map(line => copy line)
+}
+
+fn headlines(marks: [Text]) -> List<Text> {
+  report_on(marks).filter(line => line.starts_with("Conflict") or line.starts_with("Doubt"))
 }
 
 fn suspects_among(marks: [Text]) -> Set<Text> {
@@ -79,4 +80,84 @@ test "one person's ages at one event conflict just when they have no number in c
   } else {
     expect headlines(marks) == []
   }
+}
+
+// Events in the lives of P and Q. `said` begins a mark that dates one, and `named` ends a mark.
+table Point   | said: Str     | named: Str {
+  birth       | "P born"      | "P's birth"
+  death       | "P died"      | "P's death"
+  wedding     | "P married Q" | "P's wedding"
+  other_birth | "Q born"      | "the birth of Q"
+  other_death | "Q died"      | "the death of Q"
+}
+
+// Two events that may be in one year, and whether the mark keeps `first` from coming after `last`.
+table Stretch  | first: Point | last: Point  | mark: Str                               | is_ordered: Bool {
+  birth        | :birth       | :birth       | ""                                      | true
+  death        | :death       | :death       | ""                                      | true
+  wedding      | :wedding     | :wedding     | "P married Q"                           | true
+  life         | :birth       | :death       | ""                                      | true
+  marriage     | :wedding     | :other_death | "P married Q"                           | true
+  mother       | :other_birth | :death       | "P mother of Q"                         | true
+  still_alive  | :other_birth | :death       | "P alive at Q's birth"                  | true
+  already_born | :birth       | :other_death | "P aged 0 at Q's death"                 | true
+  father       | :other_birth | :death       | "P father of Q"                         | false
+  twins        | :birth       | :other_birth | "P twin of Q"                           | false
+  same_year    | :other_birth | :death       | "P alive in the same year as Q's birth" | false
+  childbirth   | :other_birth | :death       | "P died at Q's birth"                   | false
+}
+
+table assumed_in(stretch: Stretch) -> Str? {
+  :life     => "nobody dies before they are born"
+  :marriage => "nobody marries after their death"
+  :mother   => "a mother is alive at her child's birth"
+  else      => none
+}
+
+// Each stretch is about two people of its own.
+fn tagged(text: Str, at: Int) -> Text { text.replace("P", "p{at}").replace("Q", "q{at}") }
+
+// Some way to say that an event in the stretch at `from` came before one in the stretch at `to`.
+fn came_first(earlier: Point, from: Int, later: Point, to: Int, edit rng: random.Rng) -> Text {
+  gap = ["", "a year ", "about two years ", "under five years "][rng.below(4)]
+  var forward: List<Text> = [earlier.said], backward: List<Text> = [later.said]
+  if earlier == :birth { forward.push("P aged 0") }
+  if later == :death { backward.push("P alive") }
+  var ways = forward.map(start => "{tagged(start, from)} {gap}before {tagged(later.named, to)}")
+    + backward.map(start => "{tagged(start, to)} {gap}after {tagged(earlier.named, from)}")
+  if earlier == :birth and later == :birth {
+    ways.extend(["p{from} {gap}older than p{to}", "p{to} {gap}younger than p{from}"])
+  }
+
+  ways[rng.below(ways.size)]
+}
+
+type Ring = List<Stretch> where 1 <= it.size <= 12
+
+test "marks that lead round in a ring conflict just when each step says which came first" (
+  drawn: Ring,
+  seed: u64,
+) {
+  ring =
+    each(copy drawn[..], drawn.map(stretch => if stretch.is_ordered { stretch } else { :birth }))
+  var rng = random.new(seed), marks = List<Text>(), links = List<Text>()
+  for at, stretch in ring {
+    next = (at + 1) % ring.size
+    links.push(came_first(stretch.last, at, ring[next].first, next, edit rng))
+    marks.extend(["Jo = p{at}", "Jo = q{at}", tagged(stretch.mark, at), links[at]])
+  }
+
+  rng.shuffle(edit marks)
+  doubting = marks.map(mark => if mark == links[0] { "doubted: {mark}" } else { mark })
+  if not ring.all(stretch => stretch.is_ordered) {
+    expect headlines(marks) == []
+    expect headlines(doubting) == ["Doubt 1: nothing undisputed goes against this."]
+    return
+  }
+
+  expect headlines(marks) == ["Conflict 1: these can't all have happened in this order."]
+  expect headlines(doubting) == ["Doubt 1: these can't all have happened in this order."]
+  expect suspects_among(marks).has_all(Set.of(links))
+  expect Set.of(report_on(marks).filter(line => line.contains("Assuming")))
+    == Set.of(ring.filter_map(stretch => "  Assuming that {try assumed_in(stretch)}."))
 }
