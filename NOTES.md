@@ -1,7 +1,12 @@
 # Notes
 
 ## Open questions
-None.
+- **Should ages at two events say which came first?** `{ann married tom aged 31}` and `{ann died aged 30}`
+  can't both be true, but aren't a conflict, and put both events in one year. You named "older", "younger",
+  "before" and "after" as what gives an order, so ages don't.
+- **Should `{ann died at joe's birth}` mean the very same moment?** It only means the same year, so it
+  doesn't conflict with "before" or "after" that birth. Otherwise a mother who died at the birth of an elder
+  twin would be a conflict.
 
 ## Rules that must always hold
 1. Two people are never merged just because they share a name.
@@ -21,7 +26,8 @@ None.
 11. A saved copy is exactly what `clean` prints for that story alone.
 12. When `clean --to` exits with 0, every story has a copy of its own.
 13. A story with marks is never replaced, whether or not they're understood.
-14. Two ages at one event are shown as a conflict, and never make a year look certain.
+14. Two ages at one event, or an impossible order, are shown as a conflict, and never make a year look
+    certain.
 
 ## Other rules
 - Dates are calendar years, written with four digits. "The 1900s" is refused, as it may be a century.
@@ -31,6 +37,8 @@ None.
 - "Two years after" and "two years older" allow one calendar year more or less. "Over two years" is two
   calendar years or more, and "under two years" is two or fewer.
 - "Before 1900" rules out 1900. "Before" an event, and "older than", allow the same year.
+- Someone who was alive, or some age, at an event was neither born after it nor dead before it, even within
+  that year. If it was before the event, they were born before it, and if after, they died after it.
 - Apart from dates, these are conflicts: an ancestry loop; two mothers, two fathers or three parents; a
   mother who is also a father; siblings of whom one descends from the other, by however many ties, or
   who have four parents between them; and twins with two mothers, two fathers or three parents between

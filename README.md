@@ -45,6 +45,9 @@ Marks can also conflict within one year. If their years alone conflict, they're 
 - Someone has one age at one birth, wedding or death, so ages for it that have no number in common are a
   conflict: "Ann (ann) is given two ages at one event". Ages a year apart `in 1920`, or
   `in the same year as` an event, can both be true.
+- "Older", "younger", and "before" or "after" an event say which came first, with or without a number of
+  years. Marks that would put an event before itself, however many it takes, are a conflict: "these can't
+  all have happened in this order".
 
 The statements in a conflict are *disputed*: all of them are kept, and none is believed over another.
 The ranges come from the undisputed statements, and `years` adds what each disputed one would make of
@@ -60,6 +63,7 @@ Some things that can't be true aren't reported:
   is too young to be his mother on any of those years, until you've mended one of the two.
 - Nothing is said if someone has five grandparents, or if a clash of kinship has to be pieced together.
   For instance, Ann and Bet may each be marked as Cat's twin, and be given different mothers.
+- Ages at different events only go by calendar years. So nothing is said if Ann married at 31 and died at 30.
 
 ## Marks
 Introduce each person once, in any of the stories, as `{Mary Walsh = mary}`. The name stays in the
@@ -98,9 +102,10 @@ A few things are taken for granted about dates, and quoted wherever they're used
 or marries or has a child before 12. A mother is at most 60 at a birth, and alive. Any other parent is at
 most 90, and may have died the year before. Twins are born in the same year, brothers and sisters within
 50 years, and a grandparent 24 to 180 years before. A grandparent dies at least 11 years after their own
-birth, and at most 91 before the grandchild's. These limits go by calendar years and ignore
-birthdays. It's also taken for granted that a parent is a parent by birth, that brothers and sisters
-share at least one, and that a couple has one wedding. NOTES.md has the finer points.
+birth, and at most 91 before the grandchild's. These limits go by calendar years and ignore birthdays.
+But even within one year, nobody's birth or wedding comes after their death, or a birth after the mother's
+death. It's also taken for granted that a parent is a parent by birth, that brothers and sisters share at
+least one, and that a couple has one wedding. NOTES.md has the finer points.
 
 ## Doubting a mark
 To set a mark aside without losing it, begin it with `doubted:`, as in `{doubted: ann aged 39 in 1901}`.

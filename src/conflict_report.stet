@@ -43,7 +43,7 @@ fn doubt_block(family: Family, label: Str, doubt: Doubt) -> List<Text> {
 fn block(family: Family, label: Str, trouble: Trouble, marks: [Mark]) -> List<Text> {
   var lines: List<Text> = ["{label}: {headline(family, trouble)}."]
   lines.extend(indented(wording.quotations(marks)))
-  if trouble is :years(_, assumed) {
+  if trouble is :years(_, assumed) | :order(assumed) {
     lines.extend(indented(assumed.map(each => wording.assumption(each))))
   }
 
@@ -53,6 +53,7 @@ fn block(family: Family, label: Str, trouble: Trouble, marks: [Mark]) -> List<Te
 fn headline(family: Family, trouble: Trouble) -> Text {
   match trouble {
     :years(out_by, _) => "the dates are out by at least {out_by.with_noun("year", "years")}"
+    :order(_) => "these can't all have happened in this order"
     :two_ages(person) => "{wording.person(family.people, person)} is given two ages at one event"
     :own_ancestor => "this would make someone their own ancestor"
     :more_than_one(role, child) =>

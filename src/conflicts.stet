@@ -4,11 +4,12 @@ import ./ages
 import ./facts { Kinship, Tag }
 import ./family { Family, StatementId }
 import ./kinship
-import ./network { Limit, Network }
-import ./rules { Assumption }
+import ./network { Limit, Network, Networks }
+import ./rules { Assumption, Scale }
 
 pub type Trouble =
   | years(out_by: Int, assumed: List<Assumption>)
+  | order(assumed: List<Assumption>)
   | two_ages(person: Tag)
   | own_ancestor
   | more_than_one(role: Kinship, child: Tag)
@@ -20,8 +21,9 @@ pub type Trouble =
 
 pub data Conflict { trouble: Trouble, statements: List<StatementId> }
 
-pub spec fn Conflict.is_real(self, network: Network) -> Bool {
-  if @trouble is :years(_, _) { not network.is_possible(@statements) }
+pub spec fn Conflict.is_real(self, networks: Networks) -> Bool {
+  (if @trouble is :years(_, _) { not networks.years.is_possible(@statements) })
+    and (if @trouble is :order(_) { not networks.order.is_possible(@statements) })
 }
 
 // `disputed` is in the order in which the statements came into dispute.
@@ -66,34 +68,40 @@ pub fn Disputes.positions_with(self, statements: [StatementId]) -> List<Size> {
   positions
 }
 
-// Afterward the years of the trusted statements can all be true, even together with any one that's
+// Afterward the dates in the trusted statements can all be true, even together with any one that's
 // disputed, unless that one is impossible by itself. And whichever statement in a conflict over
 // dates is the wrong one, the rest of it fits what's trusted about the same people.
-pub fn find(family: Family, network: Network) -> Disputes {
-  // Some years fit all that's left undisputed.
-  claim network.is_possible(result.trusted(family))
+pub fn find(family: Family, networks: Networks) -> Disputes {
+  // Some years, and some order of events, fit all that's left undisputed.
+  claim networks.is_possible(result.trusted(family))
 
-  // There are no false alarms: no years fit all the statements in a conflict over dates.
-  claim every conflict in result.conflicts { conflict.is_real(network) }
+  // There are no false alarms: no years fit a conflict over years, and no order one over order.
+  claim every conflict in result.conflicts { conflict.is_real(networks) }
 
   var disputes = Disputes { conflicts: [], disputed: Set() }
   for conflict in kinship.all_conflicts(family) { disputes.add(conflict) }
-  for pair in head_on(family, network) {
-    disputes.add(conflict_among(pair, network) else panic("opposite limits contradict each other"))
+  for pair in head_on(family, networks.years) {
+    disputes.add(conflict_among(pair, networks) else panic("opposite limits contradict each other"))
   }
 
   for conflict in ages.conflicts_among(family.ids(), family) {
-    if network.judge(conflict.statements) is :possible(_) { disputes.add(conflict) }
+    if networks.years.judge(conflict.statements) is :possible(_) { disputes.add(conflict) }
   }
 
-  while conflict_among(disputes.trusted(family), network) is some(conflict) {
+  for pair in head_on(family, networks.order) {
+    conflict = conflict_among(pair, networks) else panic("opposite limits contradict each other")
+    if conflict.trouble is :order(_) { disputes.add(conflict) }
+  }
+
+  while conflict_among(disputes.trusted(family), networks) is some(conflict) {
     disputes.add(conflict)
   }
 
-  // What follows only disputes more, so years that fit these will still fit.
+  // What follows only disputes more, so what fits these will still fit.
   consistent = disputes.trusted(family)
   if disputes.conflicts.is_empty() { return disputes }
-  leeway = network.leeway(consistent)
+  years_leeway = networks.years.leeway(consistent)
+  order_leeway = networks.order.leeway(consistent)
   by_person = statements_by_person(family)
 
   var checked = 0, heard = Set<StatementId>()
@@ -105,16 +113,21 @@ pub fn find(family: Family, network: Network) -> Disputes {
 
     // If three accounts differ, the third mustn't win just because the first two are in dispute.
     for id in conflict.statements {
-      if not heard.add(id) or leeway.surely_allows(network.limits_of(id)) { continue }
-      disputes.add_rivals([id], family.ids(), network)
+      if not heard.add(id) { continue }
+      surely_fits = years_leeway.surely_allows(networks.years.limits_of(id))
+        and order_leeway.surely_allows(networks.order.limits_of(id))
+      if not surely_fits { disputes.add_rivals([id], family.ids(), networks) }
     }
 
     // Nor must an account win just because another that says much the same was quoted first. Going
     // beyond these people would let one wrong year put whole generations in dispute.
-    if conflict.trouble is not :years(_, _) or conflict.statements.size <= 2 { continue }
+    if conflict.trouble is not :years(_, _) | :order(_) or conflict.statements.size <= 2 {
+      continue
+    }
+
     nearby = about_the_same_people(conflict.statements, family, by_person)
     for id in conflict.statements {
-      disputes.add_rivals(conflict.statements.filter(other => other != id), nearby, network)
+      disputes.add_rivals(conflict.statements.filter(other => other != id), nearby, networks)
     }
   }
 
@@ -123,13 +136,13 @@ pub fn find(family: Family, network: Network) -> Disputes {
 
 // Adds conflicts until those of `others` that are undisputed could be true along with `side`,
 // unless `side` is impossible by itself.
-fn Disputes.add_rivals(edit self, side: [StatementId], others: [StatementId], network: Network) {
+fn Disputes.add_rivals(edit self, side: [StatementId], others: [StatementId], networks: Networks) {
   claim every id in old @disputed { @disputed.has(id) }
-  claim every known in @conflicts { (old @conflicts).has(known) or known.is_real(network) }
+  claim every known in @conflicts { (old @conflicts).has(known) or known.is_real(networks) }
 
   loop {
     believed = others.filter(id => not @disputed.has(id)) + side
-    conflict = conflict_among(believed, network) else return
+    conflict = conflict_among(believed, networks) else return
     is_impossible_alone = conflict.statements.all(id => side.has(id))
     @add(conflict)
     if is_impossible_alone { return }
@@ -195,10 +208,10 @@ pub fn on_supposing(
   supposed: [StatementId],
   trusted: [StatementId],
   family: Family,
-  network: Network,
+  networks: Networks,
 ) -> Conflict? {
-  claim if result is none { network.is_possible(trusted + supposed) }
-  claim if result is some(conflict) { conflict.is_real(network) }
+  claim if result is none { networks.is_possible(trusted + supposed) }
+  claim if result is some(conflict) { conflict.is_real(networks) }
 
   believed = trusted + supposed
   has_kinship = supposed.any(id => family.statements[id].fact is :kin(_))
@@ -206,37 +219,55 @@ pub fn on_supposing(
     return conflict
   }
 
-  if conflict_among(believed, network) is some(conflict) { return conflict }
+  if conflict_among(believed, networks) is some(conflict) { return conflict }
   if ages.at_events(supposed, family).is_empty() { return none }
   ages.conflicts_among(believed, family).first()
 }
 
+// Statements that conflict by their years are never said to be out of order.
+fn conflict_among(believed: [StatementId], networks: Networks) -> Conflict? {
+  claim if result is none { networks.is_possible(believed) }
+  claim if result is some(conflict) { conflict.is_real(networks) }
+
+  conflict_on(networks.years, believed) else conflict_on(networks.order, believed)
+}
+
 // Returns a conflict in which every statement plays a part: without any one, the others could be
 // true.
-fn conflict_among(believed: [StatementId], network: Network) -> Conflict? {
+fn conflict_on(network: Network, believed: [StatementId]) -> Conflict? {
   claim if result is none { network.is_possible(believed) }
-  claim if result is some(conflict) { not network.is_possible(conflict.statements) }
+  claim if result is some(conflict) {
+    conflict.is_on(network.scale) and not network.is_possible(conflict.statements)
+  }
 
   :impossible(blamed) = network.judge(believed) else return none
-  var conflict = conflict_in(blamed)
+  var conflict = conflict_in(blamed, network.scale)
   for suspect in copy conflict.statements {
     if not conflict.statements.has(suspect) { continue }
     others = conflict.statements.filter(id => id != suspect)
     if network.surely_allows(others) { continue }
-    if network.judge(others) is :impossible(fewer) { conflict = conflict_in(fewer) }
+    if network.judge(others) is :impossible(fewer) { conflict = conflict_in(fewer, network.scale) }
   }
 
   conflict
 }
 
-fn conflict_in(blamed: [Limit]) -> Conflict {
+spec fn Conflict.is_on(self, scale: Scale) -> Bool {
+  if scale == :years { @trouble is :years(_, _) } else { @trouble is :order(_) }
+}
+
+fn conflict_in(blamed: [Limit], scale: Scale) -> Conflict {
+  claim result.is_on(scale)
   claim every limit in blamed {
     if limit.reason.statement is some(id) { result.statements.has(id) }
   }
 
   assumed = Assumption.all.filter(known => blamed.any(limit => limit.reason.assumption == known))
   Conflict {
-    trouble: :years(-blamed.sum(limit => limit.most), assumed),
+    trouble: match scale {
+      :years => :years(-blamed.sum(limit => limit.most), assumed)
+      :order => :order(assumed)
+    },
     statements: Set.of(blamed.filter_map(limit => limit.reason.statement)).keys().sorted(),
   }
 }

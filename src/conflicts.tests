@@ -4,7 +4,7 @@ import ./years_model { Model }
 // Each conflict, as its marks with "; " between them.
 fn conflicts_in(marks: Str) -> List<Text> {
   family = family_in([`{A = a} {B = b} {C = c} {D = d}`, marks])
-  find(family, Network.of(family)).conflicts.map(conflict => {
+  find(family, Networks.of(family)).conflicts.map(conflict => {
     conflict.statements.map(id => family.statements[id].marks[0].text).join("; ")
   })
 }
@@ -40,7 +40,7 @@ test "a loop is reported once, and the dates show which tie is wrong" {
 
 test "a conflict says how far out it is, and what it assumes" {
   family = family_in([`{A = a} {B = b} {a died 1900} {a married b in 1904}`])
-  expect find(family, Network.of(family)).conflicts.map(conflict => conflict.trouble)
+  expect find(family, Networks.of(family)).conflicts.map(conflict => conflict.trouble)
     == [Trouble.years(4, [:spouse_alive])]
 }
 
@@ -48,10 +48,15 @@ test "conflicts are real and minimal, and no disputed statement is overruled" (
   remarks: List<Remark>,
 ) {
   family = family_in([story_of(remarks)])
-  network = Network.of(family)
-  disputes = find(family, network)
+  networks = Networks.of(family)
+  disputes = find(family, networks)
   for conflict in disputes.conflicts {
-    if conflict.trouble is not :years(_, _) { continue }  // kinship.tests covers the others.
+    network = match conflict.trouble {
+      :years(_, _) => networks.years
+      :order(_) => networks.order
+      else => continue  // kinship.tests and within_a_year.tests cover the others.
+    }
+
     expect network.judge(conflict.statements) is :impossible(_)
     for id in conflict.statements {
       expect network.judge(conflict.statements.filter(other => other != id)) is :possible(_)
@@ -59,20 +64,31 @@ test "conflicts are real and minimal, and no disputed statement is overruled" (
   }
 
   trusted = disputes.trusted(family)
-  expect network.judge(trusted) is :possible(_)
+  years = networks.years
+  expect years.judge(trusted) is :possible(_)
   for id in disputes.disputed {
-    expect network.judge(trusted + [id]) is :possible(_) or network.judge([id]) is :impossible(_)
+    expect years.judge(trusted + [id]) is :possible(_) or years.judge([id]) is :impossible(_)
+    expect Model.of(family, trusted + [id]).is_possible()
+      or not Model.of(family, [id]).is_possible()
   }
 }
 
 test "a plain model agrees about which dates conflict" (remarks: List<Remark>) {
   family = family_in([story_of(remarks)])
-  disputes = find(family, Network.of(family))
+  disputes = find(family, Networks.of(family))
   expect Model.of(family, disputes.trusted(family)).is_possible()
   for conflict in disputes.conflicts.filter(each => each.trouble is :years(_, _)) {
     expect not Model.of(family, conflict.statements).years_fit()
     for id in conflict.statements {
       expect Model.of(family, conflict.statements.filter(other => other != id)).years_fit()
+    }
+  }
+
+  for conflict in disputes.conflicts.filter(each => each.trouble is :order(_)) {
+    model = Model.of(family, conflict.statements)
+    expect model.years_fit() and not model.order_fits()
+    for id in conflict.statements {
+      expect Model.of(family, conflict.statements.filter(other => other != id)).order_fits()
     }
   }
 }
@@ -99,4 +115,11 @@ test "each age that clashes with another is quoted, and one that fits them all i
       "a died aged 71; a died aged 72",
     ]
   expect conflicts_in(`{a died aged 120} {a died aged 121}`) == ["a died aged 121"]
+}
+
+test "a second account of a disputed order is quoted too" {
+  ring = "a older than b; b older than c"
+  expect conflicts_in(`{a older than b} {b older than c} {c older than a} {a younger than c}`)
+      .sorted()
+    == ["{ring}; a younger than c", "{ring}; c older than a"]
 }

@@ -1,7 +1,7 @@
 // Weighs each doubted mark against the undisputed statements. That puts nothing in dispute.
 import ./conflicts { Disputes, Trouble }
 import ./family { Family, Statement, StatementId }
-import ./network { Network }
+import ./network { Networks }
 import ./story { Mark }
 
 // The conflict that believing a doubted mark would bring. Its statements are in the order read.
@@ -20,9 +20,9 @@ pub fn weigh(family: Family, disputes: Disputes) -> List<Doubt> {
   trusted = disputes.trusted(family)
   var supposing = copy family
   added = state_doubted_facts(edit supposing, trusted)
-  network = Network.of(supposing)
+  networks = Networks.of(supposing)
   family.doubted.map((mark, _) => {
-    objection = conflicts.on_supposing(added[mark], trusted, supposing, network).map(conflict => {
+    objection = conflicts.on_supposing(added[mark], trusted, supposing, networks).map(conflict => {
       statements = conflict.statements
         .map(id => supposing.statements[id])
         .sorted_by(each => (each.marks[0].place.file[..], each.marks[0].position))

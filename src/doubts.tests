@@ -3,7 +3,7 @@ import ./helpers { Telling, could_all_be_true, family_in, family_with_marks, mar
 // For each doubt, the marks in its objection with "; " between them.
 fn objections_in(marks: Str) -> List<Text> {
   family = family_in([`{A = a} {B = b} {C = c}`, marks])
-  weigh(family, conflicts.find(family, Network.of(family))).map(doubt => {
+  weigh(family, conflicts.find(family, Networks.of(family))).map(doubt => {
     objection = doubt.objection else return ""
     Set.of(objection.statements.flat_map(each => each.marks)).map(mark => mark.text).join("; ")
   })
@@ -36,7 +36,7 @@ test "a doubt has an objection just when it can't be true with what's undisputed
 ) {
   marks = marks_with_doubts(tellings)
   family = family_with_marks(marks)
-  disputes = conflicts.find(family, Network.of(family))
+  disputes = conflicts.find(family, Networks.of(family))
   undisputed = disputes.trusted(family).map(id => family.statements[id])
   weighed = weigh(family, disputes)
   expect weighed.map(doubt => doubt.mark.text) == marks.filter(mark => mark.starts_with("doubted"))
@@ -54,9 +54,10 @@ test "a doubt has an objection just when it can't be true with what's undisputed
     expect objection.statements.any(each => said.has(each))
     facts = objection.statements.map(each => each.fact)
     expect not could_all_be_true(facts, family)
-    if objection.trouble is not :years(_, _) { continue }
+    if objection.trouble is not :years(_, _) | :order(_) | :two_ages(_) { continue }
+    by_years_alone = objection.trouble is :years(_, _)
     for fact in facts {
-      expect could_all_be_true(facts.filter(other => other != fact), family)
+      expect could_all_be_true(facts.filter(other => other != fact), family, by_years_alone)
     }
   }
 }

@@ -42,7 +42,7 @@ pub type Occurrence = happened(Event) | aged(person: Tag, age: Span)
 pub const any_age = Span { least: 0 }
 
 // What a mark says of a time and an event, beyond their calendar years.
-pub type Order = unstated | at
+pub type Order = unstated | before | at | after
 
 // `what` was so `offset` calendar years after `anchor`.
 pub data Dating { what: Occurrence, offset: Span, anchor: Event, order: Order = :unstated }

@@ -30,6 +30,8 @@ pub type Remark =
   | aged(Who, Age, Decade)
   | alive(Who, Decade)
   | older(Who, Who)
+  | died_before_birth(Who, Who)
+  | died_after_death(Who, Who)
   | child(Who, Who)
   | mother(Who, Who)
   | father(Who, Who)
@@ -51,6 +53,8 @@ fn Remark.mark(self) -> Text {
     :aged(who, age, decade) => "{who} aged {age} between {decade}0 and {decade}9"
     :alive(who, decade) => "{who} alive in {decade}1"
     :older(who, other) => "{who} older than {other}"
+    :died_before_birth(who, other) => "{who} died before {other}'s birth"
+    :died_after_death(who, other) => "{who} died one year after {other}'s death"
     :child(who, parent) => "{who} child of {parent}"
     :mother(who, child) => "{who} mother of {child}"
     :father(who, child) => "{who} father of {child}"
@@ -81,14 +85,16 @@ pub fn family_with_marks(marks: [Text]) -> Family {
 
 // Whether these facts have no conflict. The dates go by the plain model, and the kinship by the
 // search of a whole family, which kinship.tests compares with a model of its own.
-pub fn could_all_be_true(facts: [Fact], family: Family) -> Bool {
+pub fn could_all_be_true(facts: [Fact], family: Family, by_years_alone: Bool = false) -> Bool {
   alone = Family {
     people: family.people,
     statements: Set.of(facts).map(fact => Statement { fact, marks: [] }),
     doubted: Map(),
   }
 
-  kinship.all_conflicts(alone).is_empty() and Model.of(alone, alone.ids()).is_possible()
+  model = Model.of(alone, alone.ids())
+  dates_fit = if by_years_alone { model.years_fit() } else { model.is_possible() }
+  kinship.all_conflicts(alone).is_empty() and dates_fit
 }
 
 pub data Telling { remark: Remark, is_doubted: Bool }

@@ -4,7 +4,7 @@ import ./conflicts { Disputes }
 import ./doubts { Doubt }
 import ./facts { Couple, Event, Span, Tag, any_age }
 import ./family { Family, StatementId }
-import ./network { Network, Reason }
+import ./network { Networks, Reason }
 import ./timeline { Baseline, Bound, Timeline }
 
 // An event's years, with the reasons for each end.
@@ -32,7 +32,7 @@ pub type History {
   pub readonly family: Family,
   pub readonly disputes: Disputes,
   pub readonly doubts: List<Doubt>,
-  network: Network,
+  networks: Networks,
   believed: List<StatementId>,
   baseline: Baseline<Reason>,
   trusted: Timeline<Reason>,
@@ -41,8 +41,8 @@ pub type History {
   marked_events: Set<Event> = Set(),
 }
   claim every id in @believed { not @disputes.disputed.has(id) }
-  claim @network.supports(@baseline.limits, @believed)
-  claim @network.supports(@trusted.limits, @believed)
+  claim @networks.years.supports(@baseline.limits, @believed)
+  claim @networks.years.supports(@trusted.limits, @believed)
   claim every _, accounts in @accounts_by_event {
     every account in accounts { account.stands_alone(@disputes) }
   }
@@ -53,17 +53,17 @@ pub spec fn Account.stands_alone(self, disputes: Disputes) -> Bool {
 }
 
 pub fn History.of(take family: Family) -> History {
-  network = Network.of(family)
-  disputes = conflicts.find(family, network)
+  networks = Networks.of(family)
+  disputes = conflicts.find(family, networks)
   believed = disputes.trusted(family)
-  baseline = network.baseline(believed)
+  baseline = networks.years.baseline(believed)
   ids = family.ids()
   var history = History {
     trusted: baseline.timeline_with([]),
     doubts: doubts.weigh(family, disputes),
     family,
     disputes,
-    network,
+    networks,
     believed,
     baseline,
   }
@@ -107,10 +107,11 @@ fn History.is_in_dispute_about(self, id: StatementId, event: Event) -> Bool {
 }
 
 fn History.add_accounts(edit self, id: StatementId, events: [Event]) {
-  if @network.judge([id]) is :impossible(_) { return }
-  supposed = @baseline.timeline_with(@network.limits_of(id))
+  if @networks.years.judge([id]) is :impossible(_) { return }
+  if @networks.order.judge([id]) is :impossible(_) { return }
+  supposed = @baseline.timeline_with(@networks.years.limits_of(id))
   for event in events {
-    range = range_in(supposed, @network.number(event))
+    range = range_in(supposed, @networks.years.number(event))
     if range.years() == @range(event).years() and not @puts_in_doubt(id, event) { continue }
     @accounts_by_event.get_or_insert(event, []).push(Account { statement: id, range })
   }
@@ -134,7 +135,7 @@ fn History.puts_in_doubt(self, id: StatementId, event: Event) -> Bool {
 
 // The statements have to be ones that can all be true.
 fn History.years_from(self, statements: [StatementId], event: Event) -> Span {
-  range_in(@network.timeline(statements), @network.number(event)).years()
+  range_in(@networks.years.timeline(statements), @networks.years.number(event)).years()
 }
 
 fn range_in(years: Timeline<Reason>, event: Size) -> Range {
@@ -147,12 +148,12 @@ pub fn History.range(self, event: Event) -> Range {
 
   // It leaves out no year that the undisputed statements allow.
   claim every years: List<Int> {
-    if @network.allows(years, @believed) {
-      result.has(year_of(years, @network.number(event)) - year_of(years, timeline.year_zero))
+    if @networks.years.allows(years, @believed) {
+      result.has(year_of(years, @networks.years.number(event)) - year_of(years, timeline.year_zero))
     }
   }
 
-  range_in(@trusted, @network.number(event))
+  range_in(@trusted, @networks.years.number(event))
 }
 
 pub fn History.accounts(self, event: Event) -> [Account] {
@@ -162,7 +163,7 @@ pub fn History.accounts(self, event: Event) -> [Account] {
 }
 
 // The event that a limit in a Range means by this number.
-pub fn History.event(self, number: Size) -> read Event { @network.events[number] }
+pub fn History.event(self, number: Size) -> read Event { @networks.years.events[number] }
 
 // Someone whose death no mark mentions may well be alive.
 pub fn History.has_died(self, person: Str) -> Bool { @marked_events.has(:death(person)) }

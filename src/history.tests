@@ -69,6 +69,11 @@ test "a conflict leaves the years of other people alone" {
   expect history.range(:birth("c")).years() == Span.exactly(1920)
 }
 
+test "a mark that puts an event before itself gives no years" {
+  history = history_of(`{a born 1890} {a died before a's birth}`)
+  expect history.disputes.conflicts.size == 1 and history.accounts(:death("a")).is_empty()
+}
+
 test "marriages are in order of time" {
   history = history_of(`{a married b in 1930} {c married a in 1920}`)
   expect history.marriages("a").map(marriage => marriage.spouse) == ["c", "b"]
@@ -85,15 +90,16 @@ test "the statements that a range cites are trusted, and give that range alone" 
   remarks: List<Remark>,
 ) {
   history = History.of(family_in([story_of(remarks)]))
-  for event in history.network.events[1..] {
-    number = history.network.number(event)
+  for event in history.networks.years.events[1..] {
+    number = history.networks.years.number(event)
     range = history.range(event)
     expect cited(range).all(id => not history.disputes.disputed.has(id))
-    expect range_in(history.network.timeline(cited(range)), number).years() == range.years()
+    expect range_in(history.networks.years.timeline(cited(range)), number).years() == range.years()
     for account in history.accounts(event) {
       behind = cited(account.range)
       expect behind.all(id => id == account.statement or not history.disputes.disputed.has(id))
-      expect range_in(history.network.timeline(behind), number).years() == account.range.years()
+      expect range_in(history.networks.years.timeline(behind), number).years()
+        == account.range.years()
     }
   }
 }
@@ -171,7 +177,7 @@ fn expect_the_models_years(history: History) {
   believed = family.ids().filter(id => not history.disputes.disputed.has(id))
   model = Model.of(family, believed)
   expect model.is_possible()
-  for event in history.network.events[1..] {
+  for event in history.networks.years.events[1..] {
     expect history.range(event).years() == model.years(event)
     for account in history.accounts(event) {
       expect account.range.years() == Model.of(family, believed + [account.statement]).years(event)

@@ -9,7 +9,7 @@ pub data StatedTie { id: StatementId, tie: Tie }
 type TiesByPerson = Map<Tag, List<StatedTie>>
 
 spec fn ignores_dates(found: [Conflict]) -> Bool {
-  every conflict in found { conflict.trouble is not :years(_, _) }
+  every conflict in found { conflict.trouble is not :years(_, _) | :order(_) }
 }
 
 pub fn ties(family: Family) -> List<StatedTie> { ties_among(family.ids(), family) }

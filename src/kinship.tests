@@ -234,7 +234,7 @@ fn harm_named(trouble: Trouble) -> Harm {
     :sibling_and_ancestor => :sibling_and_ancestor
     :no_shared_parent => :four_parents
     :twins_apart => :twins_apart
-    :years(_, _) | :two_ages(_) => panic("no kinship conflict is about years")
+    :years(_, _) | :order(_) | :two_ages(_) => panic("no kinship conflict is about dates")
   }
 }
 

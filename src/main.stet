@@ -11,7 +11,7 @@ import ./copies
 import ./facts { Tag }
 import ./family { Family, Mistakes }
 import ./history { History }
-import ./network { Network }
+import ./network { Networks }
 import ./numbers { Margin }
 import ./story { Story }
 import ./suspects_report
@@ -313,15 +313,15 @@ fn run(options: Options) -> u8 {
     }
     :conflicts(files) => {
       found = read_family(files, options.about)
-      disputes = conflicts.find(found, Network.of(found))
+      disputes = conflicts.find(found, Networks.of(found))
       print(conflict_report.report(found, disputes))
       if not disputes.conflicts.is_empty() { return 1 }
     }
     :suspects(files) => {
       found = read_family(files, options.about)
-      network = Network.of(found)
-      disputes = conflicts.find(found, network)
-      print(suspects_report.report(found, network, disputes))
+      networks = Networks.of(found)
+      disputes = conflicts.find(found, networks)
+      print(suspects_report.report(found, networks, disputes))
       if not disputes.conflicts.is_empty() { return 1 }
     }
     :clean(files, clean) => {

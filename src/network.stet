@@ -1,8 +1,9 @@
-// Numbers a family's events, and turns its statements into limits on their years.
+// Numbers a family's events, and turns its statements into limits on their years or order.
+import graph
 import ./chains { obeys }
 import ./facts { Event, Span }
 import ./family { Family, StatementId }
-import ./rules { Assumption, Gap }
+import ./rules { Assumption, Gap, Scale }
 import ./timeline { Baseline, Leeway, Timeline, Verdict }
 
 // A limit comes from a statement, from an assumption, or from the two together.
@@ -11,11 +12,12 @@ pub data Reason { statement: StatementId?, assumption: Assumption? }
 pub type Limit = chains.Limit<Reason>
 
 pub type Network {
+  pub readonly scale: Scale,
   pub readonly events: List<Event>,
   numbers: Map<Event, Size>,
   standing: List<Limit>,
   by_statement: List<List<Limit>>,
-  standing_leeway: Leeway? = none,  // This is set once every event has its number.
+  standing_leeway: Leeway? = none,  // For years, once every event has its number.
 }
   // Each limit names the statement that it's kept under, so a citation can be believed.
   claim every limit in @standing { limit.reason.statement is none }
@@ -46,27 +48,42 @@ pub spec fn Network.supports(self, limits: [Limit], believed: [StatementId]) -> 
   }
 }
 
-pub fn Network.of(family: Family) -> Network {
-  var network = Network { events: [], numbers: Map(), standing: [], by_statement: [] }
+// Whatever comes later is in the same year or a later one. So statements that are possible on each
+// scale are possible on both at once.
+pub type Networks { pub readonly years: Network, pub readonly order: Network }
+  claim @years.scale == :years and @order.scale == :order
+
+pub fn Networks.of(family: Family) -> Networks {
+  Networks { years: Network.of(family, :years), order: Network.of(family, :order) }
+}
+
+pub spec fn Networks.is_possible(self, believed: [StatementId]) -> Bool {
+  @years.is_possible(believed) and @order.is_possible(believed)
+}
+
+fn Network.of(family: Family, scale: Scale) -> Network {
+  claim result.scale == scale
+
+  var network = Network { scale, events: [], numbers: Map(), standing: [], by_statement: [] }
 
   // This has to be first, to get the number `timeline.year_zero`.
   _ = network.add_event(:year_zero)
   for person, _ in family.people.by_tag {
-    limits = network.add_gaps(rules.gaps_in_life(person), none)
+    limits = network.add_gaps(rules.gaps_in_life(person, scale), none)
     network.standing.append(limits)
   }
 
   for id: StatementId, statement in family.statements {
-    limits = network.add_gaps(rules.gaps_in(statement.fact), id)
+    limits = network.add_gaps(rules.gaps_in(statement.fact, scale), id)
     network.by_statement.push(limits)
   }
 
-  network.standing_leeway = network.leeway([])
+  if scale == :years { network.standing_leeway = network.leeway([]) }
   network
 }
 
 fn Network.add_event(edit self, event: Event) -> Size {
-  claim @standing == old @standing and @by_statement == old @by_statement
+  claim @scale == old @scale and @standing == old @standing and @by_statement == old @by_statement
 
   if @numbers.get(event) is some(number) { return number }
   @numbers[event] = @events.size
@@ -76,7 +93,7 @@ fn Network.add_event(edit self, event: Event) -> Size {
 
 fn Network.add_gaps(edit self, gaps: [Gap], statement: StatementId?) -> List<Limit> {
   claim every limit in result { limit.reason.statement == statement }
-  claim @standing == old @standing and @by_statement == old @by_statement
+  claim @scale == old @scale and @standing == old @standing and @by_statement == old @by_statement
 
   var limits = List<Limit>()
   for gap in gaps {
@@ -106,7 +123,22 @@ fn Network.limits_if(self, believed: [StatementId]) -> List<Limit> {
 
   var limits = @standing
   for statement in believed { limits.extend(@limits_of(statement)) }
+  if @scale == :order and limits.any(limit => limit.most < 0) {
+    // A search then follows a long line of events in one round, and not in one for each.
+    ranks = ranks_from_earliest(@events.size, limits)
+    limits.sort_by_int(limit => -Int(ranks[limit.from]))
+  }
+
   limits
+}
+
+// A limit on order leads from the later event to the earlier. Events in a loop have one rank.
+fn ranks_from_earliest(event_count: Size, limits: [Limit]) -> List<u32> {
+  leading = graph.Graph.from_edges(
+    event_count,
+    limits.map(limit => (Int(limit.from), Int(limit.to))),
+  ) else panic("every limit is between numbered events")
+  leading.strongly_connected_components().labels
 }
 
 // Whether these statements can all be true.

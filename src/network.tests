@@ -4,7 +4,7 @@ import ./helpers { family_in }
 // What these marks about a, b and c allow for an event, as in "1890..1895", or else "impossible".
 fn allowed(marks: Str, event: Event) -> Text {
   family = family_in([`{A = a} {B = b} {C = c}`, marks])
-  network = Network.of(family)
+  network = Network.of(family, :years)
   if network.judge(family.ids()) is :impossible(_) { return "impossible" }
   years = network.timeline(family.ids())
   ends = [years.earliest(network.number(event)), years.latest(network.number(event))]

@@ -145,8 +145,8 @@ fn comparison(subject: Tag, edit rest: Words, about: Margin) -> Phrase {
   is_older = rest.accept("older")
   if not is_older and not rest.accept("younger") { fail rest.expected(`"older" or "younger"`) }
   rest.insist("than")
-  offset = if is_older { gap.negated() } else { gap }
-  :dated(:happened(:birth(subject)), When { offset, anchor: :event(:birth(rest.tag())) })
+  (offset, order) = if is_older { (gap.negated(), Order.before) } else { (gap, Order.after) }
+  :dated(:happened(:birth(subject)), When { offset, anchor: :event(:birth(rest.tag())), order })
 }
 
 // In "married sam after tom's death in 1890", the year could be the wedding's or the death's.
@@ -208,10 +208,13 @@ fn gap_in_years(edit rest: Words, about: Margin) -> Span {
 
 fn before_or_after(gap: Span, edit rest: Words) -> When {
   if rest.accept("before") {
-    return When { offset: gap.negated(), anchor: anchor(edit rest) }
+    return When { offset: gap.negated(), anchor: anchor(edit rest), order: :before }
   }
 
-  if rest.accept("after") { return When { offset: gap, anchor: anchor(edit rest) } }
+  if rest.accept("after") {
+    return When { offset: gap, anchor: anchor(edit rest), order: :after }
+  }
+
   fail rest.expected(`"before" or "after"`)
 }
 

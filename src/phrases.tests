@@ -35,8 +35,8 @@ test "a mark that isn't understood says what was expected" {
     == "expected two people, but found tom twice"
 }
 
-fn born(offset: Span, anchor: Anchor) -> List<Phrase> {
-  [:dated(:happened(:birth("mary")), When { offset, anchor })]
+fn born(offset: Span, anchor: Anchor, order: Order = :unstated) -> List<Phrase> {
+  [:dated(:happened(:birth("mary")), When { offset, anchor, order })]
 }
 
 test "an event can be dated by the calendar" {
@@ -52,17 +52,18 @@ test "an event can be dated by the calendar" {
 test "an event can be dated by another" {
   tom = Anchor.event(:birth("tom"))
   expect said(each("mary born before tom’s birth", "mary older than tom"))
-    == born(Span { most: 0 }, tom)
+    == born(Span { most: 0 }, tom, :before)
   expect said(each("mary born two years after the birth of tom", "mary 2 years younger than tom"))
-    == born(Span { least: 1, most: 3 }, tom)
-  expect said("mary a year older than tom") == born(Span { least: -2, most: 0 }, tom)
-  expect said("mary about ten years older than tom") == born(Span { least: -13, most: -7 }, tom)
+    == born(Span { least: 1, most: 3 }, tom, :after)
+  expect said("mary a year older than tom") == born(Span { least: -2, most: 0 }, tom, :before)
+  expect said("mary about ten years older than tom")
+    == born(Span { least: -13, most: -7 }, tom, :before)
   expect said("mary born in the same year as tom's death")
     == born(Span.exactly(0), :event(:death("tom")))
   expect said("mary born after the wedding of tom and ann")
-    == born(Span { least: 0 }, :event(:wedding(Couple.of("ann", "tom"))))
+    == born(Span { least: 0 }, :event(:wedding(Couple.of("ann", "tom"))), :after)
   expect said(each("mary born after ann's wedding", "mary born after the wedding of ann"))
-    == born(Span { least: 0 }, :wedding_of("ann"))
+    == born(Span { least: 0 }, :wedding_of("ann"), :after)
 }
 
 test "aged about thirty at the wedding" {
@@ -81,9 +82,9 @@ test "an age that's over a number includes it, and one that's under it doesn't" 
 
 test "over or under two years may be two calendar years" {
   tom = Anchor.event(:birth("tom"))
-  expect said("mary over two years younger than tom") == born(Span { least: 2 }, tom)
+  expect said("mary over two years younger than tom") == born(Span { least: 2 }, tom, :after)
   expect said("mary born under two years after tom's birth")
-    == born(Span { least: 0, most: 2 }, tom)
+    == born(Span { least: 0, most: 2 }, tom, :after)
 }
 
 test "one mark can give a marriage, its year and an age" {

@@ -1,4 +1,4 @@
-// What each fact means for the years of births, marriages and deaths.
+// What each fact means for the years of births, marriages and deaths, and for their order.
 import ./facts { Dating, Event, Fact, Span, Tie }
 
 // What's taken for granted. A report quotes one of these wherever it's used.
@@ -18,6 +18,10 @@ pub table Assumption | text: Str {
   spouse_alive       | "nobody marries after their death"
 }
 
+// On the scale of order, an event's "year" is only its place in a line of events. So a gap of at
+// least 1 means "later", and one of at least 0 means "no earlier".
+pub type Scale = years | order
+
 // The year of `to`, less the year of `from`, is within `years`.
 pub data Gap { from: Event, to: Event, years: Span, assumption: Assumption? = none }
 
@@ -26,14 +30,14 @@ fn assumed(assumption: Assumption, from: Event, to: Event, years: Span) -> Gap {
 }
 
 // These hold for everyone, whatever the stories say.
-pub fn gaps_in_life(person: Str) -> List<Gap> {
-  [
-    assumed(:born_first, :birth(person), :death(person), Span { least: 0 }),
-    assumed(:longest_life, :birth(person), :death(person), Span { most: 120 }),
-  ]
+pub fn gaps_in_life(person: Str, scale: Scale) -> List<Gap> {
+  born_first = assumed(:born_first, :birth(person), :death(person), Span { least: 0 })
+  if scale == :order { return [born_first] }
+  [born_first, assumed(:longest_life, :birth(person), :death(person), Span { most: 120 })]
 }
 
-pub fn gaps_in(fact: Fact) -> List<Gap> {
+pub fn gaps_in(fact: Fact, scale: Scale) -> List<Gap> {
+  if scale == :order { return order_in(fact) }
   match fact {
     :kin(tie) => gaps_in_tie(tie)
     :married(couple) => [couple.first, couple.second].flat_map(spouse => [
@@ -85,6 +89,37 @@ fn gaps_in_dating(dating: Dating) -> List<Gap> {
         Gap { from: dating.anchor, to: :death(person), years: Span { least: dating.offset.least } },
         Gap { from: :birth(person), to: :death(person), years: Span { least: age.least } },
       ]
+    }
+  }
+}
+
+// This leaves out what can't be in one year, such as a birth and the parent's birth, since the
+// years settle that.
+fn order_in(fact: Fact) -> List<Gap> {
+  match fact {
+    :kin(Tie { relative, kinship: :mother, person }) => [
+      assumed(:mother_alive, :birth(person), :death(relative), Span { least: 0 }),
+    ]
+    :kin(_) => []
+    :married(couple) => [couple.first, couple.second].map(
+      spouse => assumed(:spouse_alive, :wedding(couple), :death(spouse), Span { least: 0 })
+    )
+    :dated(Dating { what, order, anchor, .. }) => {
+      // Someone is alive, or some age, from their birth until their death.
+      (start, end) = match what {
+        :happened(event) => (event, event)
+        :aged(person, _) => (Event.birth(person), Event.death(person))
+      }
+
+      match order {
+        :unstated => []
+        :before => [Gap { from: start, to: anchor, years: Span { least: 1 } }]
+        :after => [Gap { from: anchor, to: end, years: Span { least: 1 } }]
+        :at => [
+          Gap { from: start, to: anchor, years: Span { least: 0 } },
+          Gap { from: anchor, to: end, years: Span { least: 0 } },
+        ]
+      }
     }
   }
 }

@@ -3,7 +3,7 @@
 import graph
 import ./conflicts { Conflict, Disputes }
 import ./family { Family, StatementId }
-import ./network { Network }
+import ./network { Networks }
 import ./story { Mark }
 
 // Conflicts that share a mark, directly or through other conflicts.
@@ -36,11 +36,11 @@ pub fn Dispute.suspects(
   self,
   trusted: [StatementId],
   family: Family,
-  network: Network,
+  networks: Networks,
 ) -> List<Mark> {
   // Without any one of them, some years fit all that's left.
   claim every mark in result {
-    network.is_possible(
+    networks.is_possible(
       left_without(mark, trusted, family) + left_without(mark, @statements(), family)
     )
   }
@@ -49,7 +49,7 @@ pub fn Dispute.suspects(
   marks_in(statements, family).filter(mark => {
     if not @conflicts.all(conflict => depends_on(conflict, mark, family)) { return false }
     rest = left_without(mark, statements, family)
-    conflicts.on_supposing(rest, left_without(mark, trusted, family), family, network) is none
+    conflicts.on_supposing(rest, left_without(mark, trusted, family), family, networks) is none
   })
 }
 

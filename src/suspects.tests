@@ -4,10 +4,10 @@ import ./helpers { Remark, could_all_be_true, family_in, family_with_marks, mark
 import ./true_family { TrueFamily }
 
 fn suspects_by_dispute(family: Family) -> List<List<Mark>> {
-  network = Network.of(family)
-  disputes = conflicts.find(family, network)
+  networks = Networks.of(family)
+  disputes = conflicts.find(family, networks)
   group(family, disputes)
-    .map(dispute => dispute.suspects(disputes.trusted(family), family, network))
+    .map(dispute => dispute.suspects(disputes.trusted(family), family, networks))
 }
 
 // For each dispute, its suspects with "; " between them.
@@ -69,7 +69,7 @@ fn model_disputes(all: [Conflict], family: Family) -> List<List<Conflict>> {
 
 fn expect_the_models_suspects(marks: [Text]) {
   family = family_with_marks(marks)
-  disputes = conflicts.find(family, Network.of(family))
+  disputes = conflicts.find(family, Networks.of(family))
   grouped = group(family, disputes)
   expect grouped.map(dispute => dispute.conflicts) == model_disputes(disputes.conflicts, family)
 

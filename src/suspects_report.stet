@@ -2,16 +2,16 @@
 import ./conflict_report
 import ./conflicts { Disputes }
 import ./family { Family }
-import ./network { Network }
+import ./network { Networks }
 import ./suspects
 import ./wording { indented }
 
-pub fn report(family: Family, network: Network, disputes: Disputes) -> Text {
+pub fn report(family: Family, networks: Networks, disputes: Disputes) -> Text {
   if disputes.conflicts.is_empty() { return "{conflict_report.none_found}\n" }
   trusted = disputes.trusted(family)
   var blocks = List<List<Text>>()
   for at, dispute in suspects.group(family, disputes) {
-    found = dispute.suspects(trusted, family, network)
+    found = dispute.suspects(trusted, family, networks)
     (verdict, marks) = if found.is_empty() {
       (
         "needs more than one doubt. The marks below are in the most conflicts",

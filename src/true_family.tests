@@ -145,7 +145,10 @@ fn TrueFamily.life_marks(self, at: Size, all: [Happening], edit rng: Rng) -> Lis
 
   other = rng.below(@lives.size)
   side = if life.born < @lives[other].born { "older" } else { "younger" }
-  truths.push("{years_between(life.born, @lives[other].born, edit rng)} {side} than p{other}")
+  if life.born != @lives[other].born {
+    truths.push("{years_between(life.born, @lives[other].born, edit rng)} {side} than p{other}")
+  }
+
   truths.map(truth => "p{at} {truth}")
 }
 
@@ -201,7 +204,10 @@ fn time(month: Int, all: [Happening], edit rng: Rng) -> Text {
   if rng.chance(0.3) {
     other = all[rng.below(all.size)]
     name = one_of(other.names, edit rng)
-    if other.month / 12 == year and rng.chance(0.5) { return "in the same year as {name}" }
+    if other.month == month or (other.month / 12 == year and rng.chance(0.5)) {
+      return "in the same year as {name}"
+    }
+
     side = if month < other.month { "before" } else { "after" }
     return "{years_between(month, other.month, edit rng)} {side} {name}"
   }

@@ -6,7 +6,7 @@ import ./conflict_report
 import ./conflicts
 import ./helpers { family_with_marks }
 import ./history { History }
-import ./network { Network }
+import ./network { Networks }
 import ./suspects_report
 
 fn report_on(marks: [Text]) -> List<Text> {
@@ -20,8 +20,8 @@ fn headlines(marks: [Text]) -> List<Text> {
 
 fn suspects_among(marks: [Text]) -> Set<Text> {
   family = family_with_marks(marks)
-  network = Network.of(family)
-  page = suspects_report.report(family, network, conflicts.find(family, network))
+  networks = Networks.of(family)
+  page = suspects_report.report(family, networks, conflicts.find(family, networks))
   Set.of(marks.filter(mark => page.contains("\{{mark}}")))
 }
 
