@@ -131,7 +131,47 @@ pub fn find(family: Family, networks: Networks) -> Disputes {
     }
   }
 
+  disputes.merge_repeats(family)
   disputes
+}
+
+// A mark may say several things, so the same marks can conflict by their years and in another way
+// too. They're listed once, by their years, and all that clashes in them stays disputed.
+fn Disputes.merge_repeats(edit self, family: Family) {
+  claim @disputed == old @disputed
+  claim every networks: Networks {
+    if every known in old @conflicts { known.is_real(networks) } {
+      every known in @conflicts { known.is_real(networks) }
+    }
+  }
+
+  if not @conflicts.any(conflict => conflict.trouble is :order(_) | :two_ages(_)) { return }
+  var marks = @conflicts.map(
+    conflict => Set.of(conflict.statements.flat_map(id => family.statements[id].marks))
+  )
+  for at in reverse 0..@conflicts.size {
+    if @conflicts[at].trouble is not :order(_) | :two_ages(_) { continue }
+    for other in 0..@conflicts.size {
+      if @conflicts[other].trouble is not :years(_, _) or marks[other] != marks[at] { continue }
+      @merge(at, other)
+      _ = marks.remove(at)
+      break
+    }
+  }
+}
+
+fn Disputes.merge(edit self, from: Size, into: Size) {
+  require from != into
+  claim @disputed == old @disputed
+  claim every networks: Networks {
+    if every known in old @conflicts { known.is_real(networks) } {
+      every known in @conflicts { known.is_real(networks) }
+    }
+  }
+
+  more = @conflicts[from].statements.filter(id => not @conflicts[into].statements.has(id))
+  @conflicts[into].statements.append(more)
+  _ = @conflicts.remove(from)
 }
 
 // Adds conflicts until those of `others` that are undisputed could be true along with `side`,

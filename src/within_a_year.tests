@@ -4,6 +4,7 @@
 import random
 import ./conflict_report
 import ./conflicts
+import ./facts { Event }
 import ./helpers { family_with_marks }
 import ./history { History }
 import ./network { Networks }
@@ -160,4 +161,15 @@ test "marks that lead round in a ring conflict just when each step says which ca
   expect suspects_among(marks).has_all(Set.of(links))
   expect Set.of(report_on(marks).filter(line => line.contains("Assuming")))
     == Set.of(ring.filter_map(stretch => "  Assuming that {try assumed_in(stretch)}."))
+}
+
+test "marks whose years conflict are listed once, and their ages or order still settle nothing" {
+  (one, other, event) = each(
+    ("a died 1930 aged 70", "a died 1931 aged 71", Event.death("a")),
+    ("b born 1855 before a's birth", "b born 1856 after a's birth", Event.birth("b")),
+  )
+  expect headlines([one, other]) == ["Conflict 1: the dates are out by at least 1 year."]
+
+  years = History.of(family_with_marks([one, other, "a born 1860"])).range(event).years()
+  expect years == History.of(family_with_marks(["a born 1860"])).range(event).years()
 }
