@@ -4,9 +4,9 @@ import ./conflicts { Conflict }
 import ./facts { Dating, Event, Span, Tag }
 import ./family { Family, StatementId }
 
-pub data StatedAge { id: StatementId, person: Tag, event: Event, age: Span }
+data StatedAge { id: StatementId, person: Tag, event: Event, age: Span }
 
-pub fn at_events(statements: [StatementId], family: Family) -> List<StatedAge> {
+fn at_events(statements: [StatementId], family: Family) -> List<StatedAge> {
   statements.filter_map(id => {
     :dated(Dating { what: :aged(person, age), order: :at, anchor, .. }) =
       family.statements[id].fact else return none
@@ -29,4 +29,22 @@ pub fn conflicts_among(believed: [StatementId], family: Family) -> List<Conflict
   }
 
   found
+}
+
+// One conflict among `believed` over someone to whom `supposed` gives an age.
+pub fn conflict_from(
+  supposed: [StatementId],
+  believed: [StatementId],
+  family: Family,
+) -> Conflict? {
+  claim if result is some(conflict) { conflict.trouble is :two_ages(_) }
+
+  people = Set.of(at_events(supposed, family).map(stated => stated.person))
+  if people.is_empty() { return none }
+  theirs = believed.filter(id => {
+    family.statements[id].fact is :dated(Dating { what: :aged(person, _), .. })
+      and people.has(person)
+  })
+
+  conflicts_among(theirs, family).first()
 }

@@ -259,9 +259,7 @@ pub fn on_supposing(
     return conflict
   }
 
-  if conflict_among(believed, networks) is some(conflict) { return conflict }
-  if ages.at_events(supposed, family).is_empty() { return none }
-  ages.conflicts_among(believed, family).first()
+  conflict_among(believed, networks) else ages.conflict_from(supposed, believed, family)
 }
 
 // Statements that conflict by their years are never said to be out of order.
