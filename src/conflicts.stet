@@ -84,15 +84,7 @@ pub fn find(family: Family, networks: Networks) -> Disputes {
     disputes.add(conflict_among(pair, networks) else panic("opposite limits contradict each other"))
   }
 
-  for conflict in ages.conflicts_among(family.ids(), family) {
-    if networks.years.judge(conflict.statements) is :possible(_) { disputes.add(conflict) }
-  }
-
-  for pair in head_on(family, networks.order) {
-    conflict = conflict_among(pair, networks) else panic("opposite limits contradict each other")
-    if conflict.trouble is :order(_) { disputes.add(conflict) }
-  }
-
+  disputes.add_pairs_within_a_year(family, networks)
   while conflict_among(disputes.trusted(family), networks) is some(conflict) {
     disputes.add(conflict)
   }
@@ -107,6 +99,7 @@ pub fn find(family: Family, networks: Networks) -> Disputes {
   var checked = 0, heard = Set<StatementId>()
   while checked < disputes.conflicts.size {
     invariant every each in family.ids() { disputes.disputed.has(each) or consistent.has(each) }
+    invariant every known in disputes.conflicts { known.is_real(networks) }
 
     conflict = copy disputes.conflicts[checked]
     checked += 1
@@ -131,19 +124,45 @@ pub fn find(family: Family, networks: Networks) -> Disputes {
     }
   }
 
+  spec unmerged = disputes.conflicts
   disputes.merge_repeats(family)
+  proof stay_real(unmerged, disputes.conflicts, networks)
   disputes
+}
+
+// Adds the pairs that give two ages at one event or opposite orders, unless their years conflict.
+// Ages only clash in pairs, and these are all of them, so no later search has to look at ages.
+fn Disputes.add_pairs_within_a_year(edit self, family: Family, networks: Networks) {
+  claim every known in @conflicts { (old @conflicts).has(known) or known.is_real(networks) }
+
+  for conflict in ages.conflicts_among(family.ids(), family) {
+    if networks.years.judge(conflict.statements) is :possible(_) { @add(conflict) }
+  }
+
+  for pair in head_on(family, networks.order) {
+    conflict = conflict_among(pair, networks) else panic("opposite limits contradict each other")
+    if conflict.trouble is :order(_) { @add(conflict) }
+  }
+}
+
+// Whether this is one of those conflicts, perhaps with more statements.
+spec fn Conflict.grew_from(self, earlier: [Conflict]) -> Bool {
+  any other in earlier {
+    other.trouble == @trouble and every id in other.statements { @statements.has(id) }
+  }
+}
+
+proof fn stay_real(earlier: [Conflict], later: [Conflict], networks: Networks) {
+  require every conflict in earlier { conflict.is_real(networks) }
+  require every conflict in later { conflict.grew_from(earlier) }
+  claim every conflict in later { conflict.is_real(networks) }
 }
 
 // A mark may say several things, so the same marks can conflict by their years and in another way
 // too. They're listed once, by their years, and all that clashes in them stays disputed.
 fn Disputes.merge_repeats(edit self, family: Family) {
   claim @disputed == old @disputed
-  claim every networks: Networks {
-    if every known in old @conflicts { known.is_real(networks) } {
-      every known in @conflicts { known.is_real(networks) }
-    }
-  }
+  claim every known in @conflicts { known.grew_from(old @conflicts) }
 
   if not @conflicts.any(conflict => conflict.trouble is :order(_) | :two_ages(_)) { return }
   var marks = @conflicts.map(
@@ -163,11 +182,7 @@ fn Disputes.merge_repeats(edit self, family: Family) {
 fn Disputes.merge(edit self, from: Size, into: Size) {
   require from != into
   claim @disputed == old @disputed
-  claim every networks: Networks {
-    if every known in old @conflicts { known.is_real(networks) } {
-      every known in @conflicts { known.is_real(networks) }
-    }
-  }
+  claim every known in @conflicts { known.grew_from(old @conflicts) }
 
   more = @conflicts[from].statements.filter(id => not @conflicts[into].statements.has(id))
   @conflicts[into].statements.append(more)
