@@ -76,7 +76,7 @@
 - Not every combination of statements that conflicts is listed, so mending one conflict may reveal
   another. No single disputed statement contradicts the undisputed ones' years, unless it's impossible
   by itself. Whichever statement in a conflict over dates is the wrong one, the rest of that conflict
-  fits all that's undisputed about its people and their spouses.
+  fits all that's undisputed about its people and their spouses, unless it too is impossible by itself.
 - Marks that say several things, such as `{ann died 1930 aged 70}` and `{ann died 1931 aged 71}`, are listed
   once, by their years, and their clashing ages or order are disputed too. If fewer of a conflict's marks
   give two ages or an impossible order by themselves, those are a conflict of their own.

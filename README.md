@@ -161,15 +161,17 @@ If a copy can't be written, it says which and why, and stops there with 2.
 
 ## What's proved, and what's only tested
 Each mark about dates or kinship is turned into limits, such as "this birth was at least 12 years
-after that one". The proofs about years go by those limits. Finding the stories, reading the marks,
-turning them into limits and wording the reports are only tested. REVIEWS.md lists the known faults.
+after that one" or "this came before that". The proofs about years and order go by those limits. Finding the
+stories, reading the marks, turning them into limits and wording the reports are only tested. REVIEWS.md
+lists the known faults.
 
 Proved:
 - A new tag always makes a new person, whatever the name, and a tag that's taken is refused.
 - Every statement in a conflict is disputed, and none is disputed without being in a conflict.
-- The undisputed statements fit together: there are years that obey all their limits. So if no years
-  obey all the marks' limits, at least one conflict is reported. The limits miss some things that can't be
-  true, as listed above and in REVIEWS.md.
+- The undisputed statements fit together: there are years, and an order of events, that obey all their
+  limits. So if no years or no order obey all the marks' limits, at least one conflict is reported. Finding
+  two ages at one event is only tested, and the limits miss some other things that can't be true, as listed
+  above and in REVIEWS.md.
 - A range rests on no disputed statement. The years for one side of a dispute rest on no disputed
   statement but that side's own.
 - The numbered list follows only stated ties from parent to child. No line of them comes back to where
@@ -179,20 +181,23 @@ Proved:
   of doubts. Recognizing `doubted:`, and that no mark is dropped on the way, are only tested.
 - Take away any one suspect, and the dates in the rest of its dispute fit with all that's undisputed. That no
   conflict of kinship is left, and that no suspect is missed, are only tested.
-- Only `clean --to` writes anything, and only after it has checked the marks, the copies' names and the files
-  that it would replace. That those checks know a story from an old copy is only tested, and has the limit
-  given above.
+- Only `clean --to` writes anything, and only after it has checked the marks, the copies' names, where they'd
+  land and the files that they'd replace. That those checks are right about where the stories are, and know
+  a story from an old copy, is only tested, and has the limit given above.
 - If `clean --to` succeeds, it has asked for a copy of each story that it read to be saved, each under a
   different name. That each has the right name and text, and reaches the disk, is only tested.
 
 Checked on every call, by a proved check that stops the program if it fails:
 - The limits that are cited for an earliest or latest year are enough to rule out every year beyond it.
   So a range leaves out no year that the undisputed statements' limits allow.
-- No years could fit all the statements in a conflict over dates, given what's taken for granted.
+- No years could fit all the statements in a conflict over years, and no order those in a conflict over
+  order, given what's taken for granted.
 
 Only tested, on drawn stories as well as examples:
-- Ranges are as narrow as the statements allow, and a conflict over dates quotes no statement that it
-  could do without. Both are compared with a slow, separate model of the rules.
+- Ranges are as narrow as the statements allow, and a conflict over years or order quotes no mark that it
+  could show that clash without. Both are compared with a slow, separate model of the rules.
+- One person's ages at one event conflict just when they have no number in common. A ring of marks
+  conflicts just when each step says which came first, and quotes just the assumptions that it uses.
 - True stories of whole families, with their weddings, never conflict, and each range holds the true
   year. Adding one wrong year for an event whose right year is given doesn't push any true year out. Nor
   does a wrong year that's told twice of the same event, once it has caused a conflict.
@@ -210,6 +215,7 @@ Only tested, on drawn stories as well as examples:
 - A clean copy loses nothing but the marks and the space around them, and runs no words together. `clean`
   warns of just the marks that are first to use a tag that isn't introduced.
 - Each saved copy is just what `clean` prints for that story alone, at the path described above, and no file
-  at any other path changes.
+  at any other path changes. No file is replaced that isn't UTF-8, or has a mark or a lone brace that the
+  new copy lacks. No copy is saved where a given folder would find it.
 
 package.stet only lets the program read what the command line names, and write in the folder after `--to`.

@@ -1,5 +1,9 @@
 # Reviews
 
+Still open are the first review's bugs 3 to 6, and the second's bug 4. The other bugs are mended. Of the
+points for the owner, these are settled as README.md says: a story with no marks, `clean . --to copies`, and
+a year after an event.
+
 ## 2027-01-07, at 406cf70
 
 ### What was tried
