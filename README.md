@@ -179,8 +179,9 @@ Proved:
   lines below a name, are only tested.
 - A doubted mark is never believed, and no other mark is set aside. Each one that's set aside is in the list
   of doubts. Recognizing `doubted:`, and that no mark is dropped on the way, are only tested.
-- Take away any one suspect, and the dates in the rest of its dispute fit with all that's undisputed. That no
-  conflict of kinship is left, and that no suspect is missed, are only tested.
+- Take away any one suspect, and the years and order in the rest of its dispute fit with all that's
+  undisputed. That no conflict of kinship or of two ages is left, and that no suspect is missed, are only
+  tested.
 - Only `clean --to` writes anything, and only after it has checked the marks, the copies' names, where they'd
   land and the files that they'd replace. That those checks are right about where the stories are, and know
   a story from an old copy, is only tested, and has the limit given above.
