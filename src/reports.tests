@@ -123,13 +123,13 @@ fn is_always_shown(history: History, id: StatementId, event: Event) -> Bool {
   if what is :happened(dated) { return dated == event }
   if what.event() != event or statement.marks[0].text.contains(" alive ") { return false }
 
-  // An age is, if a conflict would remain had it only said when they were born.
+  // An age is, if a conflict over years would remain had it only said when they were born.
   offset = Model.of(history.family, [id]).years(event)
   var reworded = copy history.family
   reworded.statements[id].fact =
     :dated(Dating { what: :happened(event), offset, anchor: :year_zero })
   history.disputes.conflicts.any(conflict => {
-    conflict.statements.has(id) and not Model.of(reworded, conflict.statements).is_possible()
+    conflict.statements.has(id) and not Model.of(reworded, conflict.statements).years_fit()
   })
 }
 
