@@ -48,6 +48,10 @@ Marks can also conflict within one year. If their years alone conflict, they're 
 - "Older", "younger", and "before" or "after" an event say which came first, with or without a number of
   years. Marks that would put an event before itself, however many it takes, are a conflict: "these can't
   all have happened in this order".
+- Ages at two events give no order. So `{ann married tom aged 31}` and `{ann died aged 30}` aren't a
+  conflict, and put both events in one year.
+- `{ann died at joe's birth}` means only the same year, so it doesn't conflict with "before" or "after" that
+  birth. A mother may have died at the birth of an elder twin, and still have had the younger.
 
 The statements in a conflict are *disputed*: all of them are kept, and none is believed over another.
 The ranges come from the undisputed statements, and `years` adds what each disputed one would make of
@@ -63,7 +67,6 @@ Some things that can't be true aren't reported:
   is too young to be his mother on any of those years, until you've mended one of the two.
 - Nothing is said if someone has five grandparents, or if a clash of kinship has to be pieced together.
   For instance, Ann and Bet may each be marked as Cat's twin, and be given different mothers.
-- Ages at different events only go by calendar years. So nothing is said if Ann married at 31 and died at 30.
 
 ## Marks
 Introduce each person once, in any of the stories, as `{Mary Walsh = mary}`. The name stays in the
@@ -110,7 +113,8 @@ least one, and that a couple has one wedding. NOTES.md has the finer points.
 ## Doubting a mark
 To set a mark aside without losing it, begin it with `doubted:`, as in `{doubted: ann aged 39 in 1901}`.
 Every range, side and conflict, and the tree, is then as if you'd deleted it. It still has to be understood
-and use real tags, and `clean` treats it like any other. An introduction can't be doubted.
+and use real tags, and `clean` treats it like any other. An introduction can't be doubted: that
+stops every command, `clean` too.
 
 All that the mark says is set aside, but another mark that says the same still counts. So to doubt only a
 wedding's year, mark the marriage again:
