@@ -1311,3 +1311,201 @@ test "each story's file holds what clean prints for it alone, and nothing else c
     expect all_on_disk().0 == expected
   })
 }
+
+test "cousins who marry have a number each, and their son has one in each line" with scenarios {
+  with_tool(() => {
+    write_lines("walsh.txt", [
+      `{Pat Walsh = pat} had {Joe Walsh = joe} and {Mary Walsh = mary} {pat father of joe and mary}.`,
+      `Mary came in 1880 and Joe in 1883 {mary born 1880} {joe born 1883}.`,
+      `Joe's girl, born in 1905, was another {Mary Walsh = may} {joe father of may} {may born 1905}.`,
+      `Her cousin {Tom Lee = tom} was born in 1902 {mary mother of tom} {tom born 1902}.`,
+      `They married in 1925 {may married tom in 1925}.`,
+      `Their son {Ned Lee = ned} came in 1927 {ned son of may and tom} {ned born 1927}.`,
+      `{Sam Kay = sam} was a neighbor.`,
+    ])
+    expect run_command("tree walsh.txt --from pat") == CommandResult {
+      stdout: """
+        1 Pat Walsh, born 1793 to 1868
+          1.1 Mary Walsh (mary), born 1880
+              child of Pat Walsh
+            1.1.1 Tom Lee, born 1902
+                  child of Mary Walsh (mary)
+                  married 1925: Mary Walsh (may), born 1905 (see 1.2.1)
+              1.1.1.1 Ned Lee, born 1927
+                      child of Mary Walsh (may) and Tom Lee
+          1.2 Joe Walsh, born 1883
+              child of Pat Walsh
+            1.2.1 Mary Walsh (may), born 1905
+                  child of Joe Walsh
+                  married 1925: Tom Lee, born 1902 (see 1.1.1)
+              1.2.1.1 Ned Lee: see 1.1.1.1
+
+        """,
+    }
+  })
+}
+
+test "tree leaves out a loop and says so, but keeps the kinship beside it" with scenarios {
+  with_tool(() => {
+    write_lines("byrne.txt", [
+      `{Tom Byrne = tom} was the father of {Joe Byrne = joe} {tom father of joe}.`,
+      `Joe named his son Tom {joe father of tom}.`,
+      `His daughter was {Ann Byrne = ann} {ann daughter of joe}.`,
+    ])
+    expect run_command("tree byrne.txt") == CommandResult {
+      stdout: """
+        1 Joe Byrne
+          some kinship is left out, as it forms a loop [conflict 1]
+          1.1 Ann Byrne
+              child of Joe Byrne
+
+        2 Tom Byrne
+          some kinship is left out, as it forms a loop [conflict 1]
+
+        Conflict 1: this would make someone their own ancestor.
+          byrne.txt:1: "Tom Byrne was the father of Joe Byrne."
+            \{tom father of joe}
+          byrne.txt:2: "Joe named his son Tom."
+            \{joe father of tom}
+
+        """,
+    }
+  })
+}
+
+test "--about widens a gap between two births, as well as a year" with scenarios {
+  with_tool(() => {
+    write_lines("lee.txt", [
+      `{Ann Lee = ann} was born about 1890 {ann born about 1890}.`,
+      `{Bet Lee = bet} was about ten years younger {bet about ten years younger than ann}.`,
+      `She died in the 1950s {bet died in the 1950s}.`,
+    ])
+    expect run_command("years lee.txt --about 5") == CommandResult {
+      stdout: """
+        Ann Lee (ann)
+          born     1885 to 1895
+          died     1885 to 2015 (no death is marked)
+
+        Bet Lee (bet)
+          born     1890 to 1910
+          died     1950 to 1959
+
+        """,
+    }
+  })
+}
+
+test "marks that clash in both year and age are one conflict, with a side for each part"
+    with scenarios {
+  with_tool(() => {
+    write_lines("lee.txt", [
+      `{Ann Lee = ann} was born in 1860 {ann born 1860}.`,
+      `Her stone says 1930, aged 70 {ann died 1930 aged 70}.`,
+      `The certificate says 1931, aged 71 {ann died 1931 aged 71}.`,
+    ])
+    expect run_command("years lee.txt") == CommandResult {
+      stdout: """
+        Ann Lee (ann)
+          born     1860
+          died     1860 to 1980
+                   1930 if lee.txt:2 is right [conflict 1]
+                   1930 to 1931 if lee.txt:2 is right [conflict 1]
+                   1931 if lee.txt:3 is right [conflict 1]
+                   1931 to 1932 if lee.txt:3 is right [conflict 1]
+
+        Conflict 1: the dates are out by at least 1 year.
+          lee.txt:2: "Her stone says 1930, aged 70."
+            \{ann died 1930 aged 70}
+          lee.txt:3: "The certificate says 1931, aged 71."
+            \{ann died 1931 aged 71}
+
+        """,
+    }
+  })
+}
+
+test "a mother may have died at the birth of the elder twin" with scenarios {
+  with_tool(() => {
+    write_lines("lee.txt", [
+      `{Ann Lee = ann} had {Joe Lee = joe} and {Pat Lee = pat} in 1900 {ann mother of joe and pat} {joe born 1900}.`,
+      `Joe was the elder twin {joe twin of pat} {joe older than pat}.`,
+      `She died in childbirth {ann died at joe's birth}.`,
+    ])
+    expect run_command("tree lee.txt") == CommandResult {
+      stdout: """
+        1 Ann Lee, born 1840 to 1888, died 1900
+          1.1 Joe Lee, born 1900
+              child of Ann Lee
+              twin of Pat Lee
+          1.2 Pat Lee, born 1900
+              child of Ann Lee
+              twin of Joe Lee
+
+        """,
+    }
+  })
+}
+
+test "a doubt may be over two ages, or over order" with scenarios {
+  with_tool(() => {
+    write_lines("lee.txt", [
+      `{Ann Lee = ann} was thirty when she married {Tom Kay = tom} {ann married tom aged thirty}.`,
+      `May says 31 {doubted: ann aged 31 at the wedding}.`,
+      `Ann had {Joe Kay = joe} {ann mother of joe}.`,
+      `One letter has her dead before he came {doubted: ann died before joe's birth}.`,
+    ])
+    expect run_command("conflicts lee.txt") == CommandResult {
+      stdout: """
+        No conflicts were found.
+
+        Doubt 1: Ann Lee (ann) is given two ages at one event.
+          lee.txt:1: "Ann Lee was thirty when she married Tom Kay."
+            \{ann married tom aged thirty}
+          lee.txt:2: "May says 31."
+            \{doubted: ann aged 31 at the wedding}
+
+        Doubt 2: these can't all have happened in this order.
+          lee.txt:3: "Ann had Joe Kay."
+            \{ann mother of joe}
+          lee.txt:4: "One letter has her dead before he came."
+            \{doubted: ann died before joe's birth}
+          Assuming that a mother is alive at her child's birth.
+
+        """,
+    }
+  })
+}
+
+test "clean keeps doubled braces, and closes up the lines that marks leave" with scenarios {
+  with_tool(() => {
+    write_lines("farm.txt", [
+      `The farm {{part 1 of 3}}`,
+      "",
+      `{tom born 1800}`,
+      "",
+      `{Tom Byrne = tom} took the farm at twenty-five`,
+      `{tom aged 25 in 1825}. He never left it.`,
+    ])
+    expect run_command("clean farm.txt") == CommandResult {
+      stdout: """
+        The farm \{part 1 of 3}
+
+        Tom Byrne took the farm at twenty-five.
+        He never left it.
+
+        """,
+    }
+  })
+}
+
+test "a copy never replaces a story whose only mark is unclosed" with scenarios {
+  with_tool(() => {
+    write_lines("copies/farm.txt", ["Mary grew up on the farm."])
+    write_lines("stories/farm.txt", [
+      "Mary grew up on the farm.",
+      `She was born in 1890 {mary born 1890.`,
+    ])
+    expect run_changing_nothing("clean copies --to stories")
+      == may_be_a_story("stories/farm.txt", "it has marks")
+  })
+}
