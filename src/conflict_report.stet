@@ -1,5 +1,6 @@
 // Quotes the sentences of each conflict, and of each doubt.
-import ./conflicts { Disputes, Trouble }
+import ./conflict_search { Disputes }
+import ./conflicts { Trouble }
 import ./doubts { Doubt }
 import ./family { Family }
 import ./story { Mark }

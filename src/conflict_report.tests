@@ -1,11 +1,11 @@
-import ./conflicts
+import ./conflict_search
 import ./helpers { Remark, family_in, story_of }
 import ./kinship
 import ./network { Networks }
 
 fn report_on(texts: [Str]) -> Text {
   family = family_in(texts)
-  report(family, conflicts.find(family, Networks.of(family)))
+  report(family, conflict_search.find(family, Networks.of(family)))
 }
 
 test "a conflict quotes each of its sentences once, and what it assumes" {
@@ -48,7 +48,7 @@ test first_line {
 
 test "a sentence is quoted just when something in it is disputed" (remarks: List<Remark>) {
   family = family_in([story_of(remarks)])
-  disputes = conflicts.find(family, Networks.of(family))
+  disputes = conflict_search.find(family, Networks.of(family))
   lines = disputes.disputed.keys()
     .flat_map(id => family.statements[id].marks)
     .map(mark => mark.place.line)
@@ -60,7 +60,7 @@ test "a sentence is quoted just when something in it is disputed" (remarks: List
 
 test "impossible kinship is always quoted, whatever the dates are" (remarks: List<Remark>) {
   family = family_in([story_of(remarks)])
-  text = report(family, conflicts.find(family, Networks.of(family)))
+  text = report(family, conflict_search.find(family, Networks.of(family)))
   for conflict in kinship.all_conflicts(family) {
     marks = conflict.statements.flat_map(id => family.statements[id].marks)
     expect text.split_text("\n\n").any(block => marks.all(mark => block.contains(mark.written())))

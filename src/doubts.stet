@@ -1,5 +1,6 @@
 // Weighs each doubted mark against the undisputed statements. That puts nothing in dispute.
-import ./conflicts { Disputes, Trouble }
+import ./conflict_search { Disputes }
+import ./conflicts { Trouble }
 import ./family { Family, Statement, StatementId }
 import ./network { Networks }
 import ./story { Mark }
@@ -22,12 +23,13 @@ pub fn weigh(family: Family, disputes: Disputes) -> List<Doubt> {
   added = state_doubted_facts(edit supposing, trusted)
   networks = Networks.of(supposing)
   family.doubted.map((mark, _) => {
-    objection = conflicts.on_supposing(added[mark], trusted, supposing, networks).map(conflict => {
-      statements = conflict.statements
-        .map(id => supposing.statements[id])
-        .sorted_by(each => (each.marks[0].place.file[..], each.marks[0].position))
-      Objection { trouble: conflict.trouble, statements }
-    })
+    objection = conflict_search.on_supposing(added[mark], trusted, supposing, networks)
+      .map(conflict => {
+        statements = conflict.statements
+          .map(id => supposing.statements[id])
+          .sorted_by(each => (each.marks[0].place.file[..], each.marks[0].position))
+        Objection { trouble: conflict.trouble, statements }
+      })
 
     Doubt { mark, objection }
   })

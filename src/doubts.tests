@@ -3,7 +3,7 @@ import ./helpers { Telling, could_all_be_true, family_in, family_with_marks, mar
 // For each doubt, the marks in its objection with "; " between them.
 fn objections_in(marks: Str) -> List<Text> {
   family = family_in([`{A = a} {B = b} {C = c}`, marks])
-  weigh(family, conflicts.find(family, Networks.of(family))).map(doubt => {
+  weigh(family, conflict_search.find(family, Networks.of(family))).map(doubt => {
     objection = doubt.objection else return ""
     Set.of(objection.statements.flat_map(each => each.marks)).map(mark => mark.text).join("; ")
   })
@@ -36,7 +36,7 @@ test "a doubt has an objection just when it can't be true with what's undisputed
 ) {
   marks = marks_with_doubts(tellings)
   family = family_with_marks(marks)
-  disputes = conflicts.find(family, Networks.of(family))
+  disputes = conflict_search.find(family, Networks.of(family))
   undisputed = disputes.trusted(family).map(id => family.statements[id])
   weighed = weigh(family, disputes)
   expect weighed.map(doubt => doubt.mark.text) == marks.filter(mark => mark.starts_with("doubted"))

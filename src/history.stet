@@ -1,6 +1,6 @@
 // Everything that has been worked out about a family, for the reports to read.
 import ./chains { year_of }
-import ./conflicts { Disputes }
+import ./conflict_search { Disputes }
 import ./doubts { Doubt }
 import ./facts { Couple, Event, Span, Tag, any_age }
 import ./family { Family, StatementId }
@@ -54,7 +54,7 @@ pub spec fn Account.stands_alone(self, disputes: Disputes) -> Bool {
 
 pub fn History.of(take family: Family) -> History {
   networks = Networks.of(family)
-  disputes = conflicts.find(family, networks)
+  disputes = conflict_search.find(family, networks)
   believed = disputes.trusted(family)
   baseline = networks.years.baseline(believed)
   ids = family.ids()

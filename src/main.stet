@@ -6,7 +6,7 @@ import printf
 import system
 import unicode
 import ./conflict_report
-import ./conflicts
+import ./conflict_search
 import ./copies
 import ./facts { Tag }
 import ./family { Family, Mistakes }
@@ -313,14 +313,14 @@ fn run(options: Options) -> u8 {
     }
     :conflicts(files) => {
       found = read_family(files, options.about)
-      disputes = conflicts.find(found, Networks.of(found))
+      disputes = conflict_search.find(found, Networks.of(found))
       print(conflict_report.report(found, disputes))
       if not disputes.conflicts.is_empty() { return 1 }
     }
     :suspects(files) => {
       found = read_family(files, options.about)
       networks = Networks.of(found)
-      disputes = conflicts.find(found, networks)
+      disputes = conflict_search.find(found, networks)
       print(suspects_report.report(found, networks, disputes))
       if not disputes.conflicts.is_empty() { return 1 }
     }

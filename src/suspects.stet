@@ -1,7 +1,8 @@
 // Groups conflicts into disputes, and finds the marks that would settle one by being doubted. It
 // sets none of them aside.
 import graph
-import ./conflicts { Conflict, Disputes }
+import ./conflict_search { Disputes }
+import ./conflicts { Conflict }
 import ./family { Family, StatementId }
 import ./network { Networks }
 import ./story { Mark }
@@ -49,7 +50,8 @@ pub fn Dispute.suspects(
   marks_in(statements, family).filter(mark => {
     if not @conflicts.all(conflict => depends_on(conflict, mark, family)) { return false }
     rest = left_without(mark, statements, family)
-    conflicts.on_supposing(rest, left_without(mark, trusted, family), family, networks) is none
+    conflict_search.on_supposing(rest, left_without(mark, trusted, family), family, networks)
+      is none
   })
 }
 

@@ -5,7 +5,7 @@ import ./true_family { TrueFamily }
 
 fn suspects_by_dispute(family: Family) -> List<List<Mark>> {
   networks = Networks.of(family)
-  disputes = conflicts.find(family, networks)
+  disputes = conflict_search.find(family, networks)
   group(family, disputes)
     .map(dispute => dispute.suspects(disputes.trusted(family), family, networks))
 }
@@ -69,7 +69,7 @@ fn model_disputes(all: [Conflict], family: Family) -> List<List<Conflict>> {
 
 fn expect_the_models_suspects(marks: [Text]) {
   family = family_with_marks(marks)
-  disputes = conflicts.find(family, Networks.of(family))
+  disputes = conflict_search.find(family, Networks.of(family))
   grouped = group(family, disputes)
   expect grouped.map(dispute => dispute.conflicts) == model_disputes(disputes.conflicts, family)
 

@@ -1,6 +1,6 @@
 // Quotes the marks that are most worth doubting in each dispute.
 import ./conflict_report
-import ./conflicts { Disputes }
+import ./conflict_search { Disputes }
 import ./family { Family }
 import ./network { Networks }
 import ./suspects

@@ -3,7 +3,7 @@
 // them.
 import random
 import ./conflict_report
-import ./conflicts
+import ./conflict_search
 import ./facts { Event }
 import ./helpers { family_with_marks }
 import ./history { History }
@@ -22,7 +22,7 @@ fn headlines(marks: [Text]) -> List<Text> {
 fn suspects_among(marks: [Text]) -> Set<Text> {
   family = family_with_marks(marks)
   networks = Networks.of(family)
-  page = suspects_report.report(family, networks, conflicts.find(family, networks))
+  page = suspects_report.report(family, networks, conflict_search.find(family, networks))
   Set.of(marks.filter(mark => page.contains("\{{mark}}")))
 }
 

@@ -1,5 +1,5 @@
 // The words that the reports share.
-import ./conflicts { Disputes }
+import ./conflict_search { Disputes }
 import ./facts { Event, Span }
 import ./family { StatementId }
 import ./history { Account, History }

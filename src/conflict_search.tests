@@ -1,3 +1,4 @@
+import ./conflicts { Trouble }
 import ./helpers { Remark, family_in, story_of }
 import ./years_model { Model }
 
