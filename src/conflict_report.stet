@@ -1,23 +1,23 @@
 // Quotes the sentences of each conflict, and of each doubt.
-import ./conflict_search { Disputes }
 import ./conflicts { Trouble }
 import ./doubts { Doubt }
 import ./family { Family }
+import ./findings { Findings }
 import ./story { Mark }
 import ./wording { indented }
 
 pub const none_found = "No conflicts were found."
 
-pub fn report(family: Family, disputes: Disputes) -> Text {
-  var found = blocks(family, disputes)
+pub fn report(family: Family, findings: Findings) -> Text {
+  var found = blocks(family, findings)
   if found.is_empty() { found.push([none_found]) }
-  wording.page(found + doubt_blocks(family, doubts.weigh(family, disputes)))
+  wording.page(found + doubt_blocks(family, doubts.weigh(family, findings)))
 }
 
 // Conflicts are numbered from 1, and every report gives them the same numbers.
-pub fn blocks(family: Family, disputes: Disputes) -> List<List<Text>> {
-  List.filled_by(disputes.conflicts.size, at => {
-    conflict = disputes.conflicts[at]
+pub fn blocks(family: Family, findings: Findings) -> List<List<Text>> {
+  List.filled_by(findings.conflicts.size, at => {
+    conflict = findings.conflicts[at]
     marks = conflict.statements.flat_map(id => family.statements[id].marks)
     block(family, "Conflict {at + 1}", conflict.trouble, marks)
   })

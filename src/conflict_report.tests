@@ -48,11 +48,11 @@ test first_line {
 
 test "a sentence is quoted just when something in it is disputed" (remarks: List<Remark>) {
   family = family_in([story_of(remarks)])
-  disputes = conflict_search.find(family, Networks.of(family))
-  lines = disputes.disputed.keys()
+  findings = conflict_search.find(family, Networks.of(family))
+  lines = findings.disputed.keys()
     .flat_map(id => family.statements[id].marks)
     .map(mark => mark.place.line)
-  text = report(family, disputes)
+  text = report(family, findings)
   for at in 0..remarks.size {
     expect text.contains("1.txt:{at + 2}: \"Remark number {at}.\"") == lines.has(at + 2)
   }

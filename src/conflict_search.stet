@@ -5,87 +5,46 @@ import ./conflicts { Conflict }
 import ./dates
 import ./facts { Tag }
 import ./family { Family, StatementId }
+import ./findings { Findings }
 import ./kinship
 import ./network { Networks }
-
-// `disputed` is in the order in which the statements came into dispute.
-pub type Disputes {
-  pub readonly conflicts: List<Conflict>,
-  pub readonly disputed: Set<StatementId>,
-}
-  // Every side of a conflict is disputed, and nothing is disputed without a conflict to show for
-  // it.
-  claim every conflict in @conflicts {
-    every id in conflict.statements { @disputed.has(id) }
-  }
-  claim every id in @disputed {
-    any conflict in @conflicts { conflict.statements.has(id) }
-  }
-
-fn Disputes.add(edit self, take conflict: Conflict) {
-  claim every id in old @disputed { @disputed.has(id) }
-  claim every known in @conflicts { (old @conflicts).has(known) or known == old conflict }
-
-  if @conflicts.any(known => known.statements == conflict.statements) { return }
-  @disputed.extend(conflict.statements)
-  @conflicts.push(conflict)
-}
-
-pub fn Disputes.trusted(self, family: Family) -> List<StatementId> {
-  claim every id in result { family.ids().has(id) and not @disputed.has(id) }
-  claim every id in family.ids() { @disputed.has(id) or result.has(id) }
-
-  family.ids().filter(id => not @disputed.has(id))
-}
-
-// The positions of the conflicts that any of these statements is in.
-pub fn Disputes.positions_with(self, statements: [StatementId]) -> List<Size> {
-  wanted = statements.filter(id => @disputed.has(id))
-  if wanted.is_empty() { return [] }
-  var positions = List<Size>()
-  for at, conflict in @conflicts {
-    if wanted.any(id => conflict.statements.has(id)) { positions.push(at) }
-  }
-
-  positions
-}
 
 // Afterward the dates in the trusted statements can all be true, even together with any one that's
 // disputed, unless that one is impossible by itself. And whichever statement in a conflict over
 // dates is the wrong one, the rest of it fits what's trusted about the same people.
-pub fn find(family: Family, networks: Networks) -> Disputes {
+pub fn find(family: Family, networks: Networks) -> Findings {
   // Some years, and some order of events, fit all that's left undisputed.
   claim networks.is_possible(result.trusted(family))
 
   // There are no false alarms: no years fit a conflict over years, and no order one over order.
   claim every conflict in result.conflicts { conflict.is_real(networks) }
 
-  var disputes = Disputes { conflicts: [], disputed: Set() }
-  for conflict in kinship.all_conflicts(family) { disputes.add(conflict) }
+  var findings = Findings.new()
+  for conflict in kinship.all_conflicts(family) { findings.add(conflict) }
   for pair in dates.head_on(family, networks.years) {
-    disputes.add(
+    findings.add(
       dates.conflict_among(pair, networks) else panic("opposite limits contradict each other")
     )
   }
 
-  disputes.add_pairs_within_a_year(family, networks)
-  while dates.conflict_among(disputes.trusted(family), networks) is some(conflict) {
-    disputes.add(conflict)
+  add_pairs_within_a_year(edit findings, family, networks)
+  while dates.conflict_among(findings.trusted(family), networks) is some(conflict) {
+    findings.add(conflict)
   }
 
   // What follows only disputes more, so what fits these will still fit.
-  consistent = disputes.trusted(family)
-  if disputes.conflicts.is_empty() { return disputes }
+  consistent = findings.trusted(family)
+  if findings.conflicts.is_empty() { return findings }
   years_leeway = networks.years.leeway(consistent)
   order_leeway = networks.order.leeway(consistent)
   by_person = statements_by_person(family)
 
   var checked = 0, heard = Set<StatementId>()
-  while checked < disputes.conflicts.size {
-    invariant every each in family.ids() { disputes.disputed.has(each) or consistent.has(each) }
-    invariant every known in disputes.conflicts { known.is_real(networks) }
+  while checked < findings.conflicts.size {
+    invariant every each in family.ids() { findings.disputed.has(each) or consistent.has(each) }
+    invariant every known in findings.conflicts { known.is_real(networks) }
 
-    conflict = copy disputes.conflicts[checked]
+    conflict = copy findings.conflicts[checked]
     checked += 1
 
     // If three accounts differ, the third mustn't win just because the first two are in dispute.
@@ -93,7 +52,7 @@ pub fn find(family: Family, networks: Networks) -> Disputes {
       if not heard.add(id) { continue }
       surely_fits = years_leeway.surely_allows(networks.years.limits_of(id))
         and order_leeway.surely_allows(networks.order.limits_of(id))
-      if not surely_fits { disputes.add_rivals([id], family.ids(), networks) }
+      if not surely_fits { add_rivals(edit findings, [id], family.ids(), networks) }
     }
 
     // Nor must an account win just because another that says much the same was quoted first. Going
@@ -104,29 +63,31 @@ pub fn find(family: Family, networks: Networks) -> Disputes {
 
     nearby = about_the_same_people(conflict.statements, family, by_person)
     for id in conflict.statements {
-      disputes.add_rivals(conflict.statements.filter(other => other != id), nearby, networks)
+      add_rivals(edit findings, conflict.statements.filter(other => other != id), nearby, networks)
     }
   }
 
-  spec unmerged = disputes.conflicts
-  disputes.merge_repeats(family)
-  proof stay_real(unmerged, disputes.conflicts, networks)
-  disputes
+  spec unmerged = findings.conflicts
+  findings.merge_repeats(family)
+  proof stay_real(unmerged, findings.conflicts, networks)
+  findings
 }
 
 // Adds the pairs that give two ages at one event or opposite orders, unless their years conflict.
 // Ages only clash in pairs, and these are all of them, so no later search has to look at ages.
-fn Disputes.add_pairs_within_a_year(edit self, family: Family, networks: Networks) {
-  claim every known in @conflicts { (old @conflicts).has(known) or known.is_real(networks) }
+fn add_pairs_within_a_year(edit findings: Findings, family: Family, networks: Networks) {
+  claim every known in findings.conflicts {
+    (old findings.conflicts).has(known) or known.is_real(networks)
+  }
 
   for conflict in ages.conflicts_among(family.ids(), family) {
-    if networks.years.judge(conflict.statements) is :possible(_) { @add(conflict) }
+    if networks.years.judge(conflict.statements) is :possible(_) { findings.add(conflict) }
   }
 
   for pair in dates.head_on(family, networks.order) {
     conflict =
       dates.conflict_among(pair, networks) else panic("opposite limits contradict each other")
-    if conflict.trouble is :order(_) { @add(conflict) }
+    if conflict.trouble is :order(_) { findings.add(conflict) }
   }
 }
 
@@ -136,48 +97,24 @@ proof fn stay_real(earlier: [Conflict], later: [Conflict], networks: Networks) {
   claim every conflict in later { conflict.is_real(networks) }
 }
 
-// A mark may say several things, so the same marks can conflict by their years and in another way
-// too. They're listed once, by their years, and all that clashes in them stays disputed.
-fn Disputes.merge_repeats(edit self, family: Family) {
-  claim @disputed == old @disputed
-  claim every known in @conflicts { known.grew_from(old @conflicts) }
-
-  if not @conflicts.any(conflict => conflict.trouble is :order(_) | :two_ages(_)) { return }
-  var marks = @conflicts.map(
-    conflict => Set.of(conflict.statements.flat_map(id => family.statements[id].marks))
-  )
-  for at in reverse 0..@conflicts.size {
-    if @conflicts[at].trouble is not :order(_) | :two_ages(_) { continue }
-    for other in 0..@conflicts.size {
-      if @conflicts[other].trouble is not :years(_, _) or marks[other] != marks[at] { continue }
-      @merge(at, other)
-      _ = marks.remove(at)
-      break
-    }
-  }
-}
-
-fn Disputes.merge(edit self, from: Size, into: Size) {
-  require from != into
-  claim @disputed == old @disputed
-  claim every known in @conflicts { known.grew_from(old @conflicts) }
-
-  more = @conflicts[from].statements.filter(id => not @conflicts[into].statements.has(id))
-  @conflicts[into].statements.append(more)
-  _ = @conflicts.remove(from)
-}
-
 // Adds conflicts until those of `others` that are undisputed could be true along with `side`,
 // unless `side` is impossible by itself.
-fn Disputes.add_rivals(edit self, side: [StatementId], others: [StatementId], networks: Networks) {
-  claim every id in old @disputed { @disputed.has(id) }
-  claim every known in @conflicts { (old @conflicts).has(known) or known.is_real(networks) }
+fn add_rivals(
+  edit findings: Findings,
+  side: [StatementId],
+  others: [StatementId],
+  networks: Networks,
+) {
+  claim every id in old findings.disputed { findings.disputed.has(id) }
+  claim every known in findings.conflicts {
+    (old findings.conflicts).has(known) or known.is_real(networks)
+  }
 
   loop {
-    believed = others.filter(id => not @disputed.has(id)) + side
+    believed = others.filter(id => not findings.disputed.has(id)) + side
     conflict = dates.conflict_among(believed, networks) else return
     is_impossible_alone = conflict.statements.all(id => side.has(id))
-    @add(conflict)
+    findings.add(conflict)
     if is_impossible_alone { return }
   }
 }

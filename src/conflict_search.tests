@@ -50,8 +50,8 @@ test "conflicts are real and minimal, and no disputed statement is overruled" (
 ) {
   family = family_in([story_of(remarks)])
   networks = Networks.of(family)
-  disputes = find(family, networks)
-  for conflict in disputes.conflicts {
+  findings = find(family, networks)
+  for conflict in findings.conflicts {
     network = match conflict.trouble {
       :years(_, _) => networks.years
       :order(_) => networks.order
@@ -64,10 +64,10 @@ test "conflicts are real and minimal, and no disputed statement is overruled" (
     }
   }
 
-  trusted = disputes.trusted(family)
+  trusted = findings.trusted(family)
   years = networks.years
   expect years.judge(trusted) is :possible(_)
-  for id in disputes.disputed {
+  for id in findings.disputed {
     expect years.judge(trusted + [id]) is :possible(_) or years.judge([id]) is :impossible(_)
     expect Model.of(family, trusted + [id]).is_possible()
       or not Model.of(family, [id]).is_possible()
@@ -76,16 +76,16 @@ test "conflicts are real and minimal, and no disputed statement is overruled" (
 
 test "a plain model agrees about which dates conflict" (remarks: List<Remark>) {
   family = family_in([story_of(remarks)])
-  disputes = find(family, Networks.of(family))
-  expect Model.of(family, disputes.trusted(family)).is_possible()
-  for conflict in disputes.conflicts.filter(each => each.trouble is :years(_, _)) {
+  findings = find(family, Networks.of(family))
+  expect Model.of(family, findings.trusted(family)).is_possible()
+  for conflict in findings.conflicts.filter(each => each.trouble is :years(_, _)) {
     expect not Model.of(family, conflict.statements).years_fit()
     for id in conflict.statements {
       expect Model.of(family, conflict.statements.filter(other => other != id)).years_fit()
     }
   }
 
-  for conflict in disputes.conflicts.filter(each => each.trouble is :order(_)) {
+  for conflict in findings.conflicts.filter(each => each.trouble is :order(_)) {
     model = Model.of(family, conflict.statements)
     expect model.years_fit() and not model.order_fits()
     for id in conflict.statements {

@@ -1,7 +1,8 @@
 // Weighs each doubted mark against the undisputed statements. That puts nothing in dispute.
-import ./conflict_search { Disputes }
+import ./conflict_search
 import ./conflicts { Trouble }
 import ./family { Family, Statement, StatementId }
+import ./findings { Findings }
 import ./network { Networks }
 import ./story { Mark }
 
@@ -11,14 +12,14 @@ pub data Objection { trouble: Trouble, statements: List<Statement> }
 pub data Doubt { mark: Mark, objection: Objection? }
 
 // There's one for each doubted mark, in the order read.
-pub fn weigh(family: Family, disputes: Disputes) -> List<Doubt> {
+pub fn weigh(family: Family, findings: Findings) -> List<Doubt> {
   // No doubted mark is lost.
   claim every mark, _ in family.doubted {
     any doubt in result { doubt.mark == mark }
   }
 
   if family.doubted.is_empty() { return [] }
-  trusted = disputes.trusted(family)
+  trusted = findings.trusted(family)
   var supposing = copy family
   added = state_doubted_facts(edit supposing, trusted)
   networks = Networks.of(supposing)

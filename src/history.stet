@@ -1,9 +1,10 @@
 // Everything that has been worked out about a family, for the reports to read.
 import ./chains { year_of }
-import ./conflict_search { Disputes }
+import ./conflict_search
 import ./doubts { Doubt }
 import ./facts { Couple, Event, Span, Tag, any_age }
 import ./family { Family, StatementId }
+import ./findings { Findings }
 import ./network { Networks, Reason }
 import ./timeline { Baseline, Bound, Timeline }
 
@@ -30,7 +31,7 @@ pub data Marriage { statement: StatementId, couple: Couple, spouse: Tag }
 
 pub type History {
   pub readonly family: Family,
-  pub readonly disputes: Disputes,
+  pub readonly findings: Findings,
   pub readonly doubts: List<Doubt>,
   networks: Networks,
   believed: List<StatementId>,
@@ -40,29 +41,29 @@ pub type History {
   marriages_by_person: Map<Tag, List<Marriage>> = Map(),
   marked_events: Set<Event> = Set(),
 }
-  claim every id in @believed { not @disputes.disputed.has(id) }
+  claim every id in @believed { not @findings.disputed.has(id) }
   claim @networks.years.supports(@baseline.limits, @believed)
   claim @networks.years.supports(@trusted.limits, @believed)
   claim every _, accounts in @accounts_by_event {
-    every account in accounts { account.stands_alone(@disputes) }
+    every account in accounts { account.stands_alone(@findings) }
   }
 
 // Whether this side of a dispute cites no disputed statement but its own.
-pub spec fn Account.stands_alone(self, disputes: Disputes) -> Bool {
-  every id in disputes.disputed { id == @statement or not @range.cites(id) }
+pub spec fn Account.stands_alone(self, findings: Findings) -> Bool {
+  every id in findings.disputed { id == @statement or not @range.cites(id) }
 }
 
 pub fn History.of(take family: Family) -> History {
   networks = Networks.of(family)
-  disputes = conflict_search.find(family, networks)
-  believed = disputes.trusted(family)
+  findings = conflict_search.find(family, networks)
+  believed = findings.trusted(family)
   baseline = networks.years.baseline(believed)
   ids = family.ids()
   var history = History {
     trusted: baseline.timeline_with([]),
-    doubts: doubts.weigh(family, disputes),
+    doubts: doubts.weigh(family, findings),
     family,
-    disputes,
+    findings,
     networks,
     believed,
     baseline,
@@ -85,7 +86,7 @@ fn History.add_statement(edit self, id: StatementId) {
     :dated(dating) => {
       var events = dating.events()
       @marked_events.extend(events)
-      if not @disputes.disputed.has(id) { return }
+      if not @findings.disputed.has(id) { return }
 
       // To be alive, or some age, at a time is to take a side in a dispute about the death.
       if dating.what is :aged(person, _) and @is_in_dispute_about(id, :death(person)) {
@@ -99,8 +100,8 @@ fn History.add_statement(edit self, id: StatementId) {
 
 // Whether this statement shares a conflict with one that names the event.
 fn History.is_in_dispute_about(self, id: StatementId, event: Event) -> Bool {
-  @disputes.positions_with([id]).any(at => {
-    @disputes.conflicts[at].statements.any(other => {
+  @findings.positions_with([id]).any(at => {
+    @findings.conflicts[at].statements.any(other => {
       @family.statements[other].fact is :dated(dating) and dating.events().has(event)
     })
   })
@@ -127,8 +128,8 @@ fn History.puts_in_doubt(self, id: StatementId, event: Event) -> Bool {
 
   // If each of its conflicts allows such a birth, they're only over whether the person was alive.
   born = @years_from([id], event)
-  @disputes.positions_with([id]).any(at => {
-    others = @disputes.conflicts[at].statements.filter(other => other != id)
+  @findings.positions_with([id]).any(at => {
+    others = @findings.conflicts[at].statements.filter(other => other != id)
     not @years_from(others, event).overlaps(born)
   })
 }
@@ -144,7 +145,7 @@ fn range_in(years: Timeline<Reason>, event: Size) -> Range {
 
 pub fn History.range(self, event: Event) -> Range {
   // A range rests on no disputed statement.
-  claim every id in @disputes.disputed { not result.cites(id) }
+  claim every id in @findings.disputed { not result.cites(id) }
 
   // It leaves out no year that the undisputed statements allow.
   claim every years: List<Int> {
@@ -157,7 +158,7 @@ pub fn History.range(self, event: Event) -> Range {
 }
 
 pub fn History.accounts(self, event: Event) -> [Account] {
-  claim every account in result { account.stands_alone(@disputes) }
+  claim every account in result { account.stands_alone(@findings) }
 
   @accounts_by_event.get(event) else []
 }

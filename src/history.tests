@@ -28,7 +28,7 @@ fn has_side_despite_twin(written: Str) -> Set<Bool> {
   for _ in 0..30 {
     rng.shuffle(edit marks)
     history = history_of(`{D = d}` + marks.join(" "))
-    expect not history.disputes.conflicts.is_empty()
+    expect not history.findings.conflicts.is_empty()
     if history.range(:birth("a")).years() == Span.exactly(1890) {
       answers.add(not history.accounts(:birth("a")).is_empty())
     }
@@ -71,7 +71,7 @@ test "a conflict leaves the years of other people alone" {
 
 test "a mark that puts an event before itself gives no years" {
   history = history_of(`{a born 1890} {a died before a's birth}`)
-  expect history.disputes.conflicts.size == 1 and history.accounts(:death("a")).is_empty()
+  expect history.findings.conflicts.size == 1 and history.accounts(:death("a")).is_empty()
 }
 
 test "marriages are in order of time" {
@@ -93,11 +93,11 @@ test "the statements that a range cites are trusted, and give that range alone" 
   for event in history.networks.years.events[1..] {
     number = history.networks.years.number(event)
     range = history.range(event)
-    expect cited(range).all(id => not history.disputes.disputed.has(id))
+    expect cited(range).all(id => not history.findings.disputed.has(id))
     expect range_in(history.networks.years.timeline(cited(range)), number).years() == range.years()
     for account in history.accounts(event) {
       behind = cited(account.range)
-      expect behind.all(id => id == account.statement or not history.disputes.disputed.has(id))
+      expect behind.all(id => id == account.statement or not history.findings.disputed.has(id))
       expect range_in(history.networks.years.timeline(behind), number).years()
         == account.range.years()
     }
@@ -120,7 +120,7 @@ test "true stories never conflict, and every range holds the true year" (seed: u
   var rng = random.new(seed)
   truth = TrueFamily.draw(edit rng)
   history = History.of(family_in([truth.story(edit rng)]))
-  expect history.disputes.conflicts.is_empty()
+  expect history.findings.conflicts.is_empty()
   for each in truth.happenings() {
     expect history.range(each.event).years().has(each.month / 12)
   }
@@ -139,7 +139,7 @@ test "one wrong year is in every conflict, and pushes no true year out of its ra
     "\{{disputed.said} in {wrong}}",
   ]))
 
-  for conflict in history.disputes.conflicts {
+  for conflict in history.findings.conflicts {
     marks = conflict.statements.flat_map(id => history.family.statements[id].marks)
     expect marks.any(mark => mark.place.file == "3.txt")
   }
@@ -166,7 +166,7 @@ test "a wrong year that's found out isn't believed for being told twice" (seed: 
     "\{{said} before {wrong + 1}} \{{said} after {wrong - 1}}",
   ]))
 
-  if history.disputes.conflicts.is_empty() { return }
+  if history.findings.conflicts.is_empty() { return }
   for happening in all {
     expect history.range(happening.event).years().has(happening.month / 12)
   }
@@ -174,7 +174,7 @@ test "a wrong year that's found out isn't believed for being told twice" (seed: 
 
 fn expect_the_models_years(history: History) {
   family = history.family
-  believed = family.ids().filter(id => not history.disputes.disputed.has(id))
+  believed = family.ids().filter(id => not history.findings.disputed.has(id))
   model = Model.of(family, believed)
   expect model.is_possible()
   for event in history.networks.years.events[1..] {

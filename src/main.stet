@@ -313,16 +313,16 @@ fn run(options: Options) -> u8 {
     }
     :conflicts(files) => {
       found = read_family(files, options.about)
-      disputes = conflict_search.find(found, Networks.of(found))
-      print(conflict_report.report(found, disputes))
-      if not disputes.conflicts.is_empty() { return 1 }
+      findings = conflict_search.find(found, Networks.of(found))
+      print(conflict_report.report(found, findings))
+      if not findings.conflicts.is_empty() { return 1 }
     }
     :suspects(files) => {
       found = read_family(files, options.about)
       networks = Networks.of(found)
-      disputes = conflict_search.find(found, networks)
-      print(suspects_report.report(found, networks, disputes))
-      if not disputes.conflicts.is_empty() { return 1 }
+      findings = conflict_search.find(found, networks)
+      print(suspects_report.report(found, networks, findings))
+      if not findings.conflicts.is_empty() { return 1 }
     }
     :clean(files, clean) => {
       (sources, stories) = read_stories(files.flat_map(file => sources_in(file)))

@@ -89,7 +89,7 @@ test "each report shows a death just when some mark mentions it" (remarks: List<
 }
 
 fn undisputed(history: History) -> List<StatementId> {
-  history.family.ids().filter(id => not history.disputes.disputed.has(id))
+  history.family.ids().filter(id => not history.findings.disputed.has(id))
 }
 
 fn events_of(history: History, person: Str) -> List<Event> {
@@ -111,7 +111,7 @@ fn is_a_side(history: History, id: StatementId, event: Event) -> Bool {
   if names(history, id, event) { return true }
   :dated(dating) = history.family.statements[id].fact else return false
   :aged(person, _) = dating.what else return false
-  event == :death(person) and history.disputes.conflicts.any(conflict => {
+  event == :death(person) and history.findings.conflicts.any(conflict => {
     conflict.statements.has(id) and conflict.statements.any(other => names(history, other, event))
   })
 }
@@ -128,7 +128,7 @@ fn is_always_shown(history: History, id: StatementId, event: Event) -> Bool {
   var reworded = copy history.family
   reworded.statements[id].fact =
     :dated(Dating { what: :happened(event), offset, anchor: :year_zero })
-  history.disputes.conflicts.any(conflict => {
+  history.findings.conflicts.any(conflict => {
     conflict.statements.has(id) and not Model.of(reworded, conflict.statements).years_fit()
   })
 }
@@ -286,7 +286,7 @@ test "a disputed marriage is kept, and points to its conflict" {
 test "`why` ends with every conflict that names the person" (remarks: List<Remark>, who: Who) {
   history = History.of(family_in([story_of(remarks)]))
   page = why_report.report(history, who.name)
-  for at, conflict in history.disputes.conflicts {
+  for at, conflict in history.findings.conflicts {
     marks = conflict.statements.map(id => history.family.statements[id].marks[0].text)
     is_named = marks.any(mark => mark.replace("'s", "").words().has(who.name))
     expect page.contains("\nConflict {at + 1}: ") == is_named
@@ -300,7 +300,7 @@ fn every_report(marks: [Text], person: Text) -> List<Text> {
     tree_report.report(history, none),
     tree_report.report(history, person),
     years_report.report(history),
-    conflict_report.report(history.family, history.disputes),
+    conflict_report.report(history.family, history.findings),
     why_report.report(history, person),
   ]
 }

@@ -1,9 +1,10 @@
 // Groups conflicts into disputes, and finds the marks that would settle one by being doubted. It
 // sets none of them aside.
 import graph
-import ./conflict_search { Disputes }
+import ./conflict_search
 import ./conflicts { Conflict }
 import ./family { Family, StatementId }
+import ./findings { Findings }
 import ./network { Networks }
 import ./story { Mark }
 
@@ -15,16 +16,16 @@ pub fn Dispute.statements(self) -> List<StatementId> {
 }
 
 // They're in order of their first conflict.
-pub fn group(family: Family, disputes: Disputes) -> List<Dispute> {
+pub fn group(family: Family, findings: Findings) -> List<Dispute> {
   var linked = graph.UnionFind.new(), first_with = Map<Mark, Size>()
-  for at, conflict in disputes.conflicts {
+  for at, conflict in findings.conflicts {
     for mark in marks_in(conflict.statements, family) {
       _ = linked.union(at, first_with.get_or_insert(mark, at))
     }
   }
 
   var groups = Map<Size, List<Conflict>>()
-  for at, conflict in disputes.conflicts {
+  for at, conflict in findings.conflicts {
     groups.get_or_insert(linked.find(at), []).push(conflict)
   }
 

@@ -5,9 +5,9 @@ import ./true_family { TrueFamily }
 
 fn suspects_by_dispute(family: Family) -> List<List<Mark>> {
   networks = Networks.of(family)
-  disputes = conflict_search.find(family, networks)
-  group(family, disputes)
-    .map(dispute => dispute.suspects(disputes.trusted(family), family, networks))
+  findings = conflict_search.find(family, networks)
+  group(family, findings)
+    .map(dispute => dispute.suspects(findings.trusted(family), family, networks))
 }
 
 // For each dispute, its suspects with "; " between them.
@@ -69,15 +69,15 @@ fn model_disputes(all: [Conflict], family: Family) -> List<List<Conflict>> {
 
 fn expect_the_models_suspects(marks: [Text]) {
   family = family_with_marks(marks)
-  disputes = conflict_search.find(family, Networks.of(family))
-  grouped = group(family, disputes)
-  expect grouped.map(dispute => dispute.conflicts) == model_disputes(disputes.conflicts, family)
+  findings = conflict_search.find(family, Networks.of(family))
+  grouped = group(family, findings)
+  expect grouped.map(dispute => dispute.conflicts) == model_disputes(findings.conflicts, family)
 
   lines = List.filled_by(marks.size, at => at + 1)
   for at, found in suspects_by_dispute(family) {
     own = grouped[at].conflicts
     weighed = family.ids()
-      .filter(id => not disputes.disputed.has(id) or own.any(each => each.statements.has(id)))
+      .filter(id => not findings.disputed.has(id) or own.any(each => each.statements.has(id)))
       .map(id => family.statements[id])
     expect found.map(mark => mark.place.line).sorted() == lines.filter(line => {
       rest = weighed.filter(each => each.marks.any(mark => mark.place.line != line))

@@ -1,16 +1,16 @@
 // Quotes the marks that are most worth doubting in each dispute.
 import ./conflict_report
-import ./conflict_search { Disputes }
 import ./family { Family }
+import ./findings { Findings }
 import ./network { Networks }
 import ./suspects
 import ./wording { indented }
 
-pub fn report(family: Family, networks: Networks, disputes: Disputes) -> Text {
-  if disputes.conflicts.is_empty() { return "{conflict_report.none_found}\n" }
-  trusted = disputes.trusted(family)
+pub fn report(family: Family, networks: Networks, findings: Findings) -> Text {
+  if findings.conflicts.is_empty() { return "{conflict_report.none_found}\n" }
+  trusted = findings.trusted(family)
   var blocks = List<List<Text>>()
-  for at, dispute in suspects.group(family, disputes) {
+  for at, dispute in suspects.group(family, findings) {
     found = dispute.suspects(trusted, family, networks)
     (verdict, marks) = if found.is_empty() {
       (
@@ -21,7 +21,7 @@ pub fn report(family: Family, networks: Networks, disputes: Disputes) -> Text {
       ("would be settled by doubting any one mark below", found)
     }
 
-    heading = "Dispute {at + 1}{wording.dispute(disputes, dispute.statements())} {verdict}."
+    heading = "Dispute {at + 1}{wording.dispute(findings, dispute.statements())} {verdict}."
     blocks.push([heading] + indented(wording.quotations(marks)))
   }
 

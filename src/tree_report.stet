@@ -25,7 +25,7 @@ pub fn report(history: History, top: Tag?) -> Text {
   }
 
   blocks = branches.map(entries => entries.flat_map(entry => tree.lines(entry)))
-  conflicts = conflict_report.blocks(history.family, history.disputes)
+  conflicts = conflict_report.blocks(history.family, history.findings)
   wording.page(blocks + conflicts + conflict_report.doubt_blocks(history.family, history.doubts))
 }
 
@@ -82,7 +82,7 @@ fn Tree.lines(self, entry: Entry) -> List<Text> {
   for marriage in @history.marriages(entry.person) {
     when = @years(:wedding(marriage.couple)).map(years => " {years}") else ""
     see = @numbers.get(marriage.spouse).map(number => " (see {number})") else ""
-    dispute = wording.dispute(@history.disputes, [marriage.statement])
+    dispute = wording.dispute(@history.findings, [marriage.statement])
     details.push("married{when}: {@life(marriage.spouse)}{see}{dispute}")
   }
 
@@ -116,7 +116,7 @@ fn Tree.years(self, event: Event) -> Text? {
 
   sides = Set.of(accounts.map(account => "perhaps {wording.years(account.range.years())}")).keys()
   sides.join(" or ")
-    + wording.dispute(@history.disputes, accounts.map(account => account.statement))
+    + wording.dispute(@history.findings, accounts.map(account => account.statement))
 }
 
 // How a person stands to the other one in a tie.
@@ -165,5 +165,5 @@ fn other_in(tie: Tie, person: Tag) -> Tag {
 }
 
 fn Tree.dispute(self, ties: [StatedTie]) -> Text {
-  wording.dispute(@history.disputes, ties.map(stated => stated.id))
+  wording.dispute(@history.findings, ties.map(stated => stated.id))
 }

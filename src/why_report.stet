@@ -68,8 +68,8 @@ fn explain_bound(history: History, bound: Bound<Reason>, end: End) -> List<Text>
 fn conflicts(history: History, person: Str) -> List<List<Text>> {
   family = history.family
   about_them = family.ids().filter(id => family.statements[id].fact.people().has(copy person))
-  all = conflict_report.blocks(family, history.disputes)
-  history.disputes.positions_with(about_them).map(at => all[at])
+  all = conflict_report.blocks(family, history.findings)
+  history.findings.positions_with(about_them).map(at => all[at])
 }
 
 fn doubts(history: History, person: Str) -> List<List<Text>> {

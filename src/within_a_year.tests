@@ -12,7 +12,7 @@ import ./suspects_report
 
 fn report_on(marks: [Text]) -> List<Text> {
   history = History.of(family_with_marks(marks))
-  conflict_report.report(history.family, history.disputes).lines().map(line => copy line)
+  conflict_report.report(history.family, history.findings).lines().map(line => copy line)
 }
 
 fn headlines(marks: [Text]) -> List<Text> {

@@ -1,7 +1,7 @@
 // The words that the reports share.
-import ./conflict_search { Disputes }
 import ./facts { Event, Span }
 import ./family { StatementId }
+import ./findings { Findings }
 import ./history { Account, History }
 import ./people { People }
 import ./rules { Assumption }
@@ -31,15 +31,15 @@ pub fn years(span: Span) -> Text {
 
 // Points to the conflicts that these statements are in, as in " [conflicts 1, 3]". It's empty if
 // there are none.
-pub fn dispute(disputes: Disputes, statements: [StatementId]) -> Text {
-  numbers = disputes.positions_with(statements).map(at => "{at + 1}")
+pub fn dispute(findings: Findings, statements: [StatementId]) -> Text {
+  numbers = findings.positions_with(statements).map(at => "{at + 1}")
   if numbers.is_empty() { return "" }
   " [{if numbers.size == 1 { "conflict" } else { "conflicts" }} {numbers.join(", ")}]"
 }
 
 pub fn account(history: History, told: Account) -> Text {
   place = history.family.statements[told.statement].marks[0].place
-  "{years(told.range.years())} if {place} is right{dispute(history.disputes, [told.statement])}"
+  "{years(told.range.years())} if {place} is right{dispute(history.findings, [told.statement])}"
 }
 
 pub fn doubt_of_death(history: History, tag: Str) -> Str {

@@ -6,7 +6,7 @@ import ./wording { indented }
 
 pub fn report(history: History) -> Text {
   people = history.family.people.by_tag.keys().map(person => life(history, person))
-  conflicts = conflict_report.blocks(history.family, history.disputes)
+  conflicts = conflict_report.blocks(history.family, history.findings)
   wording.page(people + conflicts + conflict_report.doubt_blocks(history.family, history.doubts))
 }
 
@@ -14,7 +14,7 @@ fn life(history: History, person: Str) -> List<Text> {
   var lines = event_lines(history, "born", :birth(person), "")
   for marriage in history.marriages(person) {
     spouse = wording.person(history.family.people, marriage.spouse)
-    dispute = wording.dispute(history.disputes, [marriage.statement])
+    dispute = wording.dispute(history.findings, [marriage.statement])
     lines.extend(
       event_lines(history, "married", :wedding(marriage.couple), ", to {spouse}{dispute}")
     )

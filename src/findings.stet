@@ -1,0 +1,78 @@
+// The conflicts that have been found in a family, and the statements that they put in dispute.
+import ./conflicts { Conflict }
+import ./family { Family, StatementId }
+
+// `disputed` is in the order in which the statements came into dispute.
+pub type Findings {
+  pub readonly conflicts: List<Conflict>,
+  pub readonly disputed: Set<StatementId>,
+}
+  // Every side of a conflict is disputed, and nothing is disputed without a conflict to show for
+  // it.
+  claim every conflict in @conflicts {
+    every id in conflict.statements { @disputed.has(id) }
+  }
+  claim every id in @disputed {
+    any conflict in @conflicts { conflict.statements.has(id) }
+  }
+
+pub fn Findings.new() -> Findings { Findings { conflicts: [], disputed: Set() } }
+
+pub fn Findings.add(edit self, take conflict: Conflict) {
+  claim every id in old @disputed { @disputed.has(id) }
+  claim every known in @conflicts { (old @conflicts).has(known) or known == old conflict }
+
+  if @conflicts.any(known => known.statements == conflict.statements) { return }
+  @disputed.extend(conflict.statements)
+  @conflicts.push(conflict)
+}
+
+pub fn Findings.trusted(self, family: Family) -> List<StatementId> {
+  claim every id in result { family.ids().has(id) and not @disputed.has(id) }
+  claim every id in family.ids() { @disputed.has(id) or result.has(id) }
+
+  family.ids().filter(id => not @disputed.has(id))
+}
+
+// The positions of the conflicts that any of these statements is in.
+pub fn Findings.positions_with(self, statements: [StatementId]) -> List<Size> {
+  wanted = statements.filter(id => @disputed.has(id))
+  if wanted.is_empty() { return [] }
+  var positions = List<Size>()
+  for at, conflict in @conflicts {
+    if wanted.any(id => conflict.statements.has(id)) { positions.push(at) }
+  }
+
+  positions
+}
+
+// A mark may say several things, so the same marks can conflict by their years and in another way
+// too. They're listed once, by their years, and all that clashes in them stays disputed.
+pub fn Findings.merge_repeats(edit self, family: Family) {
+  claim @disputed == old @disputed
+  claim every known in @conflicts { known.grew_from(old @conflicts) }
+
+  if not @conflicts.any(conflict => conflict.trouble is :order(_) | :two_ages(_)) { return }
+  var marks = @conflicts.map(
+    conflict => Set.of(conflict.statements.flat_map(id => family.statements[id].marks))
+  )
+  for at in reverse 0..@conflicts.size {
+    if @conflicts[at].trouble is not :order(_) | :two_ages(_) { continue }
+    for other in 0..@conflicts.size {
+      if @conflicts[other].trouble is not :years(_, _) or marks[other] != marks[at] { continue }
+      @merge(at, other)
+      _ = marks.remove(at)
+      break
+    }
+  }
+}
+
+fn Findings.merge(edit self, from: Size, into: Size) {
+  require from != into
+  claim @disputed == old @disputed
+  claim every known in @conflicts { known.grew_from(old @conflicts) }
+
+  more = @conflicts[from].statements.filter(id => not @conflicts[into].statements.has(id))
+  @conflicts[into].statements.append(more)
+  _ = @conflicts.remove(from)
+}
