@@ -3,11 +3,11 @@
 import ./ages
 import ./conflicts { Conflict }
 import ./dates
-import ./facts { Tag }
 import ./family { Family, StatementId }
 import ./findings { Findings }
 import ./kinship
 import ./network { Networks }
+import ./rivals
 
 // Afterward the dates in the trusted statements can all be true, even together with any one that's
 // disputed, unless that one is impossible by itself. And whichever statement in a conflict over
@@ -32,40 +32,7 @@ pub fn find(family: Family, networks: Networks) -> Findings {
     findings.add(conflict)
   }
 
-  // What follows only disputes more, so what fits these will still fit.
-  consistent = findings.trusted(family)
-  if findings.conflicts.is_empty() { return findings }
-  years_leeway = networks.years.leeway(consistent)
-  order_leeway = networks.order.leeway(consistent)
-  by_person = statements_by_person(family)
-
-  var checked = 0, heard = Set<StatementId>()
-  while checked < findings.conflicts.size {
-    invariant every each in family.ids() { findings.disputed.has(each) or consistent.has(each) }
-    invariant every known in findings.conflicts { known.is_real(networks) }
-
-    conflict = copy findings.conflicts[checked]
-    checked += 1
-
-    // If three accounts differ, the third mustn't win just because the first two are in dispute.
-    for id in conflict.statements {
-      if not heard.add(id) { continue }
-      surely_fits = years_leeway.surely_allows(networks.years.limits_of(id))
-        and order_leeway.surely_allows(networks.order.limits_of(id))
-      if not surely_fits { add_rivals(edit findings, [id], family.ids(), networks) }
-    }
-
-    // Nor must an account win just because another that says much the same was quoted first. Going
-    // beyond these people would let one wrong year put whole generations in dispute.
-    if conflict.trouble is not :years(_, _) | :order(_) or conflict.statements.size <= 2 {
-      continue
-    }
-
-    nearby = about_the_same_people(conflict.statements, family, by_person)
-    for id in conflict.statements {
-      add_rivals(edit findings, conflict.statements.filter(other => other != id), nearby, networks)
-    }
-  }
+  rivals.chase(edit findings, family, networks)
 
   spec unmerged = findings.conflicts
   findings.merge_repeats(family)
@@ -95,59 +62,6 @@ proof fn stay_real(earlier: [Conflict], later: [Conflict], networks: Networks) {
   require every conflict in earlier { conflict.is_real(networks) }
   require every conflict in later { conflict.grew_from(earlier) }
   claim every conflict in later { conflict.is_real(networks) }
-}
-
-// Adds conflicts until those of `others` that are undisputed could be true along with `side`,
-// unless `side` is impossible by itself.
-fn add_rivals(
-  edit findings: Findings,
-  side: [StatementId],
-  others: [StatementId],
-  networks: Networks,
-) {
-  claim every id in old findings.disputed { findings.disputed.has(id) }
-  claim every known in findings.conflicts {
-    (old findings.conflicts).has(known) or known.is_real(networks)
-  }
-
-  loop {
-    believed = others.filter(id => not findings.disputed.has(id)) + side
-    conflict = dates.conflict_among(believed, networks) else return
-    is_impossible_alone = conflict.statements.all(id => side.has(id))
-    findings.add(conflict)
-    if is_impossible_alone { return }
-  }
-}
-
-type StatementsByPerson = Map<Tag, List<StatementId>>
-
-fn statements_by_person(family: Family) -> StatementsByPerson {
-  var found: StatementsByPerson = Map()
-  for id: StatementId, statement in family.statements {
-    for person in statement.fact.people() { found.get_or_insert(person, []).push(id) }
-  }
-
-  found
-}
-
-// The statements that name nobody but the people in these ones, and their spouses.
-fn about_the_same_people(
-  statements: [StatementId],
-  family: Family,
-  by_person: StatementsByPerson,
-) -> List<StatementId> {
-  named = Set.of(statements.flat_map(id => family.statements[id].fact.people()))
-  var people = copy named
-  for id in named.keys().flat_map(person => by_person[person]) {
-    if family.statements[id].fact is :married(couple) {
-      people.extend([couple.first, couple.second])
-    }
-  }
-
-  Set.of(people.keys().flat_map(person => by_person[person]))
-    .keys()
-    .filter(id => family.statements[id].fact.people().all(person => people.has(person)))
-    .sorted()
 }
 
 // One conflict of kinship or dates that would come of believing `supposed` as well as `trusted`,
