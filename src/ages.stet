@@ -3,6 +3,7 @@
 import ./conflicts { Conflict }
 import ./facts { Dating, Event, Span, Tag }
 import ./family { Family, StatementId }
+import ./network { Network }
 
 data StatedAge { id: StatementId, person: Tag, event: Event, age: Span }
 
@@ -14,37 +15,35 @@ fn at_events(statements: [StatementId], family: Family) -> List<StatedAge> {
   })
 }
 
-// Every pair that has no number in common, even if its years conflict too.
-pub fn conflicts_among(believed: [StatementId], family: Family) -> List<Conflict> {
-  claim every conflict in result { conflict.trouble is :two_ages(_) }
-
-  var found = List<Conflict>()
-  for _, told in at_events(believed, family).group_by(stated => (stated.person, stated.event)) {
-    for at, one in told {
-      for other in told[at + 1..] {
-        if one.age.overlaps(other.age) { continue }
-        found.push(Conflict { trouble: :two_ages(one.person), statements: [one.id, other.id] })
-      }
-    }
-  }
-
-  found
-}
-
-// One conflict among `believed` over someone to whom `supposed` gives an age.
-pub fn conflict_from(
+// Every pair among `believed` that has no number in common, for the people to whom `supposed` gives
+// an age. A pair whose years conflict is left out, since that's how it's reported.
+pub fn conflicts_from(
   supposed: [StatementId],
   believed: [StatementId],
   family: Family,
-) -> Conflict? {
-  claim if result is some(conflict) { conflict.trouble is :two_ages(_) }
+  years: Network,
+) -> List<Conflict> {
+  claim every conflict in result { conflict.trouble is :two_ages(_) }
 
   people = Set.of(at_events(supposed, family).map(stated => stated.person))
-  if people.is_empty() { return none }
+  if people.is_empty() { return [] }
   theirs = believed.filter(id => {
     family.statements[id].fact is :dated(Dating { what: :aged(person, _), .. })
       and people.has(person)
   })
 
-  conflicts_among(theirs, family).first()
+  var found = List<Conflict>()
+  for _, told in at_events(theirs, family).group_by(stated => (stated.person, stated.event)) {
+    for at, one in told {
+      for other in told[at + 1..] {
+        if one.age.overlaps(other.age) { continue }
+        pair: List<StatementId> = [one.id, other.id]
+        if years.surely_allows(pair) or years.judge(pair) is :possible(_) {
+          found.push(Conflict { trouble: :two_ages(one.person), statements: pair })
+        }
+      }
+    }
+  }
+
+  found
 }

@@ -20,14 +20,7 @@ pub fn find(family: Family, networks: Networks) -> Findings {
   claim every conflict in result.conflicts { conflict.is_real(networks) }
 
   var findings = Findings.new()
-  for conflict in kinship.all_conflicts(family) { findings.add(conflict) }
-  for pair in dates.head_on(family, networks.years) {
-    findings.add(
-      dates.conflict_among(pair, networks) else panic("opposite limits contradict each other")
-    )
-  }
-
-  add_pairs_within_a_year(edit findings, family, networks)
+  for conflict in plain_conflicts(family, networks) { findings.add(conflict) }
   while dates.conflict_among(findings.trusted(family), networks) is some(conflict) {
     findings.add(conflict)
   }
@@ -40,22 +33,17 @@ pub fn find(family: Family, networks: Networks) -> Findings {
   findings
 }
 
-// Adds the pairs that give two ages at one event or opposite orders, unless their years conflict.
-// Ages only clash in pairs, and these are all of them, so no later search has to look at ages.
-fn add_pairs_within_a_year(edit findings: Findings, family: Family, networks: Networks) {
-  claim every known in findings.conflicts {
-    (old findings.conflicts).has(known) or known.is_real(networks)
-  }
+// The conflicts that take no search, in the order in which they're numbered. They're the easiest to
+// understand, so they're found before either side can be drawn into a longer conflict. Ages only
+// clash in pairs, and these are all of them, so no later search has to look at ages.
+fn plain_conflicts(family: Family, networks: Networks) -> List<Conflict> {
+  claim every conflict in result { conflict.is_real(networks) }
 
-  for conflict in ages.conflicts_among(family.ids(), family) {
-    if networks.years.judge(conflict.statements) is :possible(_) { findings.add(conflict) }
-  }
-
-  for pair in dates.head_on(family, networks.order) {
-    conflict =
-      dates.conflict_among(pair, networks) else panic("opposite limits contradict each other")
-    if conflict.trouble is :order(_) { findings.add(conflict) }
-  }
+  all = family.ids()
+  kinship.all_conflicts(family)
+    + dates.head_on(family, networks, :years)
+    + ages.conflicts_from(all, all, family, networks.years)
+    + dates.head_on(family, networks, :order)
 }
 
 proof fn stay_real(earlier: [Conflict], later: [Conflict], networks: Networks) {
@@ -81,5 +69,6 @@ pub fn on_supposing(
     return conflict
   }
 
-  dates.conflict_among(believed, networks) else ages.conflict_from(supposed, believed, family)
+  dates.conflict_among(believed, networks)
+    else ages.conflicts_from(supposed, believed, family, networks.years).first()
 }

@@ -17,6 +17,15 @@ pub type Trouble =
   | no_shared_parent
   | twins_apart
 
+// The scale whose limits show this trouble. It's none for kinship, and for two ages.
+pub fn Trouble.scale(self) -> Scale? {
+  match self {
+    :years(_, _) => :years
+    :order(_) => :order
+    else => none
+  }
+}
+
 pub data Conflict { trouble: Trouble, statements: List<StatementId> }
 
 pub spec fn Conflict.is_real(self, networks: Networks) -> Bool {

@@ -48,9 +48,17 @@ fn conflict_in(blamed: [Limit], scale: Scale) -> Conflict {
   }
 }
 
-// Pairs that disagree about the same two events, such as two years for one birth. They're the
-// easiest to understand, so they're found before either side can be drawn into a longer conflict.
-pub fn head_on(family: Family, network: Network) -> List<List<StatementId>> {
+// The conflicts on this scale between pairs that disagree about the same two events, such as two
+// years for one birth, or opposite accounts of who was older.
+pub fn head_on(family: Family, networks: Networks, scale: Scale) -> List<Conflict> {
+  claim every conflict in result { conflict.is_real(networks) }
+
+  opposite_pairs(family, networks.on(scale))
+    .map(pair => conflict_among(pair, networks) else panic("opposite limits contradict each other"))
+    .filter(conflict => conflict.trouble.scale() == scale)
+}
+
+fn opposite_pairs(family: Family, network: Network) -> List<List<StatementId>> {
   var tightest = Map<(Size, Size), (Int, StatementId)>()
   for id in family.ids() {
     for limit in network.limits_of(id) {

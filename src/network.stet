@@ -57,6 +57,10 @@ pub fn Networks.of(family: Family) -> Networks {
   Networks { years: Network.of(family, :years), order: Network.of(family, :order) }
 }
 
+pub fn Networks.on(self, scale: Scale) -> read Network {
+  if scale == :years { @years } else { @order }
+}
+
 pub spec fn Networks.is_possible(self, believed: [StatementId]) -> Bool {
   @years.is_possible(believed) and @order.is_possible(believed)
 }

@@ -64,7 +64,7 @@ fn add_rivals_nearby(
 ) {
   claim only_adds_to(findings, old findings, networks)
 
-  if conflict.trouble is not :years(_, _) | :order(_) or conflict.statements.size <= 2 { return }
+  if conflict.trouble.scale() is none or conflict.statements.size <= 2 { return }
   nearby = about_the_same_people(conflict.statements, family, by_person)
   for id in conflict.statements {
     add_rivals(edit findings, conflict.statements.filter(other => other != id), nearby, networks)
