@@ -26,6 +26,9 @@ pub fn Trouble.scale(self) -> Scale? {
   }
 }
 
+// Whether it's a trouble with dates that calendar years are too coarse to show.
+pub fn Trouble.is_within_a_year(self) -> Bool { self is :order(_) | :two_ages(_) }
+
 pub data Conflict { trouble: Trouble, statements: List<StatementId> }
 
 pub spec fn Conflict.is_real(self, networks: Networks) -> Bool {

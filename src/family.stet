@@ -22,6 +22,11 @@ pub fn Family.ids(self) -> List<StatementId> {
   List.filled_by(@statements.size, at => StatementId.at(@statements, at))
 }
 
+// A mark that says several of these is given once.
+pub fn Family.marks_in(self, statements: [StatementId]) -> List<Mark> {
+  Set.of(statements.flat_map(id => @statements[id].marks)).keys()
+}
+
 pub data Mistakes { all: List<Mistake> }
 
 // One mark may have several mistakes. A lone brace counts as a mark.

@@ -1,6 +1,7 @@
 // The conflicts that have been found in a family, and the statements that they put in dispute.
 import ./conflicts { Conflict }
 import ./family { Family, StatementId }
+import ./story { Mark }
 
 // `disputed` is in the order in which the statements came into dispute.
 pub type Findings {
@@ -52,27 +53,44 @@ pub fn Findings.merge_repeats(edit self, family: Family) {
   claim @disputed == old @disputed
   claim every known in @conflicts { known.grew_from(old @conflicts) }
 
-  if not @conflicts.any(conflict => conflict.trouble is :order(_) | :two_ages(_)) { return }
-  var marks = @conflicts.map(
-    conflict => Set.of(conflict.statements.flat_map(id => family.statements[id].marks))
-  )
-  for at in reverse 0..@conflicts.size {
-    if @conflicts[at].trouble is not :order(_) | :two_ages(_) { continue }
-    for other in 0..@conflicts.size {
-      if @conflicts[other].trouble is not :years(_, _) or marks[other] != marks[at] { continue }
-      @merge(at, other)
-      _ = marks.remove(at)
-      break
+  if not @conflicts.any(conflict => conflict.trouble.is_within_a_year()) { return }
+  var over_years = Map<List<Mark>, Size>()
+  for at, conflict in @conflicts {
+    if conflict.trouble is :years(_, _) {
+      _ = over_years.get_or_insert(marks_of(conflict, family), at)
     }
   }
+
+  for at in reverse 0..@conflicts.size {
+    invariant every known in @conflicts { known.grew_from(old @conflicts) or is_emptied(known) }
+
+    if not @conflicts[at].trouble.is_within_a_year() { continue }
+    if over_years.get(marks_of(@conflicts[at], family)) is some(into) { @move_statements(at, into) }
+  }
+
+  @conflicts.retain(conflict => not conflict.statements.is_empty())
 }
 
-fn Findings.merge(edit self, from: Size, into: Size) {
-  require from != into
+// They're sorted, so that the same marks make the same list.
+fn marks_of(conflict: Conflict, family: Family) -> List<Mark> {
+  family.marks_in(conflict.statements).sorted()
+}
+
+spec fn is_emptied(conflict: Conflict) -> Bool {
+  conflict.trouble.is_within_a_year() and conflict.statements.is_empty()
+}
+
+// This leaves an empty conflict behind, so that the others keep their positions.
+fn Findings.move_statements(edit self, from: Size, into: Size) {
+  require @conflicts[from].trouble.is_within_a_year() and @conflicts[into].trouble is :years(_, _)
   claim @disputed == old @disputed
-  claim every known in @conflicts { known.grew_from(old @conflicts) }
+  claim every known in @conflicts {
+    (old @conflicts).has(known)
+      or is_emptied(known)
+      or (known.trouble is :years(_, _) and known.grew_from(old @conflicts))
+  }
 
   more = @conflicts[from].statements.filter(id => not @conflicts[into].statements.has(id))
   @conflicts[into].statements.append(more)
-  _ = @conflicts.remove(from)
+  @conflicts[from].statements.clear()
 }

@@ -5,6 +5,8 @@ import ./sentences
 
 pub data Place { file: Text, line: Int }
 
+pub Place is Ordered
+
 Place is Shown {
   fn text(self) -> Text { "{@file}:{@line}" }
 }
@@ -20,6 +22,8 @@ pub data Mark {
   paragraph: Size,
   sentence: Frozen<Text>,  // This is empty in a paragraph of nothing but marks.
 }
+
+pub Mark is Ordered
 
 pub fn Mark.written(self) -> Text { "\{{printf.replace_control_chars(@text)}}" }
 

@@ -19,7 +19,7 @@ pub fn Dispute.statements(self) -> List<StatementId> {
 pub fn group(family: Family, findings: Findings) -> List<Dispute> {
   var linked = graph.UnionFind.new(), first_with = Map<Mark, Size>()
   for at, conflict in findings.conflicts {
-    for mark in marks_in(conflict.statements, family) {
+    for mark in family.marks_in(conflict.statements) {
       _ = linked.union(at, first_with.get_or_insert(mark, at))
     }
   }
@@ -48,7 +48,7 @@ pub fn Dispute.suspects(
   }
 
   statements = @statements()
-  marks_in(statements, family).filter(mark => {
+  family.marks_in(statements).filter(mark => {
     if not @conflicts.all(conflict => depends_on(conflict, mark, family)) { return false }
     rest = left_without(mark, statements, family)
     conflict_search.on_supposing(rest, left_without(mark, trusted, family), family, networks)
@@ -60,16 +60,11 @@ pub fn Dispute.suspects(
 pub fn Dispute.most_involved(self, family: Family) -> List<Mark> {
   var counts = Map<Mark, Int>()
   for conflict in @conflicts {
-    for mark in marks_in(conflict.statements, family) { counts.increment(mark) }
+    for mark in family.marks_in(conflict.statements) { counts.increment(mark) }
   }
 
   most = counts.values().max()
-  marks_in(@statements(), family).filter(mark => counts[mark] == most)
-}
-
-// A mark that says several of these is given once.
-fn marks_in(statements: [StatementId], family: Family) -> List<Mark> {
-  Set.of(statements.flat_map(id => family.statements[id].marks)).keys()
+  family.marks_in(@statements()).filter(mark => counts[mark] == most)
 }
 
 // A conflict that keeps all its statements without the mark would remain, so it needs no search.
