@@ -9,19 +9,19 @@ import ./kinship
 import ./network { Networks }
 import ./rivals
 
-// Afterward the dates in the trusted statements can all be true, even together with any one that's
-// disputed, unless that one is impossible by itself. And whichever statement in a conflict over
-// dates is the wrong one, the rest of it fits what's trusted about the same people.
+// Afterward the dates in the undisputed statements can all be true, even together with any one
+// that's disputed, unless that one is impossible by itself. And whichever statement in a conflict
+// over dates is the wrong one, the rest of it fits what's undisputed about the same people.
 pub fn find(family: Family, networks: Networks) -> Findings {
   // Some years, and some order of events, fit all that's left undisputed.
-  claim networks.is_possible(result.trusted(family))
+  claim networks.is_possible(result.undisputed(family))
 
   // There are no false alarms: no years fit a conflict over years, and no order one over order.
   claim every conflict in result.conflicts { conflict.is_real(networks) }
 
   var findings = Findings.new()
   for conflict in plain_conflicts(family, networks) { findings.add(conflict) }
-  while dates.conflict_among(findings.trusted(family), networks) is some(conflict) {
+  while dates.conflict_among(findings.undisputed(family), networks) is some(conflict) {
     findings.add(conflict)
   }
 
@@ -52,18 +52,18 @@ proof fn stay_real(earlier: [Conflict], later: [Conflict], networks: Networks) {
   claim every conflict in later { conflict.is_real(networks) }
 }
 
-// One conflict of kinship or dates that would come of believing `supposed` as well as `trusted`,
+// One conflict of kinship or dates that would come of believing `supposed` as well as `undisputed`,
 // which has to have none by itself.
 pub fn on_supposing(
   supposed: [StatementId],
-  trusted: [StatementId],
+  undisputed: [StatementId],
   family: Family,
   networks: Networks,
 ) -> Conflict? {
-  claim if result is none { networks.is_possible(trusted + supposed) }
+  claim if result is none { networks.is_possible(undisputed + supposed) }
   claim if result is some(conflict) { conflict.is_real(networks) }
 
-  believed = trusted + supposed
+  believed = undisputed + supposed
   has_kinship = supposed.any(id => family.statements[id].fact is :kin(_))
   if has_kinship and kinship.conflicts_among(believed, family).first() is some(conflict) {
     return conflict

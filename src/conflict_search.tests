@@ -64,12 +64,12 @@ test "conflicts are real and minimal, and no disputed statement is overruled" (
     }
   }
 
-  trusted = findings.trusted(family)
+  undisputed = findings.undisputed(family)
   years = networks.years
-  expect years.judge(trusted) is :possible(_)
+  expect years.judge(undisputed) is :possible(_)
   for id in findings.disputed {
-    expect years.judge(trusted + [id]) is :possible(_) or years.judge([id]) is :impossible(_)
-    expect Model.of(family, trusted + [id]).is_possible()
+    expect years.judge(undisputed + [id]) is :possible(_) or years.judge([id]) is :impossible(_)
+    expect Model.of(family, undisputed + [id]).is_possible()
       or not Model.of(family, [id]).is_possible()
   }
 }
@@ -77,7 +77,7 @@ test "conflicts are real and minimal, and no disputed statement is overruled" (
 test "a plain model agrees about which dates conflict" (remarks: List<Remark>) {
   family = family_in([story_of(remarks)])
   findings = find(family, Networks.of(family))
-  expect Model.of(family, findings.trusted(family)).is_possible()
+  expect Model.of(family, findings.undisputed(family)).is_possible()
   for conflict in findings.conflicts.filter(each => each.trouble is :years(_, _)) {
     expect not Model.of(family, conflict.statements).years_fit()
     for id in conflict.statements {

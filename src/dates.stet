@@ -22,9 +22,9 @@ fn conflict_on(network: Network, believed: [StatementId]) -> Conflict? {
 
   :impossible(blamed) = network.judge(believed) else return none
   var conflict = conflict_in(blamed, network.scale)
-  for suspect in copy conflict.statements {
-    if not conflict.statements.has(suspect) { continue }
-    others = conflict.statements.filter(id => id != suspect)
+  for left_out in copy conflict.statements {
+    if not conflict.statements.has(left_out) { continue }
+    others = conflict.statements.filter(id => id != left_out)
     if network.surely_allows(others) { continue }
     if network.judge(others) is :impossible(fewer) { conflict = conflict_in(fewer, network.scale) }
   }

@@ -19,12 +19,12 @@ pub fn weigh(family: Family, findings: Findings) -> List<Doubt> {
   }
 
   if family.doubted.is_empty() { return [] }
-  trusted = findings.trusted(family)
+  undisputed = findings.undisputed(family)
   var supposing = copy family
-  added = state_doubted_facts(edit supposing, trusted)
+  added = state_doubted_facts(edit supposing, undisputed)
   networks = Networks.of(supposing)
   family.doubted.map((mark, _) => {
-    objection = conflict_search.on_supposing(added[mark], trusted, supposing, networks)
+    objection = conflict_search.on_supposing(added[mark], undisputed, supposing, networks)
       .map(conflict => {
         statements = conflict.statements
           .map(id => supposing.statements[id])
@@ -36,13 +36,13 @@ pub fn weigh(family: Family, findings: Findings) -> List<Doubt> {
   })
 }
 
-// Gives each doubted mark statements of its own, for whatever it adds to the trusted ones. A
+// Gives each doubted mark statements of its own, for whatever it adds to the undisputed ones. A
 // disputed or doubted mark that says the same mustn't be quoted with it.
 fn state_doubted_facts(
   edit family: Family,
-  trusted: [StatementId],
+  undisputed: [StatementId],
 ) -> Map<Mark, List<StatementId>> {
-  known = Set.of(trusted.map(id => family.statements[id].fact))
+  known = Set.of(undisputed.map(id => family.statements[id].fact))
   var added = Map<Mark, List<StatementId>>()
   for mark, facts in family.doubted {
     added[mark] = []

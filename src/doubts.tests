@@ -37,7 +37,7 @@ test "a doubt has an objection just when it can't be true with what's undisputed
   marks = marks_with_doubts(tellings)
   family = family_with_marks(marks)
   findings = conflict_search.find(family, Networks.of(family))
-  undisputed = findings.trusted(family).map(id => family.statements[id])
+  undisputed = findings.undisputed(family).map(id => family.statements[id])
   weighed = weigh(family, findings)
   expect weighed.map(doubt => doubt.mark.text) == marks.filter(mark => mark.starts_with("doubted"))
 

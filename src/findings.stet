@@ -28,7 +28,7 @@ pub fn Findings.add(edit self, take conflict: Conflict) {
   @conflicts.push(conflict)
 }
 
-pub fn Findings.trusted(self, family: Family) -> List<StatementId> {
+pub fn Findings.undisputed(self, family: Family) -> List<StatementId> {
   claim every id in result { family.ids().has(id) and not @disputed.has(id) }
   claim every id in family.ids() { @disputed.has(id) or result.has(id) }
 

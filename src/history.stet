@@ -34,16 +34,16 @@ pub type History {
   pub readonly findings: Findings,
   pub readonly doubts: List<Doubt>,
   networks: Networks,
-  believed: List<StatementId>,
+  undisputed: List<StatementId>,
   baseline: Baseline<Reason>,
-  trusted: Timeline<Reason>,
+  timeline: Timeline<Reason>,
   accounts_by_event: Map<Event, List<Account>> = Map(),
   marriages_by_person: Map<Tag, List<Marriage>> = Map(),
   marked_events: Set<Event> = Set(),
 }
-  claim every id in @believed { not @findings.disputed.has(id) }
-  claim @networks.years.supports(@baseline.limits, @believed)
-  claim @networks.years.supports(@trusted.limits, @believed)
+  claim every id in @undisputed { not @findings.disputed.has(id) }
+  claim @networks.years.supports(@baseline.limits, @undisputed)
+  claim @networks.years.supports(@timeline.limits, @undisputed)
   claim every _, accounts in @accounts_by_event {
     every account in accounts { account.stands_alone(@findings) }
   }
@@ -56,16 +56,16 @@ pub spec fn Account.stands_alone(self, findings: Findings) -> Bool {
 pub fn History.of(take family: Family) -> History {
   networks = Networks.of(family)
   findings = conflict_search.find(family, networks)
-  believed = findings.trusted(family)
-  baseline = networks.years.baseline(believed)
+  undisputed = findings.undisputed(family)
+  baseline = networks.years.baseline(undisputed)
   ids = family.ids()
   var history = History {
-    trusted: baseline.timeline_with([]),
+    timeline: baseline.timeline_with([]),
     doubts: doubts.weigh(family, findings),
     family,
     findings,
     networks,
-    believed,
+    undisputed,
     baseline,
   }
 
@@ -113,14 +113,14 @@ fn History.add_accounts(edit self, id: StatementId, events: [Event]) {
   supposed = @baseline.timeline_with(@networks.years.limits_of(id))
   for event in events {
     range = range_in(supposed, @networks.years.number(event))
-    if range.years() == @range(event).years() and not @puts_in_doubt(id, event) { continue }
+    if range.years() == @range(event).years() and not @is_always_a_side(id, event) { continue }
     @accounts_by_event.get_or_insert(event, []).push(Account { statement: id, range })
   }
 }
 
 // Whether this disputed statement gives calendar years for the event that are themselves in
 // dispute. They aren't settled just because the undisputed statements come to the same years.
-fn History.puts_in_doubt(self, id: StatementId, event: Event) -> Bool {
+fn History.is_always_a_side(self, id: StatementId, event: Event) -> Bool {
   :dated(dating) = @family.statements[id].fact else return false
   if dating.anchor != :year_zero or dating.what.event() != event { return false }
   :aged(_, age) = dating.what else return true
@@ -149,12 +149,12 @@ pub fn History.range(self, event: Event) -> Range {
 
   // It leaves out no year that the undisputed statements allow.
   claim every years: List<Int> {
-    if @networks.years.allows(years, @believed) {
+    if @networks.years.allows(years, @undisputed) {
       result.has(year_of(years, @networks.years.number(event)) - year_of(years, timeline.year_zero))
     }
   }
 
-  range_in(@trusted, @networks.years.number(event))
+  range_in(@timeline, @networks.years.number(event))
 }
 
 pub fn History.accounts(self, event: Event) -> [Account] {
@@ -171,12 +171,12 @@ pub fn History.has_died(self, person: Str) -> Bool { @marked_events.has(:death(p
 
 // They're in order of time, as far as that's known.
 pub fn History.marriages(self, person: Str) -> List<Marriage> {
-  (@marriages_by_person.get(person) else []).sorted_by(each => @order(:wedding(each.couple)))
+  (@marriages_by_person.get(person) else []).sorted_by(each => @sort_key(:wedding(each.couple)))
 }
 
 // A key that sorts events by the middle of their ranges, with the undated ones last. A disputed
-// event goes by its first account, since its trusted range may span a lifetime.
-pub fn History.order(self, event: Event) -> (Bool, Int) {
+// event goes by its first account, since its undisputed range may span a lifetime.
+pub fn History.sort_key(self, event: Event) -> (Bool, Int) {
   years = if @accounts(event).first() is some(first) {
     first.range.years()
   } else {

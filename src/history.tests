@@ -86,7 +86,7 @@ fn cited(range: Range) -> List<StatementId> {
     .flat_map(bound => bound.because.filter_map(link => link.reason.statement))
 }
 
-test "the statements that a range cites are trusted, and give that range alone" (
+test "the statements that a range cites are undisputed, and give that range alone" (
   remarks: List<Remark>,
 ) {
   history = History.of(family_in([story_of(remarks)]))
@@ -174,13 +174,14 @@ test "a wrong year that's found out isn't believed for being told twice" (seed: 
 
 fn expect_the_models_years(history: History) {
   family = history.family
-  believed = family.ids().filter(id => not history.findings.disputed.has(id))
-  model = Model.of(family, believed)
+  undisputed = family.ids().filter(id => not history.findings.disputed.has(id))
+  model = Model.of(family, undisputed)
   expect model.is_possible()
   for event in history.networks.years.events[1..] {
     expect history.range(event).years() == model.years(event)
     for account in history.accounts(event) {
-      expect account.range.years() == Model.of(family, believed + [account.statement]).years(event)
+      expect account.range.years()
+        == Model.of(family, undisputed + [account.statement]).years(event)
     }
   }
 }

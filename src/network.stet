@@ -1,4 +1,6 @@
 // Numbers a family's events, and turns its statements into limits on their years or order.
+// Here and elsewhere, `believed` is whichever statements the caller wants taken as true, disputed
+// or not.
 import graph
 import ./chains { obeys }
 import ./facts { Event, Span }

@@ -82,13 +82,13 @@ test "each report shows a death just when some mark mentions it" (remarks: List<
   history = History.of(family_in([story]))
   death = Event.death(who.name)
   is_dead = is_marked_dead(story, who.name)
-  doubt = "(no death is marked)"
-  expect in_years(years_report.report(history), who.name, death)[0].contains(doubt) != is_dead
-  expect in_why(history, who.name, death)[0].contains(doubt) != is_dead
+  note = "(no death is marked)"
+  expect in_years(years_report.report(history), who.name, death)[0].contains(note) != is_dead
+  expect in_why(history, who.name, death)[0].contains(note) != is_dead
   expect in_tree(tree_report.report(history, none), death).is_empty() != is_dead
 }
 
-fn undisputed(history: History) -> List<StatementId> {
+fn undisputed_in(history: History) -> List<StatementId> {
   history.family.ids().filter(id => not history.findings.disputed.has(id))
 }
 
@@ -136,12 +136,12 @@ fn is_always_shown(history: History, id: StatementId, event: Event) -> Bool {
 // The disputed statements that are shown for this event, each with what it would make of its range.
 fn sides(history: History, event: Event) -> List<(StatementId, Span)> {
   family = history.family
-  believed = undisputed(history)
-  agreed = Model.of(family, believed).years(event)
+  undisputed = undisputed_in(history)
+  agreed = Model.of(family, undisputed).years(event)
   family.ids().filter_map(id => {
-    if believed.has(id) or not is_a_side(history, id, event) { return none }
+    if undisputed.has(id) or not is_a_side(history, id, event) { return none }
     if not Model.of(family, [id]).is_possible() { return none }
-    years = Model.of(family, believed + [id]).years(event)
+    years = Model.of(family, undisputed + [id]).years(event)
     if years == agreed and not is_always_shown(history, id, event) { none } else { (id, years) }
   })
 }
@@ -152,7 +152,7 @@ test "each range, and each side of a dispute about it, reaches every report" (
 ) {
   story = story_of(remarks)
   history = History.of(family_in([story]))
-  model = Model.of(history.family, undisputed(history))
+  model = Model.of(history.family, undisputed_in(history))
   years_page = years_report.report(history)
   tree_page = tree_report.report(history, none)
   for event in events_of(history, who.name) {
@@ -264,9 +264,9 @@ test "the sentences that `why` quotes are enough for each year, and none is anot
 ) {
   history = History.of(family_in([story_of(remarks)]))
   family = history.family
-  believed = undisputed(history)
+  undisputed = undisputed_in(history)
   for event in events_of(history, who.name) {
-    bases = [believed] + sides(history, event).map(((id, _)) => believed + [id])
+    bases = [undisputed] + sides(history, event).map(((id, _)) => undisputed + [id])
     for at, block in in_why(history, who.name, event) {
       expected = Model.of(family, bases[at]).years(event)
       earliest = Model.of(family, quoted_for(history, block, "before", bases[at])).years(event)

@@ -15,7 +15,7 @@ pub fn chase(edit findings: Findings, family: Family, networks: Networks) {
   if findings.conflicts.is_empty() { return }
 
   // What follows only disputes more, so what fits these will still fit.
-  leeways = Leeways.of(findings.trusted(family), networks)
+  leeways = Leeways.of(findings.undisputed(family), networks)
   by_person = statements_by_person(family)
 
   var checked = 0, heard = Set<StatementId>()

@@ -33,17 +33,17 @@ pub fn group(family: Family, findings: Findings) -> List<Dispute> {
 }
 
 // The marks without which the rest of the dispute would have no conflict, even along with all
-// that's trusted.
+// that's undisputed.
 pub fn Dispute.suspects(
   self,
-  trusted: [StatementId],
+  undisputed: [StatementId],
   family: Family,
   networks: Networks,
 ) -> List<Mark> {
   // Without any one of them, some years fit all that's left.
   claim every mark in result {
     networks.is_possible(
-      left_without(mark, trusted, family) + left_without(mark, @statements(), family)
+      left_without(mark, undisputed, family) + left_without(mark, @statements(), family)
     )
   }
 
@@ -51,7 +51,7 @@ pub fn Dispute.suspects(
   family.marks_in(statements).filter(mark => {
     if not @conflicts.all(conflict => depends_on(conflict, mark, family)) { return false }
     rest = left_without(mark, statements, family)
-    conflict_search.on_supposing(rest, left_without(mark, trusted, family), family, networks)
+    conflict_search.on_supposing(rest, left_without(mark, undisputed, family), family, networks)
       is none
   })
 }

@@ -7,7 +7,7 @@ fn suspects_by_dispute(family: Family) -> List<List<Mark>> {
   networks = Networks.of(family)
   findings = conflict_search.find(family, networks)
   group(family, findings)
-    .map(dispute => dispute.suspects(findings.trusted(family), family, networks))
+    .map(dispute => dispute.suspects(findings.undisputed(family), family, networks))
 }
 
 // For each dispute, its suspects with "; " between them.

@@ -8,10 +8,10 @@ import ./wording { indented }
 
 pub fn report(family: Family, networks: Networks, findings: Findings) -> Text {
   if findings.conflicts.is_empty() { return "{conflict_report.none_found}\n" }
-  trusted = findings.trusted(family)
+  undisputed = findings.undisputed(family)
   var blocks = List<List<Text>>()
   for at, dispute in suspects.group(family, findings) {
-    found = dispute.suspects(trusted, family, networks)
+    found = dispute.suspects(undisputed, family, networks)
     (verdict, marks) = if found.is_empty() {
       (
         "needs more than one doubt. The marks below are in the most conflicts",
@@ -21,7 +21,8 @@ pub fn report(family: Family, networks: Networks, findings: Findings) -> Text {
       ("would be settled by doubting any one mark below", found)
     }
 
-    heading = "Dispute {at + 1}{wording.dispute(findings, dispute.statements())} {verdict}."
+    heading =
+      "Dispute {at + 1}{wording.conflict_numbers(findings, dispute.statements())} {verdict}."
     blocks.push([heading] + indented(wording.quotations(marks)))
   }
 

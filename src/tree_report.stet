@@ -31,7 +31,8 @@ pub fn report(history: History, top: Tag?) -> Text {
 
 fn Tree.of(history: History) -> Tree {
   ties = kinship.ties(history.family)
-  eldest_first = ties.map(stated => stated.tie).sorted_by(tie => history.order(:birth(tie.person)))
+  eldest_first =
+    ties.map(stated => stated.tie).sorted_by(tie => history.sort_key(:birth(tie.person)))
   var tree = Tree { history, lineage: Lineage.of(kinship.ranks(history.family), eldest_first) }
   for stated in ties {
     for person in Set.of([stated.tie.relative, stated.tie.person]) {
@@ -82,8 +83,8 @@ fn Tree.lines(self, entry: Entry) -> List<Text> {
   for marriage in @history.marriages(entry.person) {
     when = @years(:wedding(marriage.couple)).map(years => " {years}") else ""
     see = @numbers.get(marriage.spouse).map(number => " (see {number})") else ""
-    dispute = wording.dispute(@history.findings, [marriage.statement])
-    details.push("married{when}: {@life(marriage.spouse)}{see}{dispute}")
+    conflicts = wording.conflict_numbers(@history.findings, [marriage.statement])
+    details.push("married{when}: {@life(marriage.spouse)}{see}{conflicts}")
   }
 
   ["{start}{@life(entry.person)}"] + details.map(line => " ".repeat(start.size) + line)
@@ -116,7 +117,7 @@ fn Tree.years(self, event: Event) -> Text? {
 
   sides = Set.of(accounts.map(account => "perhaps {wording.years(account.range.years())}")).keys()
   sides.join(" or ")
-    + wording.dispute(@history.findings, accounts.map(account => account.statement))
+    + wording.conflict_numbers(@history.findings, accounts.map(account => account.statement))
 }
 
 // How a person stands to the other one in a tie.
@@ -149,12 +150,12 @@ fn Tree.kin_lines(self, person: Tag) -> List<Text> {
 
     if in_role.is_empty() { continue }
     others = Set.of(in_role.map(stated => other_in(stated.tie, person))).map(other => @name(other))
-    lines.push("{role.label} {others.join(" and ")}{@dispute(in_role)}")
+    lines.push("{role.label} {others.join(" and ")}{@conflict_numbers(in_role)}")
   }
 
   looped = ties.filter(stated => @lineage.is_in_loop(stated.tie))
   if not looped.is_empty() {
-    lines.push("some kinship is left out, as it forms a loop{@dispute(looped)}")
+    lines.push("some kinship is left out, as it forms a loop{@conflict_numbers(looped)}")
   }
 
   lines
@@ -164,6 +165,6 @@ fn other_in(tie: Tie, person: Tag) -> Tag {
   if tie.person == person { tie.relative } else { tie.person }
 }
 
-fn Tree.dispute(self, ties: [StatedTie]) -> Text {
-  wording.dispute(@history.findings, ties.map(stated => stated.id))
+fn Tree.conflict_numbers(self, ties: [StatedTie]) -> Text {
+  wording.conflict_numbers(@history.findings, ties.map(stated => stated.id))
 }

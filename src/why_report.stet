@@ -15,9 +15,9 @@ pub fn report(history: History, person: Str) -> Text {
 
 fn explain_event(history: History, event: Event) -> List<List<Text>> {
   name = wording.event(history.family.people, event)
-  doubt = if event is :death(person) { wording.doubt_of_death(history, person) } else { "" }
+  note = if event is :death(person) { wording.no_death_note(history, person) } else { "" }
   range = history.range(event)
-  heading = "{name[..1].upper_ascii()}{name[1..]}: {wording.years(range.years())}{doubt}"
+  heading = "{name[..1].upper_ascii()}{name[1..]}: {wording.years(range.years())}{note}"
   var blocks: List<List<Text>> = [[heading] + indented(explain_range(history, range))]
   for account in history.accounts(event) {
     blocks.push(

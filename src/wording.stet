@@ -31,7 +31,7 @@ pub fn years(span: Span) -> Text {
 
 // Points to the conflicts that these statements are in, as in " [conflicts 1, 3]". It's empty if
 // there are none.
-pub fn dispute(findings: Findings, statements: [StatementId]) -> Text {
+pub fn conflict_numbers(findings: Findings, statements: [StatementId]) -> Text {
   numbers = findings.positions_with(statements).map(at => "{at + 1}")
   if numbers.is_empty() { return "" }
   " [{if numbers.size == 1 { "conflict" } else { "conflicts" }} {numbers.join(", ")}]"
@@ -39,10 +39,10 @@ pub fn dispute(findings: Findings, statements: [StatementId]) -> Text {
 
 pub fn account(history: History, told: Account) -> Text {
   place = history.family.statements[told.statement].marks[0].place
-  "{years(told.range.years())} if {place} is right{dispute(history.findings, [told.statement])}"
+  "{years(told.range.years())} if {place} is right{conflict_numbers(history.findings, [told.statement])}"
 }
 
-pub fn doubt_of_death(history: History, tag: Str) -> Str {
+pub fn no_death_note(history: History, tag: Str) -> Str {
   if history.has_died(tag) { "" } else { " (no death is marked)" }
 }
 

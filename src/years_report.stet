@@ -14,15 +14,13 @@ fn life(history: History, person: Str) -> List<Text> {
   var lines = event_lines(history, "born", :birth(person), "")
   for marriage in history.marriages(person) {
     spouse = wording.person(history.family.people, marriage.spouse)
-    dispute = wording.dispute(history.findings, [marriage.statement])
+    numbers = wording.conflict_numbers(history.findings, [marriage.statement])
     lines.extend(
-      event_lines(history, "married", :wedding(marriage.couple), ", to {spouse}{dispute}")
+      event_lines(history, "married", :wedding(marriage.couple), ", to {spouse}{numbers}")
     )
   }
 
-  lines.extend(
-    event_lines(history, "died", :death(person), wording.doubt_of_death(history, person))
-  )
+  lines.extend(event_lines(history, "died", :death(person), wording.no_death_note(history, person)))
   [wording.person(history.family.people, person)] + indented(lines)
 }
 
