@@ -1,16 +1,18 @@
-// Reasoning about years, one limit after another. Every range and every conflict over dates is
-// read off a Chain, so the search that proposes one doesn't have to be trusted.
+// Reasoning about when events were, one limit after another. An event's time is a number on one of
+// the scales in rules.stet: its calendar year, or its place in an order of events. Every range, and
+// every conflict over years or order, is read off a Chain, so the search that proposes one doesn't
+// have to be trusted.
 
-// Event number `to` was at most `most` years after event number `from`. If `most` is negative, it
-// was at least that long before.
+// The time of event number `to` is at most `most` after that of event number `from`. If `most` is
+// negative, it's at least that far before.
 pub data Limit<Reason> { from: Size, to: Size, most: Int, reason: Reason }
 
-// `years` is one way that things could have gone, with a year for each event.
-pub spec fn year_of(years: [Int], event: Int) -> Int { years.get(event) else 0 }
+// `times` is one way that things could have gone, with a time for each event.
+pub spec fn time_of(times: [Int], event: Int) -> Int { times.get(event) else 0 }
 
-pub spec fn obeys<Reason>(years: [Int], limits: [Limit<Reason>]) -> Bool {
+pub spec fn obeys<Reason>(times: [Int], limits: [Limit<Reason>]) -> Bool {
   every limit in limits {
-    year_of(years, limit.to) - year_of(years, limit.from) <= limit.most
+    time_of(times, limit.to) - time_of(times, limit.from) <= limit.most
   }
 }
 
@@ -22,8 +24,8 @@ pub type Chain<Reason> {
   pub readonly links: List<Limit<Reason>>,
 }
   // The links alone are enough to force the total.
-  claim every years: List<Int> {
-    if obeys(years, @links) { year_of(years, @to) - year_of(years, @from) <= @most }
+  claim every times: List<Int> {
+    if obeys(times, @links) { time_of(times, @to) - time_of(times, @from) <= @most }
   }
 
 // Joins the limits at these positions. Each has to begin where the one before it ends.

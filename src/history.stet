@@ -1,5 +1,5 @@
 // Everything that has been worked out about a family, for the reports to read.
-import ./chains { year_of }
+import ./chains { time_of }
 import ./conflict_search
 import ./doubts { Doubt }
 import ./facts { Couple, Event, Span, Tag, any_age }
@@ -148,9 +148,9 @@ pub fn History.range(self, event: Event) -> Range {
   claim every id in @findings.disputed { not result.cites(id) }
 
   // It leaves out no year that the undisputed statements allow.
-  claim every years: List<Int> {
-    if @networks.years.allows(years, @undisputed) {
-      result.has(year_of(years, @networks.years.number(event)) - year_of(years, timeline.year_zero))
+  claim every times: List<Int> {
+    if @networks.years.allows(times, @undisputed) {
+      result.has(time_of(times, @networks.years.number(event)) - time_of(times, timeline.year_zero))
     }
   }
 

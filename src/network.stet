@@ -32,12 +32,12 @@ spec fn Network.stated_by(self, statement: StatementId) -> [Limit] {
 }
 
 // Whether things could have gone this way, if just these statements are believed.
-pub spec fn Network.allows(self, years: [Int], believed: [StatementId]) -> Bool {
-  obeys(years, @standing) and every id in believed { obeys(years, @stated_by(id)) }
+pub spec fn Network.allows(self, times: [Int], believed: [StatementId]) -> Bool {
+  obeys(times, @standing) and every id in believed { obeys(times, @stated_by(id)) }
 }
 
 pub spec fn Network.is_possible(self, believed: [StatementId]) -> Bool {
-  any years: List<Int> { @allows(years, believed) }
+  any times: List<Int> { @allows(times, believed) }
 }
 
 // Whether each of these limits holds for everyone, or else comes from a statement that's believed.
@@ -106,8 +106,8 @@ fn Network.add_gaps(edit self, gaps: [Gap], statement: StatementId?) -> List<Lim
     from = @add_event(gap.from)
     to = @add_event(gap.to)
     reason = Reason { statement, assumption: gap.assumption }
-    if gap.years.most is some(most) { limits.push(Limit { from, to, most, reason }) }
-    if gap.years.least is some(least) {
+    if gap.span.most is some(most) { limits.push(Limit { from, to, most, reason }) }
+    if gap.span.least is some(least) {
       limits.push(Limit { from: to, to: from, most: -least, reason })
     }
   }
@@ -123,8 +123,8 @@ pub fn Network.limits_of(self, statement: StatementId) -> [Limit] { @by_statemen
 
 fn Network.limits_if(self, believed: [StatementId]) -> List<Limit> {
   claim @supports(result, believed)
-  claim every years: List<Int> {
-    if obeys(years, result) { @allows(years, believed) }
+  claim every times: List<Int> {
+    if obeys(times, result) { @allows(times, believed) }
   }
 
   var limits = @standing
@@ -149,9 +149,9 @@ fn ranks_from_earliest(event_count: Size, limits: [Limit]) -> List<u32> {
 
 // Whether these statements can all be true.
 pub fn Network.judge(self, believed: [StatementId]) -> Verdict<Reason> {
-  claim if result is :possible(years) { @allows(years, believed) }
+  claim if result is :possible(times) { @allows(times, believed) }
   claim if result is :impossible(blamed) {
-    @supports(blamed, believed) and every years: List<Int> { not obeys(years, blamed) }
+    @supports(blamed, believed) and every times: List<Int> { not obeys(times, blamed) }
   }
 
   timeline.judge(@events.size, @limits_if(believed))

@@ -18,15 +18,15 @@ pub table Assumption | text: Str {
   spouse_alive       | "nobody marries after their death"
 }
 
-// On the scale of order, an event's "year" is only its place in a line of events. So a gap of at
-// least 1 means "later", and one of at least 0 means "no earlier".
+// What an event's time is measured in. On the scale of order, it's only a place in a line of
+// events. So a gap of at least 1 means "later", and one of at least 0 means "no earlier".
 pub type Scale = years | order
 
-// The year of `to`, less the year of `from`, is within `years`.
-pub data Gap { from: Event, to: Event, years: Span, assumption: Assumption? = none }
+// The time of `to`, less the time of `from`, is within `span`.
+pub data Gap { from: Event, to: Event, span: Span, assumption: Assumption? = none }
 
-fn assumed(assumption: Assumption, from: Event, to: Event, years: Span) -> Gap {
-  Gap { from, to, years, assumption }
+fn assumed(assumption: Assumption, from: Event, to: Event, span: Span) -> Gap {
+  Gap { from, to, span, assumption }
 }
 
 // These hold for everyone, whatever the stories say.
@@ -75,7 +75,7 @@ fn gaps_in_tie(tie: Tie) -> List<Gap> {
 
 fn gaps_in_dating(dating: Dating) -> List<Gap> {
   match dating.what {
-    :happened(event) => [Gap { from: dating.anchor, to: event, years: dating.offset }]
+    :happened(event) => [Gap { from: dating.anchor, to: event, span: dating.offset }]
     :aged(person, age) => {
       // Someone who is 30 was born 30 calendar years ago, or 31 if their birthday is still to come.
       since_birth = Span { ..age, most: age.most.map(most => most + 1) }
@@ -83,11 +83,11 @@ fn gaps_in_dating(dating: Dating) -> List<Gap> {
         Gap {
           from: dating.anchor,
           to: :birth(person),
-          years: dating.offset.plus(since_birth.negated()),
+          span: dating.offset.plus(since_birth.negated()),
         },
         // To be that age at that time, they had to live until then, and to that age.
-        Gap { from: dating.anchor, to: :death(person), years: Span { least: dating.offset.least } },
-        Gap { from: :birth(person), to: :death(person), years: Span { least: age.least } },
+        Gap { from: dating.anchor, to: :death(person), span: Span { least: dating.offset.least } },
+        Gap { from: :birth(person), to: :death(person), span: Span { least: age.least } },
       ]
     }
   }
@@ -113,11 +113,11 @@ fn order_in(fact: Fact) -> List<Gap> {
 
       match order {
         :unstated => []
-        :before => [Gap { from: start, to: anchor, years: Span { least: 1 } }]
-        :after => [Gap { from: anchor, to: end, years: Span { least: 1 } }]
+        :before => [Gap { from: start, to: anchor, span: Span { least: 1 } }]
+        :after => [Gap { from: anchor, to: end, span: Span { least: 1 } }]
         :at => [
-          Gap { from: start, to: anchor, years: Span { least: 0 } },
-          Gap { from: anchor, to: end, years: Span { least: 0 } },
+          Gap { from: start, to: anchor, span: Span { least: 0 } },
+          Gap { from: anchor, to: end, span: Span { least: 0 } },
         ]
       }
     }

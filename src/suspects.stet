@@ -40,7 +40,7 @@ pub fn Dispute.suspects(
   family: Family,
   networks: Networks,
 ) -> List<Mark> {
-  // Without any one of them, some years fit all that's left.
+  // Without any one of them, some years and some order of events fit all that's left.
   claim every mark in result {
     networks.is_possible(
       left_without(mark, undisputed, family) + left_without(mark, @statements(), family)

@@ -1,6 +1,7 @@
-// Finds the earliest and latest year that a list of limits allows for each event, or else some
-// limits that contradict each other. This is Bellman and Ford's search for shortest paths.
-import ./chains { Chain, Limit, obeys, year_of }
+// Finds times that obey a list of limits, or else some limits that contradict each other. This is
+// Bellman and Ford's search for shortest paths. `judge` and `Leeway` serve for years and for order.
+// `Timeline` and `Baseline` are for years alone, and give each event's earliest and latest.
+import ./chains { Chain, Limit, obeys, time_of }
 import ./paths { Arrival, Arrivals, Paths }
 
 // The other events' years are counted from this one.
@@ -18,20 +19,20 @@ pub type Timeline<Reason> {
 // One end of a range, and the limits behind it, in order from the calendar to the event.
 pub data Bound<Reason> { year: Int, because: List<Limit<Reason>> }
 
-pub type Verdict<Reason> = possible(years: List<Int>) | impossible(List<Limit<Reason>>)
+pub type Verdict<Reason> = possible(times: List<Int>) | impossible(List<Limit<Reason>>)
 
 pub fn judge<Reason: Copy>(event_count: Size, limits: [Limit<Reason>]) -> Verdict<Reason> {
   // No contradiction is missed.
-  claim if result is :possible(years) { obeys(years, limits) }
+  claim if result is :possible(times) { obeys(times, limits) }
 
-  // There are no false alarms: the limits that are blamed were given, and no years obey them all.
+  // There are no false alarms: the limits that are blamed were given, and no times obey them all.
   claim if result is :impossible(blamed) {
     every link in blamed { limits.has(link) }
-      and every years: List<Int> { not obeys(years, blamed) }
+      and every times: List<Int> { not obeys(times, blamed) }
   }
 
-  var years = List.filled(event_count, 0), trail: Trail = List.filled(event_count, none)
-  while lower_years(limits, edit years, edit trail) {
+  var times = List.filled(event_count, 0), trail: Trail = List.filled(event_count, none)
+  while move_earlier(limits, edit times, edit trail) {
     start = event_on_a_loop(limits, trail) else continue
     path = path_back(trail, start, start, position => limits[position].from)
     chain = Chain.along(limits, start, path.reversed())
@@ -39,17 +40,17 @@ pub fn judge<Reason: Copy>(event_count: Size, limits: [Limit<Reason>]) -> Verdic
     return :impossible(chain.links)
   }
 
-  :possible(years)
+  :possible(times)
 }
 
 // Moves each event that's later than a limit allows. Returns whether there was one.
-fn lower_years<Reason>(limits: [Limit<Reason>], edit years: List<Int>, edit trail: Trail) -> Bool {
-  claim result or obeys(years, limits)
+fn move_earlier<Reason>(limits: [Limit<Reason>], edit times: List<Int>, edit trail: Trail) -> Bool {
+  claim result or obeys(times, limits)
 
   var has_moved = false
   for position, limit in limits {
-    if years[limit.to] > years[limit.from] + limit.most {
-      years[limit.to] = years[limit.from] + limit.most
+    if times[limit.to] > times[limit.from] + limit.most {
+      times[limit.to] = times[limit.from] + limit.most
       trail[limit.to] = position
       has_moved = true
     }
@@ -148,7 +149,7 @@ pub type Leeway { latest: Paths }
 
 // The limits have to be ones that `judge` finds possible.
 pub fn Leeway.of<Reason>(event_count: Size, limits: [Limit<Reason>]) -> Leeway {
-  // Every event starts with a year, or a contradiction among undated ones would be missed. Any
+  // Every event starts with a time, or a contradiction among undated ones would be missed. Any
   // would do, but a late one leaves room to move them without moving year zero.
   var starts: Arrivals = List.filled(event_count, Arrival { distance: 1_000_000 })
   starts[year_zero] = Arrival { distance: 0 }
@@ -164,9 +165,9 @@ pub fn Leeway.surely_allows<Reason>(self, more: [Limit<Reason>]) -> Bool {
 pub fn Timeline.earliest<Reason: Copy>(self, event: Size) -> Bound<Reason>? {
   // The limits that are cited were given, and they alone rule out every earlier year.
   claim if result is some(bound) {
-    every link in bound.because { @limits.has(link) } and every years: List<Int> {
-      if obeys(years, bound.because) {
-        year_of(years, event) - year_of(years, year_zero) >= bound.year
+    every link in bound.because { @limits.has(link) } and every times: List<Int> {
+      if obeys(times, bound.because) {
+        time_of(times, event) - time_of(times, year_zero) >= bound.year
       }
     }
   }
@@ -181,9 +182,9 @@ pub fn Timeline.earliest<Reason: Copy>(self, event: Size) -> Bound<Reason>? {
 pub fn Timeline.latest<Reason: Copy>(self, event: Size) -> Bound<Reason>? {
   // The limits that are cited were given, and they alone rule out every later year.
   claim if result is some(bound) {
-    every link in bound.because { @limits.has(link) } and every years: List<Int> {
-      if obeys(years, bound.because) {
-        year_of(years, event) - year_of(years, year_zero) <= bound.year
+    every link in bound.because { @limits.has(link) } and every times: List<Int> {
+      if obeys(times, bound.because) {
+        time_of(times, event) - time_of(times, year_zero) <= bound.year
       }
     }
   }
