@@ -6,7 +6,7 @@ pub fn text_of(told: Story) -> Text {
   if told.clean.ends_with("\n") { told.clean } else { told.clean + "\n" }
 }
 
-pub fn printed(stories: [Story]) -> Text { stories.map(told => text_of(told)).join("\n") }
+pub fn printed(stories: [read Story]) -> Text { stories.map(told => text_of(told)).join("\n") }
 
 // The positions of the first name that's repeated, and of its repeat.
 pub fn find_clash(names: [Text]) -> (Size, Size)? {

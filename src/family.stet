@@ -41,7 +41,7 @@ data Remark { phrase: Phrase, mark: Mark, paragraph: (Size, Size) }
 fn Remark.is_doubted(self) -> Bool { phrases.is_doubted(@mark.text) }
 
 // A story may use a tag that a later one introduces. Fails with every mistake that it finds.
-pub fn gather(stories: [Story], about: Margin) -> Family {
+pub fn gather(stories: [read Story], about: Margin) -> Family {
   // No statement comes from a doubted mark, and no other mark is set aside.
   claim if succeeds {
     every statement in result.statements {
@@ -85,7 +85,7 @@ pub fn gather(stories: [Story], about: Margin) -> Family {
 
 // The marks that are the first to use a tag that none of these stories introduces. Fails unless
 // every mark is understood, which a story can be without the others.
-pub fn marks_about_strangers(stories: [Story], about: Margin) -> List<Mark> {
+pub fn marks_about_strangers(stories: [read Story], about: Margin) -> List<Mark> {
   remarks = read_remarks(stories, about)
   var met = Set<Tag>(), marks = List<Mark>()
   for remark in remarks {
@@ -102,7 +102,7 @@ pub fn marks_about_strangers(stories: [Story], about: Margin) -> List<Mark> {
   marks
 }
 
-fn read_remarks(stories: [Story], about: Margin) -> List<Remark> {
+fn read_remarks(stories: [read Story], about: Margin) -> List<Remark> {
   var remarks = List<Remark>(), mistakes = List<Mistake>()
   for index, told in stories {
     var in_story = told.mistakes()

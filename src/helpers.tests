@@ -6,7 +6,8 @@ import ./years_model { Model }
 
 // The stories are called 1.txt, 2.txt and so on.
 pub fn family_in(texts: [Str]) -> Family {
-  family.gather(List.filled_by(texts.size, at => story.read("{at + 1}.txt", texts[at])), 3)
+  stories = List.filled_by(texts.size, at => story.read("{at + 1}.txt", texts[at]))
+  family.gather(List.filled_by(stories.size, at => stories[at]), 3)
 }
 
 pub fn ties_in_loops(family: Family) -> List<StatementId> {

@@ -1,5 +1,4 @@
 // Reads the command line and the story files, and prints a report or saves clean copies.
-// Only this module uses ports.
 import cli
 import io
 import printf
@@ -13,7 +12,9 @@ import ./family { Family, Mistakes }
 import ./history { History }
 import ./network { Networks }
 import ./numbers { Margin }
+import ./refusal { Refusal }
 import ./story { Story }
+import ./story_files { StoryFile, read_stories, sources_in, stories_in }
 import ./suspects_report
 import ./tree_report
 import ./why_report
@@ -47,68 +48,11 @@ Options is cli.Cli { about as "--about YEARS", command as "COMMAND" }
 TreeOptions is cli.Cli { from as "--from TAG" }
 CleanOptions is cli.Cli { to as "--to FOLDER" }
 
-data Refusal { message: Text }
-
-// `name` is a story's path below the folder that it was found in, or else its file name.
-data Source { path: Path, name: Text }
-
-// A folder stands for the .txt and .md files in it and below it, apart from hidden ones.
-fn sources_in(file: cli.File) -> List<Source> {
-  path = file.path()
-  if io.stat(path)?.kind != :folder {
-    return [
-      Source { path, name: path.display().split('/').last() else panic("a split has a part") },
-    ]
-  }
-
-  var found = List<Source>()
-  for entry in io.walk(path, enter: below => not is_hidden(below)) {
-    if entry.stat.kind == :folder or is_hidden(entry.name) { continue }
-    if has_story_ending(entry.name) {
-      found.push(Source { path: entry.path, name: entry.name })
-    } else if entry.stat.kind == :link {
-      // It may lead to a folder of stories, but package.stet doesn't let the program look.
-      link = entry.path.display()
-      io.print_error("family-tree: {link} is a link, so it's only read if you name it too")
-    }
-  }
-
-  if found.is_empty() { fail Refusal { message: "{path} has no .txt or .md files" } }
-  found
-}
-
-fn is_hidden(path: Str) -> Bool { path.starts_with(".") or path.contains("/.") }
-
-fn has_story_ending(path: Str) -> Bool {
-  lower = path.lower_ascii()
-  lower.ends_with(".txt") or lower.ends_with(".md")
-}
-
-// A file that's named twice is read once, or everyone in it would be introduced twice. Returns
-// the sources that were read, and the story in each.
-fn read_stories(sources: [Source]) -> (List<Source>, List<Story>) {
-  var kept = List<Source>(), stories = List<Story>(), paths_by_text = Map<Text, List<Path>>()
-  for source in sources {
-    path = source.path
-    text = io.read_text(path) catch io.Error { reason: :not_utf8, .. } {
-      fail Refusal { message: "{path} isn't plain text in UTF-8. Save it again in that form" }
-    }
-
-    edit alike = paths_by_text.get_or_insert(text, [])
-    if alike.any(other => io.is_same_file(path, other)) { continue }
-    alike.push(path)
-    kept.push(source)
-    stories.push(story.read(printf.replace_control_chars(path.display()), text))
-  }
-
-  (kept, stories)
-}
-
 // The order of the command line makes no difference to a family.
 fn read_family(files: Files, about: Margin) -> Family {
   sources = files.flat_map(file => sources_in(file)).sorted_by(source => source.path.display())
-  (_, stories) = read_stories(sources)
-  found = family.gather(stories, about)
+  told = read_stories(sources)
+  found = family.gather(stories_in(told), about)
   if found.people.by_tag.is_empty() {
     fail Refusal { message: "nobody is marked yet. Introduce someone with \{Mary Walsh = mary}" }
   }
@@ -127,7 +71,7 @@ fn find_person(found: Family, typed: Str) -> Tag {
 
 // A mark that isn't understood may be prose, and so may one about someone who isn't introduced. But
 // that one is only warned of, since its people may be in a story that wasn't given.
-fn check_for_prose(stories: [Story], about: Margin) {
+fn check_for_prose(stories: [read Story], about: Margin) {
   for mark in family.marks_about_strangers(stories, about) {
     io.print_error(
       "{mark.place}: {mark.written()}: this was left out, as a mark about someone whom these stories "
@@ -136,27 +80,27 @@ fn check_for_prose(stories: [Story], about: Margin) {
   }
 }
 
-fn copy_path(folder: cli.File, source: Source) -> Path {
-  folder.path().inside(source.name) else panic("a story's name is a relative path")
+fn copy_path(folder: cli.File, file: StoryFile) -> Path {
+  folder.path().inside(file.name) else panic("a story's name is a relative path")
 }
 
-fn shown_path(folder: cli.File, source: Source) -> Text {
-  printf.replace_control_chars(copies.shown_path(folder.text(), source.name))
+fn shown_path(folder: cli.File, file: StoryFile) -> Text {
+  printf.replace_control_chars(copies.shown_path(folder.text(), file.name))
 }
 
-fn unwritable(folder: cli.File, source: Source, reason: Str) -> Refusal {
-  Refusal { message: "{shown_path(folder, source)} can't be written: {reason}" }
+fn unwritable(folder: cli.File, file: StoryFile, reason: Str) -> Refusal {
+  Refusal { message: "{shown_path(folder, file)} can't be written: {reason}" }
 }
 
-fn check_names_differ(folder: cli.File, sources: [Source]) {
-  claim succeeds == every other in 0..sources.size {
-    every one in 0..other { sources[one].name != sources[other].name }
+fn check_names_differ(folder: cli.File, files: [StoryFile]) {
+  claim succeeds == every other in 0..files.size {
+    every one in 0..other { files[one].name != files[other].name }
   }
 
-  (one, other) = copies.find_clash(sources.map(source => source.name)) else return
+  (one, other) = copies.find_clash(files.map(file => file.name)) else return
   fail Refusal {
-    message: "{sources[one].path} and {sources[other].path} would both be copied to "
-      + "{shown_path(folder, sources[other])}. Rename one, or save them in different folders",
+    message: "{files[one].path} and {files[other].path} would both be copied to "
+      + "{shown_path(folder, files[other])}. Rename one, or save them in different folders",
   }
 }
 
@@ -164,16 +108,16 @@ fn check_names_differ(folder: cli.File, sources: [Source]) {
 fn identity(stat: io.Stat) -> (Int, Int) { (stat.device, stat.inode) }
 
 // A file may be a story even if it wasn't given, as in `clean copies --to stories`.
-fn check_no_story_is_replaced(folder: cli.File, sources: [Source], texts: [Text]) {
-  given = Set.of(sources.filter_map(source => io.stat(source.path)).map(stat => identity(stat)))
-  for at, source in sources {
-    path = copy_path(folder, source)
+fn check_no_story_is_replaced(folder: cli.File, files: [StoryFile]) {
+  given = Set.of(files.filter_map(file => io.stat(file.path)).map(stat => identity(stat)))
+  for file in files {
+    path = copy_path(folder, file)
     {
       there = io.stat(path) else continue
       if given.has(identity(there)) {
         fail unwritable(
           folder,
-          source,
+          file,
           "it's one of your stories. Choose another folder, outside the stories",
         )
       }
@@ -182,14 +126,14 @@ fn check_no_story_is_replaced(folder: cli.File, sources: [Source], texts: [Text]
       contents = io.read(path)
       sign = match contents.utf8() {
         none => "it isn't in UTF-8"
-        some(text) if copies.would_lose_a_mark(text, texts[at]) => "it has marks"
+        some(text) if copies.would_lose_a_mark(text, copies.text_of(file.story)) => "it has marks"
         some(_) => continue
       }
 
       reason = "{sign}, so it may be one of your stories. Move it, or choose another folder"
-      fail unwritable(folder, source, reason)
+      fail unwritable(folder, file, reason)
     } catch io.Error(error) {
-      fail unwritable(folder, source, error.unquoted())
+      fail unwritable(folder, file, error.unquoted())
     }
   }
 }
@@ -218,22 +162,22 @@ fn real_folder_when_made(folder: cli.File, given: Path) -> Text? {
 }
 
 // Otherwise the next command would read the copies as stories.
-fn check_outside_the_stories(folder: cli.File, sources: [Source], files: [cli.File]) {
-  for given in files {
-    if io.stat(given.path())?.kind != :folder { continue }
-    top = real_folder(given.path())
-    when_made = real_folder_when_made(folder, given.path()) catch error {
-      fail unwritable(folder, sources[0], error.unquoted())
+fn check_outside_the_stories(folder: cli.File, given: [cli.File], files: [StoryFile]) {
+  for top in given {
+    if io.stat(top.path())?.kind != :folder { continue }
+    real_top = real_folder(top.path())
+    when_made = real_folder_when_made(folder, top.path()) catch error {
+      fail unwritable(folder, files[0], error.unquoted())
     }
 
     target = when_made else continue
-    for source in sources {
-      path = target + source.name
-      below = path.strip_prefix(top) else continue
-      if is_hidden(below) or not has_story_ending(below) { continue }
-      reason = "it would be read as a story in the folder \"{given.text()}\". "
+    for file in files {
+      path = target + file.name
+      below = path.strip_prefix(real_top) else continue
+      if not story_files.is_story_path(below) { continue }
+      reason = "it would be read as a story in the folder \"{top.text()}\". "
         + "Choose a folder outside the stories"
-      fail unwritable(folder, source, reason)
+      fail unwritable(folder, file, reason)
     }
   }
 }
@@ -245,45 +189,44 @@ fn save_copy(folder: Path, name: Str, text: Str) {
   top.save(name, text)
 }
 
-fn save_copies(folder: cli.File, files: [cli.File], sources: [Source], stories: [Story]) {
+fn save_copies(folder: cli.File, given: [cli.File], files: [StoryFile]) {
   // If it succeeds, each story's own text was saved, under a name that no other story's has.
   claim if succeeds {
-    every at in 0..sources.size {
-      save_copy(name: sources[at].name, text: copies.text_of(stories[at])) returned _
+    every at in 0..files.size {
+      save_copy(name: files[at].name, text: copies.text_of(files[at].story)) returned _
     }
   }
 
   claim if succeeds {
-    every other in 0..sources.size {
-      every one in 0..other { sources[one].name != sources[other].name }
+    every other in 0..files.size {
+      every one in 0..other { files[one].name != files[other].name }
     }
   }
 
-  texts = stories.map(told => copies.text_of(told))
-  check_names_differ(folder, sources)
-  check_no_story_is_replaced(folder, sources, texts)
-  check_outside_the_stories(folder, sources, files)
+  check_names_differ(folder, files)
+  check_no_story_is_replaced(folder, files)
+  check_outside_the_stories(folder, given, files)
 
-  var saved = Map<(Int, Int), Source>()
-  for at, source in sources {
-    path = copy_path(folder, source)
+  var saved = Map<(Int, Int), StoryFile>()
+  for file in files {
+    path = copy_path(folder, file)
     {
       // Some disks take two names for one, such as Farm.txt and farm.txt. The earlier copy is
       // looked at again, since another run may have replaced it and reused its identity.
       if io.stat(path) is some(there)
           and saved.get(identity(there)) is some(earlier)
           and io.is_same_file(path, copy_path(folder, earlier)) {
-        reason = "the copies of {earlier.path} and {source.path} would be one file. Rename one"
-        fail unwritable(folder, source, reason)
+        reason = "the copies of {earlier.path} and {file.path} would be one file. Rename one"
+        fail unwritable(folder, file, reason)
       }
 
-      save_copy(folder.path(), source.name, texts[at])
-      if io.stat(path) is some(stat) { saved[identity(stat)] = source }
+      save_copy(folder.path(), file.name, copies.text_of(file.story))
+      if io.stat(path) is some(stat) { saved[identity(stat)] = file }
     } catch io.Error(error) {
-      fail unwritable(folder, source, error.unquoted())
+      fail unwritable(folder, file, error.unquoted())
     }
 
-    print("Wrote {shown_path(folder, source)}\n")
+    print("Wrote {shown_path(folder, file)}\n")
   }
 }
 
@@ -325,11 +268,11 @@ fn run(options: Options) -> u8 {
       if not findings.conflicts.is_empty() { return 1 }
     }
     :clean(files, clean) => {
-      (sources, stories) = read_stories(files.flat_map(file => sources_in(file)))
-      check_for_prose(stories, options.about)
+      told = read_stories(files.flat_map(file => sources_in(file)))
+      check_for_prose(stories_in(told), options.about)
       match clean.to {
-        some(folder) => save_copies(folder, files, sources, stories)
-        none => print(copies.printed(stories))
+        some(folder) => save_copies(folder, files, told)
+        none => print(copies.printed(stories_in(told)))
       }
     }
   }
