@@ -1,7 +1,6 @@
 // Reads the command line and the story files, and prints a report or saves clean copies.
 import cli
 import io
-import printf
 import system
 import unicode
 import ./conflict_report
@@ -14,7 +13,7 @@ import ./network { Networks }
 import ./numbers { Margin }
 import ./refusal { Refusal }
 import ./story { Story }
-import ./story_files { StoryFile, read_stories, sources_in, stories_in }
+import ./story_files { read_stories, sources_in, stories_in }
 import ./suspects_report
 import ./tree_report
 import ./why_report
@@ -80,166 +79,16 @@ fn check_for_prose(stories: [read Story], about: Margin) {
   }
 }
 
-fn copy_path(folder: cli.File, file: StoryFile) -> Path {
-  folder.path().inside(file.name) else panic("a story's name is a relative path")
-}
-
-fn shown_path(folder: cli.File, file: StoryFile) -> Text {
-  printf.replace_control_chars(copies.shown_path(folder.text(), file.name))
-}
-
-fn unwritable(folder: cli.File, file: StoryFile, reason: Str) -> Refusal {
-  Refusal { message: "{shown_path(folder, file)} can't be written: {reason}" }
-}
-
-fn check_names_differ(folder: cli.File, files: [StoryFile]) {
-  claim succeeds == every other in 0..files.size {
-    every one in 0..other { files[one].name != files[other].name }
-  }
-
-  (one, other) = copies.find_clash(files.map(file => file.name)) else return
-  fail Refusal {
-    message: "{files[one].path} and {files[other].path} would both be copied to "
-      + "{shown_path(folder, files[other])}. Rename one, or save them in different folders",
-  }
-}
-
-// This tells files apart, however their paths are spelled.
-fn identity(stat: io.Stat) -> (Int, Int) { (stat.device, stat.inode) }
-
-// A file may be a story even if it wasn't given, as in `clean copies --to stories`.
-fn check_no_story_is_replaced(folder: cli.File, files: [StoryFile]) {
-  given = Set.of(files.filter_map(file => io.stat(file.path)).map(stat => identity(stat)))
-  for file in files {
-    path = copy_path(folder, file)
-    {
-      there = io.stat(path) else continue
-      if given.has(identity(there)) {
-        fail unwritable(
-          folder,
-          file,
-          "it's one of your stories. Choose another folder, outside the stories",
-        )
-      }
-
-      if there.kind != :file { continue }
-      contents = io.read(path)
-      sign = match contents.utf8() {
-        none => "it isn't in UTF-8"
-        some(text) if copies.would_lose_a_mark(text, copies.text_of(file.story)) => "it has marks"
-        some(_) => continue
-      }
-
-      reason = "{sign}, so it may be one of your stories. Move it, or choose another folder"
-      fail unwritable(folder, file, reason)
-    } catch io.Error(error) {
-      fail unwritable(folder, file, error.unquoted())
-    }
-  }
-}
-
-// A folder's absolute path, with its links resolved and a slash at the end.
-fn real_folder(path: Path) -> Text { io.real_path(path).trim_suffix("/") + "/" }
-
-// The same for a folder that may be still to make. That's none unless it will be within `given`,
-// since package.stet allows no look at any other folder above it.
-fn real_folder_when_made(folder: cli.File, given: Path) -> Text? {
-  // `io.is_within` refuses a "." below a folder that's missing.
-  parts = folder.setting().split_settings("/").filter(part => part != "" and part != ".")
-  for count in reverse 0..=parts.size {
-    var start: system.Setting = if folder.text().starts_with("/") { "/" } else { "." }
-    for part in parts[..count] { start = start.join_path(part) }
-
-    // If `start` is a link, only the folder that it leads to may be looked at.
-    if io.exists("{start}/.") {
-      return real_folder("{start}/.") + parts[count..].map(part => "{part}/").join("")
-    }
-
-    if not io.is_within("{start}", given) { return none }
-  }
-
-  none
-}
-
-// Otherwise the next command would read the copies as stories.
-fn check_outside_the_stories(folder: cli.File, given: [cli.File], files: [StoryFile]) {
-  for top in given {
-    if io.stat(top.path())?.kind != :folder { continue }
-    real_top = real_folder(top.path())
-    when_made = real_folder_when_made(folder, top.path()) catch error {
-      fail unwritable(folder, files[0], error.unquoted())
-    }
-
-    target = when_made else continue
-    for file in files {
-      path = target + file.name
-      below = path.strip_prefix(real_top) else continue
-      if not story_files.is_story_path(below) { continue }
-      reason = "it would be read as a story in the folder \"{top.text()}\". "
-        + "Choose a folder outside the stories"
-      fail unwritable(folder, file, reason)
-    }
-  }
-}
-
-// An `io.Folder` follows no link, so a copy can't land anywhere but under its own name.
-fn save_copy(folder: Path, name: Str, text: Str) {
-  top = io.Folder.open_or_create(folder)
-  if name.cut_last('/') is (below, some(_)) { top.make_folders(below) }
-  top.save(name, text)
-}
-
-fn save_copies(folder: cli.File, given: [cli.File], files: [StoryFile]) {
-  // If it succeeds, each story's own text was saved, under a name that no other story's has.
-  claim if succeeds {
-    every at in 0..files.size {
-      save_copy(name: files[at].name, text: copies.text_of(files[at].story)) returned _
-    }
-  }
-
-  claim if succeeds {
-    every other in 0..files.size {
-      every one in 0..other { files[one].name != files[other].name }
-    }
-  }
-
-  check_names_differ(folder, files)
-  check_no_story_is_replaced(folder, files)
-  check_outside_the_stories(folder, given, files)
-
-  var saved = Map<(Int, Int), StoryFile>()
-  for file in files {
-    path = copy_path(folder, file)
-    {
-      // Some disks take two names for one, such as Farm.txt and farm.txt. The earlier copy is
-      // looked at again, since another run may have replaced it and reused its identity.
-      if io.stat(path) is some(there)
-          and saved.get(identity(there)) is some(earlier)
-          and io.is_same_file(path, copy_path(folder, earlier)) {
-        reason = "the copies of {earlier.path} and {file.path} would be one file. Rename one"
-        fail unwritable(folder, file, reason)
-      }
-
-      save_copy(folder.path(), file.name, copies.text_of(file.story))
-      if io.stat(path) is some(stat) { saved[identity(stat)] = file }
-    } catch io.Error(error) {
-      fail unwritable(folder, file, error.unquoted())
-    }
-
-    print("Wrote {shown_path(folder, file)}\n")
-  }
-}
-
 fn run(options: Options) -> u8 {
   // Only `clean --to` writes, and only once every check has passed.
-  claim never uses files except [files.read, save_copy]
-  claim before save_copy(_, _, _) {
+  claim never uses files except [files.read, copies.save_copy]
+  claim before copies.save_copy(_, _, _) {
     options.command is :clean(_, CleanOptions { to: some(_) })
       and read_stories returned _
       and check_for_prose returned _
-      and check_names_differ returned _
-      and check_no_story_is_replaced returned _
-      and check_outside_the_stories returned _
+      and copies.check_names_differ returned _
+      and copies.check_no_story_is_replaced returned _
+      and copies.check_outside_the_stories returned _
   }
 
   match options.command {
@@ -271,7 +120,7 @@ fn run(options: Options) -> u8 {
       told = read_stories(files.flat_map(file => sources_in(file)))
       check_for_prose(stories_in(told), options.about)
       match clean.to {
-        some(folder) => save_copies(folder, files, told)
+        some(folder) => copies.save_all(folder, files, told)
         none => print(copies.printed(stories_in(told)))
       }
     }

@@ -1191,7 +1191,7 @@ test "copies are refused just when a given folder would then have more stories" 
     for name in ["t.txt", "old/o.txt", placed.copy_name] {
       write_file("{target.path}/{name}", "Once.")
       if run_command("clean t top/s") == found { continue }
-      expect result == among_the_stories(copies.shown_path(target.typed, name), "top/s")
+      expect result == among_the_stories(copies.joined_path(target.typed, name), "top/s")
       return
     }
 
