@@ -35,8 +35,8 @@ pub fn Mistakes.mark_count(self) -> Int {
   marks.size + @all.count(mistake => mistake.mark is none)
 }
 
-// `paragraph` is a story's position and a paragraph's.
-data Remark { phrase: Phrase, mark: Mark, paragraph: (Size, Size) }
+// One thing that a mark says. `paragraph` is a story's position and a paragraph's.
+pub type Remark { phrase: Phrase, mark: Mark, paragraph: (Size, Size) }
 
 fn Remark.is_doubted(self) -> Bool { phrases.is_doubted(@mark.text) }
 
@@ -53,7 +53,7 @@ pub fn gather(stories: [read Story], about: Margin) -> Family {
     every mark, _ in result.doubted { phrases.is_doubted(mark.text) }
   }
 
-  remarks = read_remarks(stories, about)
+  remarks = understand_marks(stories, about)
   var mistakes = List<Mistake>()
   everyone = introduce(remarks, edit mistakes)
   marriages = Marriages.of(remarks)
@@ -83,10 +83,8 @@ pub fn gather(stories: [read Story], about: Margin) -> Family {
   }
 }
 
-// The marks that are the first to use a tag that none of these stories introduces. Fails unless
-// every mark is understood, which a story can be without the others.
-pub fn marks_about_strangers(stories: [read Story], about: Margin) -> List<Mark> {
-  remarks = read_remarks(stories, about)
+// The marks that are the first to use a tag that none of these remarks introduces.
+pub fn marks_about_strangers(remarks: [Remark]) -> List<Mark> {
   var met = Set<Tag>(), marks = List<Mark>()
   for remark in remarks {
     if remark.phrase is :introduction(tag, _) { met.add(tag) }
@@ -102,7 +100,8 @@ pub fn marks_about_strangers(stories: [read Story], about: Margin) -> List<Mark>
   marks
 }
 
-fn read_remarks(stories: [read Story], about: Margin) -> List<Remark> {
+// Fails unless every mark is understood, which a story can be without the others.
+pub fn understand_marks(stories: [read Story], about: Margin) -> List<Remark> {
   var remarks = List<Remark>(), mistakes = List<Mistake>()
   for index, told in stories {
     var in_story = told.mistakes()

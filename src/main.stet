@@ -1,4 +1,4 @@
-// Reads the command line and the story files, and prints a report or saves clean copies.
+// Reads the command line, runs the command, and turns a failure into a message and an exit code.
 import cli
 import io
 import system
@@ -7,12 +7,11 @@ import ./conflict_report
 import ./conflict_search
 import ./copies
 import ./facts { Tag }
-import ./family { Family, Mistakes }
+import ./family { Family, Mistakes, Remark }
 import ./history { History }
 import ./network { Networks }
 import ./numbers { Margin }
 import ./refusal { Refusal }
-import ./story { Story }
 import ./story_files { read_stories, sources_in, stories_in }
 import ./suspects_report
 import ./tree_report
@@ -68,10 +67,10 @@ fn find_person(found: Family, typed: Str) -> Tag {
   tag
 }
 
-// A mark that isn't understood may be prose, and so may one about someone who isn't introduced. But
-// that one is only warned of, since its people may be in a story that wasn't given.
-fn check_for_prose(stories: [read Story], about: Margin) {
-  for mark in family.marks_about_strangers(stories, about) {
+// A mark about someone who isn't introduced may be prose. But it's only warned of, since its people
+// may be in a story that wasn't given.
+fn warn_of_strangers(remarks: [Remark]) {
+  for mark in family.marks_about_strangers(remarks) {
     io.print_error(
       "{mark.place}: {mark.written()}: this was left out, as a mark about someone whom these stories "
         + "don't introduce. So is any later mark about them"
@@ -85,7 +84,8 @@ fn run(options: Options) -> u8 {
   claim before copies.save_copy(_, _, _) {
     options.command is :clean(_, CleanOptions { to: some(_) })
       and read_stories returned _
-      and check_for_prose returned _
+      and family.understand_marks returned _
+      and warn_of_strangers returned _
       and copies.check_names_differ returned _
       and copies.check_no_story_is_replaced returned _
       and copies.check_outside_the_stories returned _
@@ -118,7 +118,10 @@ fn run(options: Options) -> u8 {
     }
     :clean(files, clean) => {
       told = read_stories(files.flat_map(file => sources_in(file)))
-      check_for_prose(stories_in(told), options.about)
+
+      // This stops at a mark that isn't understood, since it may be prose that a copy would lose.
+      remarks = family.understand_marks(stories_in(told), options.about)
+      warn_of_strangers(remarks)
       match clean.to {
         some(folder) => copies.save_all(folder, files, told)
         none => print(copies.printed(stories_in(told)))
