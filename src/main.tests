@@ -4,6 +4,8 @@ import ./helpers { Who }
 
 fn with_tool(scene: fn()) { scenarios.run(main, autostart: false, scene) }
 
+fn write_lines(file: Str, lines: [Str]) { write_file(file, lines.join("\n") + "\n") }
+
 fn refusal(message: Str) -> CommandResult {
   CommandResult { exit_code: 2, stderr: "family-tree: {message}\n" }
 }
@@ -150,7 +152,7 @@ test "years gives each range, and each side of a dispute" with scenarios {
       "a",
       `{Mary = mary} wed {Tom = tom} {mary married tom 1920} {mary aged about thirty at the wedding}.`,
     )
-    write_file("b", "He died young \{tom died 1925}.\nOr not \{tom died 1960}. \{Mary = other}")
+    write_lines("b", [`He died young {tom died 1925}.`, `Or not {tom died 1960}. {Mary = other}`])
     expect run_command("years a b").stdout == """
       Mary (mary)
         born     1886 to 1893
@@ -237,15 +239,12 @@ test "--about reaches every report of years" with scenarios {
 
 // `second_line` gives a year of birth that's too late for Ann's son, and that her twin has too.
 fn write_twins(second_line: Str) {
-  write_file(
-    "lee.txt",
-    [
-      `{Ann Lee = ann} and {Bet Lee = bet} were twins {ann twin of bet}.`,
-      second_line,
-      `Her son {Joe Lee = joe} was born in 1895 {ann mother of joe} {joe born 1895}.`,
-      `Bet's stone says 1890 {bet born 1890}.`,
-    ].join("\n"),
-  )
+  write_lines("lee.txt", [
+    `{Ann Lee = ann} and {Bet Lee = bet} were twins {ann twin of bet}.`,
+    second_line,
+    `Her son {Joe Lee = joe} was born in 1895 {ann mother of joe} {joe born 1895}.`,
+    `Bet's stone says 1890 {bet born 1890}.`,
+  ])
 }
 
 test "a disputed year isn't shown as certain because a twin has it too" with scenarios {
@@ -308,14 +307,11 @@ test "a disputed age is a side for the birth, though a twin gives the same year"
 
 test "a dispute over whether someone was still alive leaves their birth certain" with scenarios {
   with_tool(() => {
-    write_file(
-      "lee.txt",
-      [
-        `{Ann Lee = ann} was born in 1890 {ann born 1890}.`,
-        `The census has her as ten in 1901 {ann aged 10 in 1901}.`,
-        `Gran said that she died in 1895 {ann died 1895}.`,
-      ].join("\n"),
-    )
+    write_lines("lee.txt", [
+      `{Ann Lee = ann} was born in 1890 {ann born 1890}.`,
+      `The census has her as ten in 1901 {ann aged 10 in 1901}.`,
+      `Gran said that she died in 1895 {ann died 1895}.`,
+    ])
     expect run_command("tree lee.txt") == CommandResult {
       stdout: """
         1 Ann Lee, born 1890, died perhaps 1901 to 2010 or perhaps 1895 [conflict 1]
@@ -333,15 +329,12 @@ test "a dispute over whether someone was still alive leaves their birth certain"
 
 test "someone who is over seventy may be seventy and a half" with scenarios {
   with_tool(() => {
-    write_file(
-      "byrne.txt",
-      [
-        `{Tom Byrne = tom} was born in 1800 {tom born 1800}.`,
-        `He died in 1870, over seventy {tom died in 1870 aged over 70}.`,
-        `{Ann Byrne = ann} was over eighty in 1901 {ann aged over 80 in 1901}.`,
-        `{Joe Byrne = joe} was over two years younger than Tom {joe over two years younger than tom}.`,
-      ].join("\n"),
-    )
+    write_lines("byrne.txt", [
+      `{Tom Byrne = tom} was born in 1800 {tom born 1800}.`,
+      `He died in 1870, over seventy {tom died in 1870 aged over 70}.`,
+      `{Ann Byrne = ann} was over eighty in 1901 {ann aged over 80 in 1901}.`,
+      `{Joe Byrne = joe} was over two years younger than Tom {joe over two years younger than tom}.`,
+    ])
     expect run_command("years byrne.txt") == CommandResult {
       stdout: """
         Tom Byrne (tom)
@@ -363,13 +356,10 @@ test "someone who is over seventy may be seventy and a half" with scenarios {
 
 test "someone who is over seventy can't be sixty-nine" with scenarios {
   with_tool(() => {
-    write_file(
-      "byrne.txt",
-      [
-        `{Tom Byrne = tom} was born in 1800 {tom born 1800}.`,
-        `He died in 1869, over seventy {tom died in 1869 aged over 70}.`,
-      ].join("\n"),
-    )
+    write_lines("byrne.txt", [
+      `{Tom Byrne = tom} was born in 1800 {tom born 1800}.`,
+      `He died in 1869, over seventy {tom died in 1869 aged over 70}.`,
+    ])
     expect run_command("conflicts byrne.txt") == CommandResult {
       exit_code: 1,
       stdout: """
@@ -384,10 +374,8 @@ test "someone who is over seventy can't be sixty-nine" with scenarios {
   })
 }
 
-const ann_and_her_son: List<Text> = [
-  `The Bible says Ann was born in 1890 {ann born 1890}.`,
-  `Her son {Joe Lee = joe} was born in 1895 {ann mother of joe} {joe born 1895}.`,
-]
+const anns_birth = `The Bible says Ann was born in 1890 {ann born 1890}.`
+const her_son = `Her son {Joe Lee = joe} was born in 1895 {ann mother of joe} {joe born 1895}.`
 
 // Their conflict, where they're on lines 2 and 3.
 const too_young_a_mother = """
@@ -406,7 +394,7 @@ test "a conflict is chased to a spouse, whichever tag comes first" with scenario
     tag = each("abe", "kay")
     wedding = "\{Ann Lee = ann} married \{Abe Kay = {tag}} in 1920 \{ann married {tag} in 1920}, "
       + `aged about thirty {ann aged about thirty at the wedding}.`
-    write_file("lee.txt", "{wedding}\n{ann_and_her_son.join("\n")}\n")
+    write_lines("lee.txt", [wedding, anns_birth, her_son])
     expect run_command("conflicts lee.txt") == CommandResult {
       exit_code: 1,
       stdout: """
@@ -427,18 +415,16 @@ test "a conflict is chased to a spouse, whichever tag comes first" with scenario
 
 test "a conflict is chased no further than its people's spouses" with scenarios {
   with_tool(() => {
-    elder =
-      `{Ann Lee = ann} was two years older than {Bet Lee = bet} {ann two years older than bet}.`
-    write_file(
-      "lee.txt",
-      "{elder}\n{ann_and_her_son.join("\n")}\nBet's stone says 1892 \{bet born 1892}.\n",
-    )
+    write_lines("lee.txt", [
+      `{Ann Lee = ann} was two years older than {Bet Lee = bet} {ann two years older than bet}.`,
+      anns_birth,
+      her_son,
+      `Bet's stone says 1892 {bet born 1892}.`,
+    ])
     expect run_command("conflicts lee.txt")
       == CommandResult { exit_code: 1, stdout: too_young_a_mother }
   })
 }
-
-fn write_lines(file: Str, lines: [Str]) { write_file(file, lines.join("\n") + "\n") }
 
 test "a mark that relies on a doubted marriage needs mending" with scenarios {
   with_tool(() => {
@@ -901,7 +887,7 @@ test "a groom can't have died before the wedding" with scenarios {
   })
 }
 
-fn wrote(paths: [Str]) -> Text { paths.map(path => "Wrote {path}\n").join("") }
+fn wrote(paths: [Text]) -> Text { paths.map(path => "Wrote {path}\n").join("") }
 
 // Every file with its contents, and every folder.
 fn all_on_disk() -> (Map<Text, List<u8>>, Map<Text, Bool>) {
@@ -961,7 +947,7 @@ test "--to is shown as it was typed, with no doubled slash" with scenarios {
     write_file("a.txt", "Once.")
     (typed, shown) = each(("./out", "./out"), ("out///", "out"), ("a//b/", "a/b"), ("/", ""))
     expect run_command("clean a.txt --to {typed}")
-      == CommandResult { stdout: "Wrote {shown}/a.txt\n" }
+      == CommandResult { stdout: wrote(["{shown}/a.txt"]) }
     expect read_file("{shown}/a.txt") == "Once.\n"
   })
 }
@@ -970,7 +956,7 @@ test "--to warns of unknown tags" with scenarios {
   with_tool(() => {
     write_lines("war.txt", [`George fell on the Somme {george died 1916}.`])
     expect run_command("clean war.txt --to out") == CommandResult {
-      stdout: "Wrote out/war.txt\n",
+      stdout: wrote(["out/war.txt"]),
       stderr: left_out("war.txt:1", `{george died 1916}`),
     }
   })
@@ -1007,7 +993,7 @@ test "a copy that can't be written is named, after those that were" with scenari
     for name in ["s/a.txt", "s/b/c.txt", "s/d.txt", "out/b"] { write_file(name, "Once.") }
     expect run_command("clean s --to out") == CommandResult {
       ..refusal("out/b/c.txt can't be written: out/b: it isn't a folder"),
-      stdout: "Wrote out/a.txt\n",
+      stdout: wrote(["out/a.txt"]),
     }
 
     expect run_changing_nothing("clean s --to out/b")
@@ -1117,7 +1103,7 @@ test "a file is replaced just when it's in UTF-8, and the new copy has all of it
     })
 
     if encoding == :utf8 and pieces == in_both {
-      expect run_command("clean a.txt --to out") == CommandResult { stdout: "Wrote out/a.txt\n" }
+      expect run_command("clean a.txt --to out") == CommandResult { stdout: wrote(["out/a.txt"]) }
       expect read_file("out/a.txt") == new_copy
     } else {
       sign = if encoding == :utf8 { "it has marks" } else { "it isn't in UTF-8" }
@@ -1130,7 +1116,7 @@ test "real braces in a copy don't stop the next run" with scenarios {
   with_tool(() => {
     for name in ["Tom", "Joe"] {
       write_file("a.txt", "Part \{\{1 of 3}}. {name} came \{\{he was the son of a farmer}}.")
-      expect run_command("clean a.txt --to out") == CommandResult { stdout: "Wrote out/a.txt\n" }
+      expect run_command("clean a.txt --to out") == CommandResult { stdout: wrote(["out/a.txt"]) }
       expect read_file("out/a.txt")
         == "Part \{1 of 3}. {name} came \{he was the son of a farmer}.\n"
     }
@@ -1211,7 +1197,7 @@ test "names that differ only in case get a copy each, or else it's said" with sc
       reason = "the copies of kay/Farm.txt and lee/farm.txt would be one file. Rename one"
       expect result == CommandResult {
         ..refusal("out/farm.txt can't be written: {reason}"),
-        stdout: "Wrote out/Farm.txt\n",
+        stdout: wrote(["out/Farm.txt"]),
       }
     } else {
       expect result == CommandResult { stdout: wrote(["out/Farm.txt", "out/farm.txt"]) }
@@ -1261,7 +1247,7 @@ table Wording | written: Str {
   braces      | `Zoë wrote {{1 of 3}}.`
 }
 
-// Each story that's given, and the name of its copy, by the ticket's words.
+// Each story that's given, and the name of its copy, as README.md describes it.
 fn copy_names(given: [Given]) -> Map<Text, Text> {
   var names = Map<Text, Text>()
   for argument in given {
@@ -1306,8 +1292,7 @@ test "each story's file holds what clean prints for it alone, and nothing else c
     }
 
     warnings = run_command("clean {stories}").stderr
-    expect run_command(command)
-      == CommandResult { stdout: paths.map(path => "Wrote {path}\n").join(""), stderr: warnings }
+    expect run_command(command) == CommandResult { stdout: wrote(paths), stderr: warnings }
     expect all_on_disk().0 == expected
   })
 }

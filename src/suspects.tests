@@ -42,7 +42,8 @@ test "what a suspect alone says goes with it, even the part that's undisputed" {
     == ["a married b in 1900; c born in the same year as the wedding; c born 1950"]
 }
 
-// The model: the ticket's words, tried on every mark. A mark is known by its line.
+// The model: README.md's definitions of a dispute and a suspect, tried on every mark. A mark is
+// known by its line.
 fn lines_in(conflict: Conflict, family: Family) -> Set<Int> {
   Set.of(
     conflict.statements.flat_map(id => family.statements[id].marks).map(mark => mark.place.line)
