@@ -1,11 +1,9 @@
-import ./conflict_search
-import ./helpers { Remark, family_in, story_of }
+import ./helpers { Remark, cast_of, family_in, findings_in, story_of }
 import ./kinship
-import ./network { Networks }
 
 fn report_on(texts: [Str]) -> Text {
   family = family_in(texts)
-  report(family, conflict_search.find(family, Networks.of(family)))
+  report(family, findings_in(family))
 }
 
 test "a conflict quotes each of its sentences once, and what it assumes" {
@@ -27,8 +25,7 @@ test "a conflict quotes each of its sentences once, and what it assumes" {
 }
 
 test "impossible kinship is named" {
-  text =
-    report_on([`{A = a} {B = b} {C = c} {a son of a, b and c} {a mother of c} {b mother of c}`])
+  text = report_on([cast_of("abc"), `{a son of a, b and c} {a mother of c} {b mother of c}`])
   expect text.lines().filter(line => line.starts_with("Conflict")).first_items(3) == [
     "Conflict 1: this would make someone their own ancestor.",
     "Conflict 2: A (a) is given more than two parents.",
@@ -36,9 +33,7 @@ test "impossible kinship is named" {
   ]
 }
 
-fn first_line(marks: Str) -> Text {
-  report_on([`{A = a} {B = b} {C = c} {D = d} {E = e} {F = f}`, marks]).lines()[0]
-}
+fn first_line(marks: Str) -> Text { report_on([cast_of("abcdef"), marks]).lines()[0] }
 
 test first_line {
   `{a mother of b} {a father of c}`                       => "Conflict 1: A (a) is both a mother and a father."
@@ -48,7 +43,7 @@ test first_line {
 
 test "a sentence is quoted just when something in it is disputed" (remarks: List<Remark>) {
   family = family_in([story_of(remarks)])
-  findings = conflict_search.find(family, Networks.of(family))
+  findings = findings_in(family)
   lines = findings.disputed.keys()
     .flat_map(id => family.statements[id].marks)
     .map(mark => mark.place.line)
@@ -60,7 +55,7 @@ test "a sentence is quoted just when something in it is disputed" (remarks: List
 
 test "impossible kinship is always quoted, whatever the dates are" (remarks: List<Remark>) {
   family = family_in([story_of(remarks)])
-  text = report(family, conflict_search.find(family, Networks.of(family)))
+  text = report(family, findings_in(family))
   for conflict in kinship.all_conflicts(family) {
     marks = conflict.statements.flat_map(id => family.statements[id].marks)
     expect text.split_text("\n\n").any(block => marks.all(mark => block.contains(mark.written())))

@@ -1,11 +1,11 @@
 import ./conflicts { Trouble }
-import ./helpers { Remark, family_in, story_of }
+import ./helpers { Remark, family_in, family_of, findings_in, story_of }
 import ./years_model { Model }
 
 // Each conflict, as its marks with "; " between them.
 fn conflicts_in(marks: Str) -> List<Text> {
-  family = family_in([`{A = a} {B = b} {C = c} {D = d}`, marks])
-  find(family, Networks.of(family)).conflicts.map(conflict => {
+  family = family_of("abcd", marks)
+  findings_in(family).conflicts.map(conflict => {
     conflict.statements.map(id => family.statements[id].marks[0].text).join("; ")
   })
 }
@@ -40,8 +40,8 @@ test "a loop is reported once, and the dates show which tie is wrong" {
 }
 
 test "a conflict says how far out it is, and what it assumes" {
-  family = family_in([`{A = a} {B = b} {a died 1900} {a married b in 1904}`])
-  expect find(family, Networks.of(family)).conflicts.map(conflict => conflict.trouble)
+  family = family_of("ab", `{a died 1900} {a married b in 1904}`)
+  expect findings_in(family).conflicts.map(conflict => conflict.trouble)
     == [Trouble.years(4, [:spouse_alive])]
 }
 
@@ -50,7 +50,7 @@ test "conflicts are real and minimal, and no disputed statement is overruled" (
 ) {
   family = family_in([story_of(remarks)])
   networks = Networks.of(family)
-  findings = find(family, networks)
+  findings = findings_in(family)
   for conflict in findings.conflicts {
     network = match conflict.trouble {
       :years(_, _) => networks.years
@@ -76,7 +76,7 @@ test "conflicts are real and minimal, and no disputed statement is overruled" (
 
 test "a plain model agrees about which dates conflict" (remarks: List<Remark>) {
   family = family_in([story_of(remarks)])
-  findings = find(family, Networks.of(family))
+  findings = findings_in(family)
   expect Model.of(family, findings.undisputed(family)).is_possible()
   for conflict in findings.conflicts.filter(each => each.trouble is :years(_, _)) {
     expect not Model.of(family, conflict.statements).years_fit()

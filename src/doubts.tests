@@ -1,9 +1,11 @@
-import ./helpers { Telling, could_all_be_true, family_in, family_with_marks, marks_with_doubts }
+import ./helpers {
+  Telling, could_all_be_true, family_of, family_with_marks, findings_in, marks_with_doubts,
+}
 
 // For each doubt, the marks in its objection with "; " between them.
 fn objections_in(marks: Str) -> List<Text> {
-  family = family_in([`{A = a} {B = b} {C = c}`, marks])
-  weigh(family, conflict_search.find(family, Networks.of(family))).map(doubt => {
+  family = family_of("abc", marks)
+  weigh(family, findings_in(family)).map(doubt => {
     objection = doubt.objection else return ""
     Set.of(objection.statements.flat_map(each => each.marks)).map(mark => mark.text).join("; ")
   })
@@ -36,7 +38,7 @@ test "a doubt has an objection just when it can't be true with what's undisputed
 ) {
   marks = marks_with_doubts(tellings)
   family = family_with_marks(marks)
-  findings = conflict_search.find(family, Networks.of(family))
+  findings = findings_in(family)
   undisputed = findings.undisputed(family).map(id => family.statements[id])
   weighed = weigh(family, findings)
   expect weighed.map(doubt => doubt.mark.text) == marks.filter(mark => mark.starts_with("doubted"))

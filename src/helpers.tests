@@ -1,6 +1,9 @@
+import ./conflict_search
 import ./facts { Fact }
 import ./family { Family, Statement, StatementId }
+import ./findings { Findings }
 import ./kinship
+import ./network { Networks }
 import ./story
 import ./years_model { Model }
 
@@ -9,6 +12,16 @@ pub fn family_in(texts: [Str]) -> Family {
   stories = List.filled_by(texts.size, at => story.read("{at + 1}.txt", texts[at]))
   family.gather(List.filled_by(stories.size, at => stories[at]), 3)
 }
+
+// Introduces a person for each letter: "ab" gives `{A = a} {B = b}`.
+pub fn cast_of(tags: Str) -> Text {
+  tags.char_list().map(tag => "\{{"{tag}".upper_ascii()} = {tag}}").join(" ")
+}
+
+// The cast is in 1.txt, and the marks are in 2.txt.
+pub fn family_of(tags: Str, marks: Str) -> Family { family_in([cast_of(tags), marks]) }
+
+pub fn findings_in(family: Family) -> Findings { conflict_search.find(family, Networks.of(family)) }
 
 pub fn ties_in_loops(family: Family) -> List<StatementId> {
   kinship.all_conflicts(family)

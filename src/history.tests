@@ -1,9 +1,9 @@
 import random
-import ./helpers { Remark, Who, family_in, story_of }
+import ./helpers { Remark, family_in, family_of, story_of }
 import ./true_family { TrueFamily }
 import ./years_model { Model }
 
-fn history_of(marks: Str) -> History { History.of(family_in([`{A = a} {B = b} {C = c}`, marks])) }
+fn history_of(marks: Str) -> History { History.of(family_of("abc", marks)) }
 
 test "both sides of a conflict are kept, and the range rests on neither" {
   history = history_of(`{a born 1890} {a born 1895} {a died 1950}`)

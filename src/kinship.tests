@@ -1,10 +1,10 @@
 import random
 import ./conflicts { Trouble }
-import ./helpers { Remark, family_in, story_of, ties_in_loops }
+import ./helpers { Remark, family_in, family_of, story_of, ties_in_loops }
 
 // Each conflict, as its trouble and the positions of its statements.
 fn conflicts_in(marks: Str) -> List<Text> {
-  family = family_in([`{A = a} {B = b} {C = c} {D = d} {E = e} {F = f}`, marks])
+  family = family_of("abcdef", marks)
   all_conflicts(family)
     .map(conflict => "{conflict.trouble} {conflict.statements.map(id => Int(id))}")
 }

@@ -1,5 +1,5 @@
 import ./family { Family }
-import ./helpers { Remark, family_in, story_of, ties_in_loops }
+import ./helpers { Remark, family_in, family_of, story_of, ties_in_loops }
 import ./kinship
 
 fn lineage_of(family: Family) -> Lineage {
@@ -7,7 +7,7 @@ fn lineage_of(family: Family) -> Lineage {
 }
 
 fn listed_from_a(marks: Str) -> Text {
-  lineage = lineage_of(family_in([`{A = a} {B = b} {C = c} {D = d} {E = e}`, marks]))
+  lineage = lineage_of(family_of("abcde", marks))
   var numbers = Map<Tag, Text>()
   lineage.list("a", 1, edit numbers).map(entry => "{entry.number} {entry.person}").join(", ")
 }

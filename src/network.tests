@@ -1,9 +1,9 @@
 import ./facts { Couple }
-import ./helpers { family_in }
+import ./helpers { family_of }
 
 // What these marks about a, b and c allow for an event, as in "1890..1895", or else "impossible".
 fn allowed(marks: Str, event: Event) -> Text {
-  family = family_in([`{A = a} {B = b} {C = c}`, marks])
+  family = family_of("abc", marks)
   network = Network.of(family, :years)
   if network.judge(family.ids()) is :impossible(_) { return "impossible" }
   years = network.timeline(family.ids())

@@ -3,7 +3,9 @@ import random
 import ./conflict_report
 import ./facts { Couple, Dating, Event, Span }
 import ./family { StatementId }
-import ./helpers { Remark, Telling, Who, family_in, family_with_marks, marks_with_doubts, story_of }
+import ./helpers {
+  Remark, Telling, Who, family_in, family_of, family_with_marks, marks_with_doubts, story_of,
+}
 import ./history { History }
 import ./tree_report
 import ./why_report
@@ -277,7 +279,7 @@ test "the sentences that `why` quotes are enough for each year, and none is anot
 }
 
 test "a disputed marriage is kept, and points to its conflict" {
-  history = History.of(family_in([`{A = a} {B = b} {a died 1900} {b born 1910} {a married b}`]))
+  history = History.of(family_of("ab", `{a died 1900} {b born 1910} {a married b}`))
   expect years_report.report(history).contains("  married  year unknown, to B (b) [conflict 1]\n")
   expect tree_report.report(history, none)
     .contains("  married: B, born perhaps 1910 [conflict 1] [conflict 1]\n")

@@ -1,18 +1,20 @@
 import random
 import ./facts { Kinship }
-import ./helpers { Remark, could_all_be_true, family_in, family_with_marks, marks_of }
+import ./helpers {
+  Remark, could_all_be_true, family_in, family_of, family_with_marks, findings_in, marks_of,
+}
 import ./true_family { TrueFamily }
 
 fn suspects_by_dispute(family: Family) -> List<List<Mark>> {
   networks = Networks.of(family)
-  findings = conflict_search.find(family, networks)
+  findings = findings_in(family)
   group(family, findings)
     .map(dispute => dispute.suspects(findings.undisputed(family), family, networks))
 }
 
 // For each dispute, its suspects with "; " between them.
 fn suspects_in(marks: Str) -> List<Text> {
-  suspects_by_dispute(family_in([`{A = a} {B = b} {C = c} {D = d}`, marks]))
+  suspects_by_dispute(family_of("abcd", marks))
     .map(found => found.map(mark => mark.text).join("; "))
 }
 
@@ -70,7 +72,7 @@ fn model_disputes(all: [Conflict], family: Family) -> List<List<Conflict>> {
 
 fn expect_the_models_suspects(marks: [Text]) {
   family = family_with_marks(marks)
-  findings = conflict_search.find(family, Networks.of(family))
+  findings = findings_in(family)
   grouped = group(family, findings)
   expect grouped.map(dispute => dispute.conflicts) == model_disputes(findings.conflicts, family)
 

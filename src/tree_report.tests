@@ -1,9 +1,8 @@
-import ./helpers { Remark, Who, family_in, story_of, ties_in_loops }
+import ./helpers { Remark, Who, family_in, family_of, story_of, ties_in_loops }
 
 // The tree without its conflicts. Each letter of `tags` is a person.
 fn tree_of(tags: Str, marks: Str) -> List<Text> {
-  cast = tags.char_list().map(tag => "\{{"{tag}".upper_ascii()} = {tag}}").join(" ")
-  text = report(History.of(family_in([cast, marks])), none)
+  text = report(History.of(family_of(tags, marks)), none)
   text.cut_text("\nConflict").0.lines().map(line => copy line)
 }
 

@@ -1,4 +1,4 @@
-import ./helpers { Remark, Who, family_in, story_of }
+import ./helpers { Remark, Who, cast_of, family_in, story_of }
 
 test "each end of a range is traced step by step" {
   history = History.of(family_in([
@@ -37,7 +37,7 @@ test "an assumption that holds for everyone is quoted too" {
 
 test "each side of a dispute is traced, and only this person's conflicts follow" {
   history = History.of(family_in([
-    `{A = a} {B = b}`,
+    cast_of("ab"),
     `{b died 1800} {b died 1801}`,
     `{a born before 1890}`,
     `{a born after 1895}`,

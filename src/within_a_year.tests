@@ -3,9 +3,8 @@
 // them.
 import random
 import ./conflict_report
-import ./conflict_search
 import ./facts { Event }
-import ./helpers { family_with_marks }
+import ./helpers { family_with_marks, findings_in }
 import ./history { History }
 import ./network { Networks }
 import ./suspects_report
@@ -21,8 +20,7 @@ fn headlines(marks: [Text]) -> List<Text> {
 
 fn suspects_among(marks: [Text]) -> Set<Text> {
   family = family_with_marks(marks)
-  networks = Networks.of(family)
-  page = suspects_report.report(family, networks, conflict_search.find(family, networks))
+  page = suspects_report.report(family, Networks.of(family), findings_in(family))
   Set.of(marks.filter(mark => page.contains("\{{mark}}")))
 }
 
