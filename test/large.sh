@@ -2,6 +2,7 @@
 # Runs each command on a family far larger than anyone would write up: 5,000 people who all have the
 # same name, in 50 stories, with five births that are a century out.
 set -eu
+. "$(dirname "$0")/helpers.sh"
 
 mkdir stories
 awk 'BEGIN {
@@ -18,32 +19,31 @@ awk 'BEGIN {
   }
 }'
 
-"$PROGRAM" tree stories > tree
-test "$(grep -c '^ *[0-9.]* Pat Walsh (p[0-9]*), born' tree)" = 5000
+expect_exit 0 "$PROGRAM" tree stories
+expect_lines 5000 '^ *[0-9.]* Pat Walsh (p[0-9]*), born'
 
-"$PROGRAM" years stories > years
-test "$(grep -c '^  born ' years)" = 5000
+expect_exit 0 "$PROGRAM" years stories
+expect_lines 5000 '^  born '
 
-"$PROGRAM" why p4999 stories > why
-grep -q 'Then came Pat Walsh' why
+expect_exit 0 "$PROGRAM" why p4999 stories
+expect_text out 'Then came Pat Walsh'
 
-"$PROGRAM" clean stories > clean 2> warnings
-test ! -s warnings
-test "$(grep -c '^Then came Pat Walsh, in about [0-9]*\.$' clean)" = 4999
+expect_exit 0 "$PROGRAM" clean stories
+test ! -s err
+expect_lines 4999 '^Then came Pat Walsh, in about [0-9]*\.$'
 
 # The second run replaces the first one's copies.
 for run in 1 2; do
-  "$PROGRAM" clean stories --to copies > wrote
-  test "$(grep -c '^Wrote copies/[0-9]*\.txt$' wrote)" = 50
+  expect_exit 0 "$PROGRAM" clean stories --to copies
+  expect_lines 50 '^Wrote copies/[0-9]*\.txt$'
 done
 for story in stories/*; do
-  "$PROGRAM" clean "$story" 2> warnings | cmp - "copies/${story#stories/}"
+  expect_exit 0 "$PROGRAM" clean "$story"
+  cmp out "copies/${story#stories/}"
 done
 
 # Every conflict is down to one of the five slips, and each of them is found.
-code=0
-"$PROGRAM" conflicts stories > conflicts || code=$?
-test "$code" = 1
+expect_exit 1 "$PROGRAM" conflicts stories
 slip='{p[0-9]*500 born about'
-test "$(grep -c '^Conflict' conflicts)" = "$(grep -c "$slip" conflicts)"
-test "$(grep "$slip" conflicts | sort -u | wc -l)" -eq 5
+expect_lines "$(grep -c '^Conflict' out)" "$slip"
+test "$(grep "$slip" out | sort -u | wc -l)" -eq 5

@@ -2,6 +2,7 @@
 # Runs each command on 3,000 people with 100 disputes and 100 doubts. Most of the disputes are one
 # census age against fifteen other dates, and the rest are over a mother.
 set -eu
+. "$(dirname "$0")/helpers.sh"
 
 awk 'BEGIN {
   born[0] = 1600
@@ -25,15 +26,7 @@ awk 'BEGIN {
 }' > story.txt
 
 # Each takes under a second, and the limit leaves room for a busy machine.
-run() {
-  expected_code=$1
-  shift
-  code=0
-  timeout 10 "$PROGRAM" "$@" story.txt > out || code=$?
-  test "$code" = "$expected_code"
-}
-
-expect_lines() { test "$(grep -c "$2" out)" = "$1"; }
+in_time() { timeout 10 "$PROGRAM" "$@" story.txt; }
 
 expect_doubts() {
   expect_lines 25 '^Doubt .*: the dates are out by at least 5 years'
@@ -41,21 +34,21 @@ expect_doubts() {
   expect_lines 50 '^Doubt .*: nothing undisputed goes against this'
 }
 
-run 0 tree
+expect_exit 0 in_time tree
 expect_doubts
-run 0 years
+expect_exit 0 in_time years
 expect_doubts
-run 1 conflicts
+expect_exit 1 in_time conflicts
 expect_doubts
 
-run 0 why p2975
+expect_exit 0 in_time why p2975
 expect_lines 1 '^Doubt'
 expect_lines 1 '^Doubt 100:'
 
-run 0 clean
+expect_exit 0 in_time clean
 expect_lines 100 '^A tale\.$'
 
-run 1 suspects
+expect_exit 1 in_time suspects
 expect_lines 100 '^Dispute .* would be settled'
 expect_lines 100 '"A slip\."'
 expect_lines 110 '^    {'

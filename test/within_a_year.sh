@@ -2,6 +2,7 @@
 # Runs tree and suspects on 3,000 people who are each older than the next, round in a ring, in no helpful
 # order. A hundred of them have two ages at their death, and a hundred more a second that's doubted.
 set -eu
+. "$(dirname "$0")/helpers.sh"
 
 awk 'BEGIN {
   print "The first was born in 1890 {p0 born 1890}."
@@ -14,17 +15,13 @@ awk 'BEGIN {
   }
 }' > story.txt
 
-expect_lines() { test "$(grep -c "$2" out)" = "$1"; }
-
-"$PROGRAM" tree story.txt > out
+expect_exit 0 "$PROGRAM" tree story.txt
 expect_lines 1 '^Conflict .* in this order'
 expect_lines 3000 'was the elder'
 expect_lines 100 '^Conflict .* two ages at one event'
 expect_lines 100 '^Doubt .* two ages at one event'
 expect_lines 1 ', born 1890,'
 
-code=0
-"$PROGRAM" suspects story.txt > out || code=$?
-test "$code" = 1
+expect_exit 1 "$PROGRAM" suspects story.txt
 expect_lines 101 '^Dispute .* would be settled'
 expect_lines 3200 '^    {'

@@ -1,0 +1,24 @@
+# The checks that the scripts share. This has no #! line, so it isn't run as a test itself.
+
+# Runs a command, saves what it prints in the files out and err, and checks its exit code.
+expect_exit() {
+  expected_code=$1
+  shift
+  code=0
+  "$@" > out 2> err || code=$?
+  if [ "$code" != "$expected_code" ]; then
+    echo "$*: expected exit code $expected_code, but got $code: $(cat err)"
+    exit 1
+  fi
+}
+
+# The arguments are a file, and some text that it has to contain.
+expect_text() {
+  grep -qF -- "$2" "$1" || { echo "expected '$2' in $1, but got: $(cat "$1")"; exit 1; }
+}
+
+# The arguments are a count and a pattern. Just that many lines of the file out have to match it.
+expect_lines() {
+  count=$(grep -c -- "$2" out || :)
+  [ "$count" = "$1" ] || { echo "expected $1 lines with '$2' in out, but got $count"; exit 1; }
+}
