@@ -34,7 +34,7 @@ pub fn save_all(folder: cli.File, given: [cli.File], files: [StoryFile]) {
   check_no_story_is_replaced(folder, files)
   check_outside_the_stories(folder, given, files)
 
-  var saved = Map<(Int, Int), StoryFile>()
+  var saved = Map<(Int, Int), read StoryFile>()
   for file in files {
     path = copy_path(folder, file)
     {
