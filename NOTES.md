@@ -1,6 +1,8 @@
 # Notes
 
 ## Rules that must always hold
+README.md's known limits say where the program falls short of these today.
+
 1. Two people are never merged just because they share a name.
 2. A range of years never leaves out a year that the undisputed statements allow.
 3. Every narrowed range of years can be traced to the statements behind it.
@@ -14,7 +16,7 @@
 7. My stories are never changed. One with marks is never replaced, whether or not they're understood.
 8. A clean copy loses nothing but the marks. I'm told when it drops one about someone it doesn't know.
 9. A saved copy is exactly what `clean` prints for that story alone. When `clean --to` exits with 0, every
-   story has a copy of its own.
+   story that it read has a copy of its own.
 10. A doubted mark is always still quoted, and otherwise has no more effect than if I'd deleted it.
 11. If every mark but one is true and there's a conflict, `suspects` names that one.
 
@@ -79,7 +81,8 @@
 - It shows a death only if a mark mentions it, since the person may be alive.
 - Children are ordered by the middle of their range of birth years, with the undated ones last.
 - Someone who descends by two lines has a number in each, and their children are under the first.
-- Someone who only married into the family is shown beside their spouse, with no number.
+- Someone with no marked parent is shown only beside their spouses, with no number, if those and all their
+  children already have numbers, and they have no other kin to show.
 
 ### Clean copies
 - `clean` warns of a mark once, however many unknown tags it's the first to use. "First" goes by the order

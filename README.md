@@ -20,8 +20,8 @@ Build it with `stet release -o out/family-tree`. Give it text files in UTF-8, or
     out/family-tree clean example              # the stories without their marks
     out/family-tree clean example --to copies  # the same, each saved as a file of its own
 
-It exits with 2 if a file can't be read or a mark needs mending, and `conflicts` and `suspects` exit with 1
-if there's a conflict. The first command prints:
+It exits with 2 if a file can't be read or it finds a mark that needs mending, and `conflicts` and `suspects`
+exit with 1 if there's a conflict. The first command prints:
 
     1 Patrick Walsh, born 1859 to 1860, died 1931
       married 1885: Bridget Kelly, born 1861 to 1868
@@ -61,13 +61,6 @@ if it would change its years. So is an age whose conflict is only over whether t
 mark that's impossible by itself gives no years. Mending one conflict may reveal another, so run it again
 until there are none.
 
-Some things that can't be true aren't reported:
-- A conflict is followed up among the people in it and their husbands and wives, but not through the
-  whole family. So if a mother's year and her son's are each in dispute, you may not be told that she
-  is too young to be his mother on any of those years, until you've mended one of the two.
-- Nothing is said if someone has five grandparents, or if a clash of kinship has to be pieced together.
-  For instance, Ann and Bet may each be marked as Cat's twin, and be given different mothers.
-
 ## Marks
 Introduce each person once, in any of the stories, as `{Mary Walsh = mary}`. The name stays in the
 clean copy. The word after the `=` is a *tag* of your choosing, and the other marks use it. Another
@@ -102,13 +95,14 @@ tags, such as `{tom died}`, is taken for one, and left out with no warning.
 - **"About"** allows three years either way. `--about 5` makes that five.
 
 A few things are taken for granted about dates, and quoted wherever they're used. Nobody lives past 120,
-or marries or has a child before 12. A mother is at most 60 at a birth, and alive. Any other parent is at
-most 90, and may have died the year before. Twins are born in the same year, brothers and sisters within
-50 years, and a grandparent 24 to 180 years before. A grandparent dies at least 11 years after their own
-birth, and at most 91 before the grandchild's. These limits go by calendar years and ignore birthdays.
-But even within one year, nobody's birth or wedding comes after their death, or a birth after the mother's
-death. It's also taken for granted that a parent is a parent by birth, that brothers and sisters share at
-least one, and that a couple has one wedding. NOTES.md has the finer points.
+or marries or has a child before 12. Where a tie says "mother", she is at most 60 at that birth, and alive.
+In any other tie, such as `{mary daughter of ann}`, the parent is at most 90, and may have died the year
+before. Twins are born in the same year, brothers and sisters within 50 years, and a grandparent 24 to 180
+years before. A grandparent dies at least 11 years after their own birth, and at most 91 before the
+grandchild's. These limits go by calendar years and ignore birthdays. But even within one year, nobody's
+birth or wedding comes after their death, and no birth comes after the death of someone who is marked as
+that child's mother. It's also taken for granted that a parent is a parent by birth, that brothers and
+sisters share at least one, and that a couple has one wedding. NOTES.md has the finer points.
 
 ## Doubting a mark
 To set a mark aside without losing it, begin it with `doubted:`, as in `{doubted: ann aged 39 in 1901}`.
@@ -153,21 +147,61 @@ folder. Folders are made as needed. A file that's already there under a copy's n
 run it again after each edit, and other files are left alone. Keep FOLDER outside your folder of stories:
 if a folder that you gave would find a copy as a story, nothing is written or made, and it exits with 2.
 
-It writes nothing, and exits with 2, if a story can't be read, a mark needs mending, two copies would have
-the same path, or a copy would replace a story. That's any file that it was given, any that isn't in UTF-8,
-and any with a mark, even a lone brace or another mark that needs mending. What the new copy has too, from
-doubled braces, doesn't count. So if you change or remove such braces, delete the old copy.
-
-There's a limit: **a story with no braces passes for an old copy,** and is replaced unless it was given. So
-does one whose braces are all doubled.
+It writes nothing, and exits with 2, if a story can't be read, a mark isn't understood, a brace has no
+partner, two copies would have the same path, or a copy would replace a story. That's any file that it was
+given, any that isn't in UTF-8, and any with a mark, even a lone brace or another mark that needs mending.
+What the new copy has too, from doubled braces, doesn't count. **It can't tell a story with no marks from an
+old copy,** so see [Known limits](#known-limits) before you save into a folder that has stories in it.
 
 If a copy can't be written, it says which and why, and stops there with 2.
+
+## Known limits
+These are the faults and gaps that are known today.
+
+Saving and cleaning:
+- A story with no braces, or only doubled ones, passes for an old copy. It's replaced unless it was given,
+  as by the slip `clean copies --to stories`.
+- An old copy passes for a story if you've changed or removed its doubled braces. Delete it, and run again.
+- `clean` only asks that each mark be understood by itself. So it prints and saves despite a tag that's
+  introduced twice, or "the wedding" with no marriage, though the other commands stop at those.
+- A mark just before an apostrophe can join two words or split one. `said {ann born 1890}’twas` becomes
+  "said’twas", and `Tom {tom born 1890}'s` becomes "Tom 's".
+- If a folder has both a story and a link to it, only one of the two names gets a copy. An old copy under
+  the other name goes out of date, with no warning.
+
+Reading and quoting:
+- A story in a folder is passed over in silence unless its name ends in .txt or .md.
+- Years that are still to come are accepted, so the slip `{bet born 2890}` gets no warning.
+- A quotation can lose part of its sentence, after an unfamiliar abbreviation such as "Maj." or after speech
+  such as `"It was 1880!" Tom said`. A table with no full stops is quoted whole, as one sentence.
+
+Things that can't be true, but aren't reported:
+- The limits on a mother apply only to a tie that says "mother". With `{ann mother of joe}` and
+  `{mary daughter of ann}`, Mary may be born when Ann is 80, or in the year after her death.
+- A conflict is followed up among the people in it and their husbands and wives, but not through the whole
+  family. So the order of the marks can decide whether a year looks certain, as when a twin's year of birth
+  says the same as a disputed age at a wedding.
+- A mark that fits no side of two disputes is still believed until you've mended one. Ann, born in 1890 or
+  1891, stays the mother of Joe, born in 1895 or 1896. Someone born in 1890 or 1892, who died in 1930 or
+  1931, may still have "died aged 70".
+- Kinship isn't pieced together. Nothing is said of five grandparents, of different mothers for two people
+  who are each marked as Cat's twin, or of a sister born long after both of her brother's parents died.
+- Ages at two events give no order, so nothing is said if Ann married at 31 and died at 30.
+
+The tree:
+- Someone who only married in can get a number, if their spouse is a brother or sister with no marked parents.
+- Children are ordered by their ranges of years alone, so one who is only marked as younger may come first.
+- `tree --from` stops at a missing generation. It names a grandchild whose parent isn't marked, but leaves
+  out that grandchild's descendants.
+
+A single conflict over years that runs through very many marks is slow to find. One through 1,000 marks
+takes several seconds.
 
 ## What's proved, and what's only tested
 Each mark about dates or kinship is turned into limits, such as "this birth was at least 12 years
 after that one" or "this came before that". The proofs about years and order go by those limits. Finding the
-stories, reading the marks, turning them into limits and wording the reports are only tested. REVIEWS.md
-lists the known faults.
+stories, reading the marks, turning them into limits and wording the reports are only tested. Nothing
+here rules out the known limits above.
 
 Proved:
 - A new tag always makes a new person, whatever the name, and a tag that's taken is refused.
@@ -175,7 +209,7 @@ Proved:
 - The undisputed statements fit together: there are years, and an order of events, that obey all their
   limits. So if no years or no order obey all the marks' limits, at least one conflict is reported. Finding
   two ages at one event is only tested, and the limits miss some other things that can't be true, as listed
-  above and in REVIEWS.md.
+  above.
 - A range rests on no disputed statement. The years for one side of a dispute rest on no disputed
   statement but that side's own.
 - The numbered list follows only stated ties from parent to child. No line of them comes back to where
@@ -186,9 +220,9 @@ Proved:
 - Take away any one suspect, and the years and order in the rest of its dispute fit with all that's
   undisputed. That no conflict of kinship or of two ages is left, and that no suspect is missed, are only
   tested.
-- Only `clean --to` writes anything, and only after it has checked the marks, the copies' names, where they'd
-  land and the files that they'd replace. That those checks are right about where the stories are, and know
-  a story from an old copy, is only tested, and has the limit given above.
+- Only `clean --to` writes anything, and only after it has checked that the marks are understood, the copies'
+  names, where they'd land and the files that they'd replace. That those checks are right about the marks and
+  where the stories are, and know a story from an old copy, is only tested, and has the limits given above.
 - If `clean --to` succeeds, it has asked for a copy of each story that it read to be saved, each under a
   different name. That each has the right name and text, and reaches the disk, is only tested.
 
@@ -217,8 +251,9 @@ Only tested, on drawn stories as well as examples:
   just when its mark can't be true along with the undisputed statements, and that conflict is real.
 - Disputes, their suspects and the marks in the most conflicts are those of a plain model. If one wrong
   date, age or tie is added to a true story and causes a conflict, it's a suspect.
-- A clean copy loses nothing but the marks and the space around them, and runs no words together. `clean`
-  warns of just the marks that are first to use a tag that isn't introduced.
+- A clean copy loses nothing but the marks and the space around them. It keeps its words apart and whole,
+  except where a mark comes just before an apostrophe.
+- `clean` warns of just the marks that are first to use a tag that isn't introduced.
 - Each saved copy is just what `clean` prints for that story alone, at the path described above, and no file
   at any other path changes. No file is replaced that isn't UTF-8, or has a mark or a lone brace that the
   new copy lacks. No copy is saved where a given folder would find it.
