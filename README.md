@@ -1,15 +1,35 @@
 # Family Stories to Family Tree
 
-Write your family's stories as plain text, and mark people, kinship and dates in curly braces. This
-command works out the earliest and latest year of each birth, marriage and death, prints a numbered
-list of descendants and clean copies of the stories, and quotes the sentences that can't all be true.
+This command is for someone who is writing up their family's history. You write the stories as plain text,
+and mark the people, kinship and dates in curly braces. It works out the earliest and latest year of each
+birth, marriage and death, and prints a numbered list of descendants. Where your accounts can't all be true,
+it quotes the sentences involved. It also makes clean copies of the stories, without the marks.
 
-    Gran married {Tom Byrne = tom} at St. Anne's in 1920 {gran married tom in 1920}.
-    She was about thirty {gran aged about thirty at the wedding}.
+## A first story
+Save these three lines as walsh.txt:
 
-## Running it
-Build it with `stet release -o out/family-tree`. Give it text files in UTF-8, or a folder of .txt and
-.md files such as `example`.
+    My grandmother {Mary Walsh = gran} married {Tom Byrne = tom} in 1920 {gran married tom in 1920}.
+    She was about thirty {gran aged about thirty at the wedding}, and he was 35 {tom aged 35 at the wedding}.
+    Their daughter {Nora Byrne = nora} came in 1922 {nora daughter of gran and tom} {nora born 1922}.
+
+A mark with an `=` introduces a person, and gives them a short tag that the other marks use. Build the
+program, and ask it for the tree:
+
+    stet release -o out/family-tree
+    out/family-tree tree walsh.txt
+
+It prints:
+
+    1 Mary Walsh, born 1886 to 1893
+      married 1920: Tom Byrne, born 1884 to 1885
+      1.1 Nora Byrne, born 1922
+          child of Mary Walsh and Tom Byrne
+
+The story doesn't say when Mary or Tom was born. Those years come from their ages at the wedding.
+
+## The commands
+Each command takes text files in UTF-8, or a folder of .txt and .md files. The folder `example` has two
+stories to try them on.
 
     out/family-tree tree example               # the numbered list of descendants
     out/family-tree tree example --from john   # only John's
@@ -20,46 +40,8 @@ Build it with `stet release -o out/family-tree`. Give it text files in UTF-8, or
     out/family-tree clean example              # the stories without their marks
     out/family-tree clean example --to copies  # the same, each saved as a file of its own
 
-It exits with 2 if a file can't be read or it finds a mark that needs mending, and `conflicts` and `suspects`
-exit with 1 if there's a conflict. The first command prints:
-
-    1 Patrick Walsh, born 1859 to 1860, died 1931
-      married 1885: Bridget Kelly, born 1861 to 1868
-      1.1 Mary Walsh (gran), born 1886 to 1893
-          child of Patrick Walsh and Bridget Kelly
-          married 1920: Tom Byrne, born 1831 to 1908
-        1.1.1 Nora Byrne, born 1921 to 1923
-              child of Mary Walsh (gran) and Tom Byrne
-      1.2 John Walsh, born perhaps 1894 or perhaps 1897 [conflict 1]
-          child of Patrick Walsh and Bridget Kelly
-        1.2.1 Mary Walsh (cousin-mary), born 1885 to 2022
-              child of John Walsh
-
-    Conflict 1: the dates are out by at least 3 years.
-      example/1-the-farm.txt:10: "Her brother John Walsh came along in 1894, or so the family Bible says."
-        {john born 1894}
-      example/2-the-wedding.txt:11: "She always said that her father was born in 1897."
-        {john born 1897}
-
-Marks can also conflict within one year. If their years alone conflict, they're only listed as above.
-- Someone has one age at one birth, wedding or death, so ages for it that have no number in common are a
-  conflict: "Ann (ann) is given two ages at one event". Ages a year apart `in 1920`, or
-  `in the same year as` an event, can both be true.
-- "Older", "younger", and "before" or "after" an event say which came first, with or without a number of
-  years. Marks that would put an event before itself, however many it takes, are a conflict: "these can't
-  all have happened in this order".
-- Ages at two events give no order. So `{ann married tom aged 31}` and `{ann died aged 30}` aren't a
-  conflict, and put both events in one year.
-- `{ann died at joe's birth}` means only the same year, so it doesn't conflict with "before" or "after" that
-  birth. A mother may have died at the birth of an elder twin, and still have had the younger.
-
-The statements in a conflict are *disputed*: all of them are kept, and none is believed over another.
-The ranges come from the undisputed statements, and `years` adds what each disputed one would make of
-its event. A disputed calendar date, or age at one, is shown as a side, with "perhaps" in the tree, even
-if the undisputed statements come to the same years. Any other disputed mark is only shown beside an event
-if it would change its years. So is an age whose conflict is only over whether the person was alive. A
-mark that's impossible by itself gives no years. Mending one conflict may reveal another, so run it again
-until there are none.
+A command exits with 2 if it can't read a file, or finds a mark that needs mending. `conflicts` and
+`suspects` exit with 1 if there's a conflict.
 
 ## Marks
 Introduce each person once, in any of the stories, as `{Mary Walsh = mary}`. The name stays in the
@@ -103,6 +85,48 @@ grandchild's. These limits go by calendar years and ignore birthdays. But even w
 birth or wedding comes after their death, and no birth comes after the death of someone who is marked as
 that child's mother. It's also taken for granted that a parent is a parent by birth, that brothers and
 sisters share at least one, and that a couple has one wedding. NOTES.md has the finer points.
+
+## Conflicts
+Marks that can't all be true are a *conflict*. The stories in `example` give two years for John's birth, so
+`out/family-tree tree example` shows both, and ends by quoting them:
+
+    1 Patrick Walsh, born 1859 to 1860, died 1931
+      married 1885: Bridget Kelly, born 1861 to 1868
+      1.1 Mary Walsh (gran), born 1886 to 1893
+          child of Patrick Walsh and Bridget Kelly
+          married 1920: Tom Byrne, born 1831 to 1908
+        1.1.1 Nora Byrne, born 1921 to 1923
+              child of Mary Walsh (gran) and Tom Byrne
+      1.2 John Walsh, born perhaps 1894 or perhaps 1897 [conflict 1]
+          child of Patrick Walsh and Bridget Kelly
+        1.2.1 Mary Walsh (cousin-mary), born 1885 to 2022
+              child of John Walsh
+
+    Conflict 1: the dates are out by at least 3 years.
+      example/1-the-farm.txt:10: "Her brother John Walsh came along in 1894, or so the family Bible says."
+        {john born 1894}
+      example/2-the-wedding.txt:11: "She always said that her father was born in 1897."
+        {john born 1897}
+
+Marks can also conflict within one year. If their years alone conflict, they're only listed as above.
+- Someone has one age at one birth, wedding or death, so ages for it that have no number in common are a
+  conflict: "Ann (ann) is given two ages at one event". Ages a year apart `in 1920`, or
+  `in the same year as` an event, can both be true.
+- "Older", "younger", and "before" or "after" an event say which came first, with or without a number of
+  years. Marks that would put an event before itself, however many it takes, are a conflict: "these can't
+  all have happened in this order".
+- Ages at two events give no order. So `{ann married tom aged 31}` and `{ann died aged 30}` aren't a
+  conflict, and put both events in one year.
+- `{ann died at joe's birth}` means only the same year, so it doesn't conflict with "before" or "after" that
+  birth. A mother may have died at the birth of an elder twin, and still have had the younger.
+
+The statements in a conflict are *disputed*: all of them are kept, and none is believed over another.
+The ranges come from the undisputed statements, and `years` adds what each disputed one would make of
+its event. A disputed calendar date, or age at one, is shown as a side, with "perhaps" in the tree, even
+if the undisputed statements come to the same years. Any other disputed mark is only shown beside an event
+if it would change its years. So is an age whose conflict is only over whether the person was alive. A
+mark that's impossible by itself gives no years. Mending one conflict may reveal another, so run it again
+until there are none.
 
 ## Doubting a mark
 To set a mark aside without losing it, begin it with `doubted:`, as in `{doubted: ann aged 39 in 1901}`.
@@ -158,7 +182,7 @@ If a copy can't be written, it says which and why, and stops there with 2.
 ## Known limits
 These are the faults and gaps that are known today.
 
-Saving and cleaning:
+These concern the clean copies:
 - A story with no braces, or only doubled ones, passes for an old copy. It's replaced unless it was given,
   as by the slip `clean copies --to stories`.
 - An old copy passes for a story if you've changed or removed its doubled braces. Delete it, and run again.
@@ -169,13 +193,13 @@ Saving and cleaning:
 - If a folder has both a story and a link to it, only one of the two names gets a copy. An old copy under
   the other name goes out of date, with no warning.
 
-Reading and quoting:
+These concern reading and quoting the stories:
 - A story in a folder is passed over in silence unless its name ends in .txt or .md.
 - Years that are still to come are accepted, so the slip `{bet born 2890}` gets no warning.
 - A quotation can lose part of its sentence, after an unfamiliar abbreviation such as "Maj." or after speech
   such as `"It was 1880!" Tom said`. A table with no full stops is quoted whole, as one sentence.
 
-Things that can't be true, but aren't reported:
+These things can't be true, but aren't reported:
 - The limits on a mother apply only to a tie that says "mother". With `{ann mother of joe}` and
   `{mary daughter of ann}`, Mary may be born when Ann is 80, or in the year after her death.
 - A conflict is followed up among the people in it and their husbands and wives, but not through the whole
@@ -188,7 +212,7 @@ Things that can't be true, but aren't reported:
   who are each marked as Cat's twin, or of a sister born long after both of her brother's parents died.
 - Ages at two events give no order, so nothing is said if Ann married at 31 and died at 30.
 
-The tree:
+These concern the tree:
 - Someone who only married in can get a number, if their spouse is a brother or sister with no marked parents.
 - Children are ordered by their ranges of years alone, so one who is only marked as younger may come first.
 - `tree --from` stops at a missing generation. It names a grandchild whose parent isn't marked, but leaves
@@ -203,7 +227,7 @@ after that one" or "this came before that". The proofs about years and order go 
 stories, reading the marks, turning them into limits and wording the reports are only tested. Nothing
 here rules out the known limits above.
 
-Proved:
+These things are proved:
 - A new tag always makes a new person, whatever the name, and a tag that's taken is refused.
 - Every statement in a conflict is disputed, and none is disputed without being in a conflict.
 - The undisputed statements fit together: there are years, and an order of events, that obey all their
@@ -226,13 +250,13 @@ Proved:
 - If `clean --to` succeeds, it has asked for a copy of each story that it read to be saved, each under a
   different name. That each has the right name and text, and reaches the disk, is only tested.
 
-Checked on every call, by a proved check that stops the program if it fails:
+These are checked on every call, by a proved check that stops the program if it fails:
 - The limits that are cited for an earliest or latest year are enough to rule out every year beyond it.
   So a range leaves out no year that the undisputed statements' limits allow.
 - No years could fit all the statements in a conflict over years, and no order those in a conflict over
   order, given what's taken for granted.
 
-Only tested, on drawn stories as well as examples:
+These are only tested, on drawn stories as well as examples:
 - Ranges are as narrow as the statements allow, and a conflict over years or order quotes no mark that it
   could show that clash without. Both are compared with a slow, separate model of the rules.
 - One person's ages at one event conflict just when they have no number in common. A ring of marks
@@ -259,3 +283,12 @@ Only tested, on drawn stories as well as examples:
   new copy lacks. No copy is saved where a given folder would find it.
 
 package.stet only lets the program read what the command line names, and write in the folder after `--to`.
+
+## Finding your way in the code
+src/main.stet reads the command line. story_files.stet reads the files, story.stet and phrases.stet read the
+marks, and family.stet gathers them into statements. rules.stet says what each statement means for years and
+order. conflict_search.stet finds the conflicts, history.stet works out the ranges from what's left, and the
+modules that end in `_report` print them. copies.stet makes the clean copies.
+
+A module's tests are beside it, each command's are in src/commands/, and the scripts in test/ run the built
+program. Run `stet prove` to check the proofs, and `stet test --scripts` for all of the tests.

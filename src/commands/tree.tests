@@ -2,6 +2,25 @@
 import server/scenarios { CommandResult, run_command, write_file }
 import ../main { with_tool, write_lines }
 
+test "README.md's first story gives the tree that it shows" with scenarios {
+  with_tool(() => {
+    write_lines("walsh.txt", [
+      `My grandmother {Mary Walsh = gran} married {Tom Byrne = tom} in 1920 {gran married tom in 1920}.`,
+      `She was about thirty {gran aged about thirty at the wedding}, and he was 35 {tom aged 35 at the wedding}.`,
+      `Their daughter {Nora Byrne = nora} came in 1922 {nora daughter of gran and tom} {nora born 1922}.`,
+    ])
+    expect run_command("tree walsh.txt") == CommandResult {
+      stdout: """
+        1 Mary Walsh, born 1886 to 1893
+          married 1920: Tom Byrne, born 1884 to 1885
+          1.1 Nora Byrne, born 1922
+              child of Mary Walsh and Tom Byrne
+
+        """,
+    }
+  })
+}
+
 test "tree can start from one person" with scenarios {
   with_tool(() => {
     write_file("a", `{Ann = ann} {Joe = joe} {Sue = sue} {ann mother of joe} {joe father of sue}`)
