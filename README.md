@@ -182,7 +182,7 @@ If a copy can't be written, it says which and why, and stops there with 2.
 ## Known limits
 These are the faults and gaps that are known today.
 
-These concern the clean copies:
+### Clean copies
 - A story with no braces, or only doubled ones, passes for an old copy. It's replaced unless it was given,
   as by the slip `clean copies --to stories`.
 - An old copy passes for a story if you've changed or removed its doubled braces. Delete it, and run again.
@@ -193,13 +193,13 @@ These concern the clean copies:
 - If a folder has both a story and a link to it, only one of the two names gets a copy. An old copy under
   the other name goes out of date, with no warning.
 
-These concern reading and quoting the stories:
+### Reading and quoting
 - A story in a folder is passed over in silence unless its name ends in .txt or .md.
 - Years that are still to come are accepted, so the slip `{bet born 2890}` gets no warning.
 - A quotation can lose part of its sentence, after an unfamiliar abbreviation such as "Maj." or after speech
   such as `"It was 1880!" Tom said`. A table with no full stops is quoted whole, as one sentence.
 
-These things can't be true, but aren't reported:
+### Conflicts that aren't reported
 - The limits on a mother apply only to a tie that says "mother". With `{ann mother of joe}` and
   `{mary daughter of ann}`, Mary may be born when Ann is 80, or in the year after her death.
 - A conflict is followed up among the people in it and their husbands and wives, but not through the whole
@@ -212,12 +212,13 @@ These things can't be true, but aren't reported:
   who are each marked as Cat's twin, or of a sister born long after both of her brother's parents died.
 - Ages at two events give no order, so nothing is said if Ann married at 31 and died at 30.
 
-These concern the tree:
+### The tree
 - Someone who only married in can get a number, if their spouse is a brother or sister with no marked parents.
 - Children are ordered by their ranges of years alone, so one who is only marked as younger may come first.
 - `tree --from` stops at a missing generation. It names a grandchild whose parent isn't marked, but leaves
   out that grandchild's descendants.
 
+### Speed
 A single conflict over years that runs through very many marks is slow to find. One through 1,000 marks
 takes several seconds.
 
@@ -275,8 +276,8 @@ These are only tested, on drawn stories as well as examples:
   just when its mark can't be true along with the undisputed statements, and that conflict is real.
 - Disputes, their suspects and the marks in the most conflicts are those of a plain model. If one wrong
   date, age or tie is added to a true story and causes a conflict, it's a suspect.
-- A clean copy loses nothing but the marks and the space around them. It keeps its words apart and whole,
-  except where a mark comes just before an apostrophe.
+- A clean copy loses nothing but the marks and the space around them. Its spacing is tested beside common
+  punctuation, and has the fault with apostrophes that is given above.
 - `clean` warns of just the marks that are first to use a tag that isn't introduced.
 - Each saved copy is just what `clean` prints for that story alone, at the path described above, and no file
   at any other path changes. No file is replaced that isn't UTF-8, or has a mark or a lone brace that the
